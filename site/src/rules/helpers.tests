@@ -1,0 +1,16 @@
+// Small landscapes for the tests of the rules. Everything here is given in meters.
+import ./land { Cover, Land, Plot, Point, meter }
+
+pub fn point(x: Int, height: Int) -> Point { Point { x: x * meter, height: height * meter } }
+
+// Ten kilometers of level ground.
+pub fn plain(cover: Cover = :rock) -> Land {
+  Land { plots: List.filled(500, Plot { height: 0, cover }) }
+}
+
+pub fn plain_with_wall(x: Int, height: Int) -> Land {
+  var walled = plain()
+  plot = walled.plot_at(x * meter)
+  walled.plots[plot].height = height * meter
+  walled
+}

@@ -1,0 +1,50 @@
+// The ground that the cranes fly over, seen from the side. The rules keep every length in whole
+// centimeters. x grows in the direction of the migration, and heights are above the sea.
+
+pub const meter = 100
+pub const plot_width = 20 * meter
+
+pub data Point { x: Int, height: Int }
+
+// `absorbs` is the percentage of sunlight that the ground turns into warmth.
+pub table Cover | absorbs: Int {
+  water         | 0
+  forest        | 80
+  rock          | 100
+  snow          | 12
+}
+
+// A strip of ground. Its height is that of its left edge, from which it slopes evenly to the next.
+pub data Plot { height: Int, cover: Cover }
+
+pub data Land { plots: List<Plot> } where plots.size > 0
+
+// The number of the plot at x. Beyond either end of the land, it's the last one on that side.
+pub fn Land.plot_at(self, x: Int) -> Size { (x / plot_width).clamp(0, @plots.size - 1) }
+
+pub fn Land.cover(self, x: Int) -> Cover { @plots[@plot_at(x)].cover }
+
+pub fn Land.ground(self, x: Int) -> Int {
+  left = @plots[@plot_at(x)].height
+  right = @plots[@plot_at(x + plot_width)].height
+  left + (right - left) * x.floor_mod(plot_width) / plot_width
+}
+
+pub fn Land.surface(self, x: Int) -> Point { Point { x, height: @ground(x) } }
+
+pub fn Land.clearance(self, at: Point) -> Int { at.height - @ground(at.x) }
+
+// Whether a straight line between two points stays out of the ground between them.
+pub fn Land.is_clear(self, a: Point, b: Point) -> Bool {
+  (left, right) = if a.x <= b.x { (a, b) } else { (b, a) }
+  (run, rise) = (right.x - left.x, right.height - left.height)
+  for plot in @plot_at(left.x) + 1..=@plot_at(right.x) {
+    if (@plots[plot].height - left.height) * run > (plot * plot_width - left.x) * rise {
+      return false
+    }
+  }
+
+  true
+}
+
+pub fn Point.raised(self, by: Int) -> Point { Point { x: @x, height: @height + by } }

@@ -1,0 +1,22 @@
+test "every stage runs from a lake, over its crest, to the next stage's lake" (seed: u16) {
+  range = survey(seed)
+  expect range.plots.size * plot_width == length * meter
+  for stage in Stage.all {
+    for lake in [stage.start(), stage.roost()] {
+      expect range.cover(lake.x) == :water and range.clearance(lake) == 0
+    }
+
+    crest = range.ground(stage.start().x + stage.crest_at * meter) / meter
+    expect (crest - stage.crest).abs() < 80
+    if stage.next() is some(next) { expect next.start() == stage.roost() }
+  }
+}
+
+test "the first slopes are wooded, and the White Wall has rock below its snow" {
+  range = survey(1)
+  expect range.cover(Stage.first.start().x + 600 * meter) == :forest
+  expect range.cover(Stage.fourth.start().x + 900 * meter) == :rock
+  expect range.cover(Stage.fourth.start().x + 3300 * meter) == :snow
+}
+
+expect survey(1) != survey(2)
