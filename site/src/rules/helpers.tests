@@ -1,4 +1,5 @@
 // Small landscapes for the tests of the rules. Everything here is given in meters.
+import ./air { Air, Patch }
 import ./land { Cover, Land, Plot, Point, meter }
 
 pub fn point(x: Int, height: Int) -> Point { Point { x: x * meter, height: height * meter } }
@@ -13,4 +14,15 @@ pub fn plain_with_wall(x: Int, height: Int) -> Land {
   plot = walled.plot_at(x * meter)
   walled.plots[plot].height = height * meter
   walled
+}
+
+// The air once full sunlight has raised a whole column from each of these places.
+pub fn warmed(ground: Land, places: [Int]) -> Air {
+  var above = Air(ground)
+  for _ in 0..120 {
+    above.tick()
+    for x in places { above.warm(ground, Patch { x: x * meter, strength: 100 }) }
+  }
+
+  above
 }

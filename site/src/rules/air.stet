@@ -1,0 +1,85 @@
+// Sunlight warms the ground, and warm ground sends up a column of air. A column takes some seconds
+// to grow, leans with the wind, and dies as its ground cools.
+import ./land { Land, Point, meter, plot_width }
+
+pub const full_warmth = 100_000
+pub const patch_radius = 280 * meter
+
+// Ground that's cooler than this lifts nothing, so sunlight that's spread too thin is wasted.
+pub const least_warmth = 12_000
+
+// These are for each tick, and the speeds are in centimeters.
+const fastest_warming = 3600
+const fastest_lift = 760
+const column_growth = 1300
+
+const tallest_column = 1150 * meter
+const fading_depth = 300 * meter
+
+// The wind carries the air a meter onward each time it rises this many.
+const rise_per_drift = 7
+
+pub type Warmth = Int where 0 <= it <= full_warmth
+
+// A patch of sunlight on the ground. Its strength is a percentage.
+pub data Patch { x: Int, strength: Int }
+
+// The air that rises from one plot, and how far above that plot it reaches.
+pub data Column { warmth: Warmth = 0, reach: Int = 0 }
+
+pub type Air { pub readonly columns: List<Column> }
+
+pub fn Air.new(over: Land) -> Air { Air { columns: List.filled(over.plots.size, Column {}) } }
+
+pub fn Air.warm(edit self, ground: Land, patch: Patch) {
+  for plot in ground.plot_at(patch.x - patch_radius)..=ground.plot_at(patch.x + patch_radius) {
+    off_center = (plot * plot_width - patch.x) * 100 / patch_radius
+    light = max(100 - off_center * off_center / 100, 0) * patch.strength / 100
+    absorbed = light * ground.plots[plot].cover.absorbs / 100
+
+    // Weak light has a lower limit as well as a slower rate, so snow never gets warm enough.
+    edit column = @columns[plot]
+    room = max(full_warmth * absorbed / 100 - column.warmth, 0)
+    column.warmth = min(column.warmth + min(fastest_warming * absorbed / 100, room), full_warmth)
+  }
+}
+
+pub fn Air.tick(edit self) {
+  for edit column in @columns {
+    column.warmth = max(column.warmth - column.warmth / 700 - 70, 0)
+    column.reach = min(column.reach + column_growth, full_reach(column.warmth))
+  }
+}
+
+fn full_reach(warmth: Warmth) -> Int {
+  if warmth <= least_warmth { return 0 }
+  tallest_column * (full_warmth + warmth) / (2 * full_warmth)
+}
+
+// How far the air at a point rises in a tick. What goes up comes down on either side, where this is
+// negative.
+pub fn Air.lift(self, ground: Land, at: Point) -> Int {
+  before = @updraft(ground, Point { ..at, x: at.x - patch_radius })
+  beyond = @updraft(ground, Point { ..at, x: at.x + patch_radius })
+  @updraft(ground, at) - (before + beyond) / 7
+}
+
+fn Air.updraft(self, ground: Land, at: Point) -> Int {
+  plot = source_of(ground, at)
+  column = @columns[plot]
+  speed = fastest_lift * max(column.warmth - least_warmth, 0) / (full_warmth - least_warmth)
+  below_top = ground.plots[plot].height + column.reach - at.height
+  speed * below_top.clamp(0, fading_depth) / fading_depth
+}
+
+// The plot whose column passes through a point, which is upwind of it.
+fn source_of(ground: Land, at: Point) -> Size {
+  var plot = ground.plot_at(at.x)
+  while plot > 0 {
+    drift = (at.height - ground.plots[plot].height) / rise_per_drift
+    if plot * plot_width + drift <= at.x { break }
+    plot -= 1
+  }
+
+  plot
+}

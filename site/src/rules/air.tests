@@ -1,0 +1,46 @@
+import ./helpers { plain, point, warmed }
+
+test "air rises over warm ground, sinks beside it, and is still elsewhere" {
+  above = warmed(plain(), [2000])
+  expect above.lift(plain(), point(2000, 0)) == fastest_lift
+  expect above.lift(plain(), point(1700, 0)) < 0 and above.lift(plain(), point(2300, 0)) < 0
+  expect above.lift(plain(), point(3000, 0)) == 0
+}
+
+test "a column leans downwind, and has a top" {
+  above = warmed(plain(), [2000])
+  expect above.lift(plain(), point(2100, 700)) == fastest_lift
+  expect 0 < above.lift(plain(), point(2140, 980)) < fastest_lift
+  expect above.lift(plain(), point(2170, 1190)) == 0
+}
+
+test "a column grows from the ground up" {
+  var above = Air(plain())
+  for _ in 0..30 {
+    above.warm(plain(), Patch { x: 2000 * meter, strength: 100 })
+    above.tick()
+  }
+
+  expect above.lift(plain(), point(2010, 70)) > 0
+  expect above.lift(plain(), point(2100, 700)) == 0
+}
+
+test "a column outlasts its sunlight, and then dies" {
+  var above = warmed(plain(), [2000])
+  for _ in 0..150 { above.tick() }
+  expect above.lift(plain(), point(2000, 0)) > fastest_lift / 2
+  for _ in 0..500 { above.tick() }
+  expect above.lift(plain(), point(2000, 0)) == 0
+}
+
+fn lift_over(cover: land.Cover) -> Int {
+  warmed(plain(cover), [2000]).lift(plain(cover), point(2000, 0))
+}
+
+expect lift_over(:rock) > lift_over(:forest) > 0
+expect lift_over(:snow) == 0 and lift_over(:water) == 0
+
+test "sunlight anywhere, even off the land, lifts no faster than the limit" (places: List<i16>) {
+  above = warmed(plain(), places.map(x => Int(x)))
+  for x in 0..10_000 by 100 { expect above.lift(plain(), point(x, 50)) <= fastest_lift }
+}
