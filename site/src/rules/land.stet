@@ -4,7 +4,10 @@
 pub const meter = 100
 pub const plot_width = 20 * meter
 
-pub data Point { x: Int, height: Int }
+// Ten thousand kilometers is more than any route needs, and two such lengths can be multiplied.
+pub type Length = Int where -1_000_000_000 <= it <= 1_000_000_000
+
+pub data Point { x: Length, height: Length }
 
 // `absorbs` is the percentage of sunlight that the ground turns into warmth.
 pub table Cover | absorbs: Int {
@@ -15,7 +18,7 @@ pub table Cover | absorbs: Int {
 }
 
 // A strip of ground. Its height is that of its left edge, from which it slopes evenly to the next.
-pub data Plot { height: Int, cover: Cover }
+pub data Plot { height: Length, cover: Cover }
 
 pub data Land { plots: List<Plot> } where plots.size > 0
 

@@ -1,0 +1,64 @@
+// What a crane is. flight.stet moves one, and choice.stet decides what it does next.
+import ./land { Point }
+
+// Fat is counted in whole grams.
+pub const full_fat = 900
+pub type Fat = Int where 0 <= it <= full_fat
+
+// How far around its circle a crane has turned. At 0 it faces along the route.
+pub const ticks_per_turn = 44
+pub type Heading = Int where 0 <= it < ticks_per_turn
+
+// A crane glides toward another that it has seen climbing, toward the lake, or, knowing of no lift,
+// toward a slope where it hopes to feel some.
+pub type Goal = climber(id: Size) | roost | slope
+pub data Target { at: Point, goal: Goal }
+
+// A crane is `spent` if it has nothing to glide to and no fat to flap with. It comes down, and is
+// then `stranded` until it feels lift, or is left behind at dawn.
+pub type Activity =
+  | waiting(ticks: Int)
+  | flapping
+  | circling
+  | gliding(Target)
+  | spent
+  | stranded
+  | roosting
+  | left_behind
+
+// In still air, every crane really glides this far for each hundred that it sinks.
+pub const true_glide = 550
+
+pub type Glide = Int where it > 0
+
+// What makes one crane differ from the next.
+pub data Nature {
+  // Its speed, in centimeters for each tick. A faster crane turns in wider circles.
+  pace: Size = 1200,
+  // What it believes `true_glide` to be.
+  believed_glide: Glide = true_glide,
+  // The height that it likes to have to spare, before it gives up a good climb.
+  caution: Size = 0,
+  // How many turns it will wait at the top of a column for another bird to show the way.
+  patience: Size = 0,
+  // How far from the middle of a lake it likes to stand.
+  perch: Int = 0,
+}
+
+pub data Crane {
+  id: Size,
+  at: Point,
+  activity: Activity,
+  nature: Nature = Nature {},
+  fat: Fat = full_fat,
+  heading: Heading = 0,
+  // How many ticks it has spent on this activity.
+  ticks: Int = 0,
+  // How many ticks in a row it has gone without a worthwhile climb.
+  idle_ticks: Int = 0,
+  // How far it moved, onward and upward, in the last tick.
+  run: Int = 0,
+  rise: Int = 0,
+}
+
+pub fn Crane.is_airborne(self) -> Bool { @activity is :flapping | :circling | :gliding(_) | :spent }

@@ -1,0 +1,111 @@
+// Moves a crane through one tick. Nothing else changes a crane's height or burns its fat, so the
+// price of climbing is kept here. Speeds are in centimeters for each tick.
+import math { tau }
+import ./crane { Crane, Heading, ticks_per_turn, true_glide }
+import ./land { Land, Point, meter }
+
+// The height that a gram of fat buys.
+pub const flap_climb = 420
+
+// A circling crane flies slowly through the air, so it sinks less than it would in a glide.
+pub const circling_sink = 130
+pub const worthwhile_climb = 110
+
+// `lift` is how far the air rises where the crane is.
+pub fn fly(bird: Crane, lift: Int, ground: Land) -> Crane {
+  claim is_paid_for(bird, result, lift)
+  claim result.fat == bird.fat - (if bird.activity is :flapping and bird.fat > 0 { 1 } else { 0 })
+  claim if ground.clearance(bird.at) >= 0 { ground.clearance(result.at) >= 0 }
+  claim result.id == bird.id and result.activity == bird.activity
+
+  flaps = bird.activity is :flapping and bird.fat > 0
+  rise = lift + (if flaps { flap_climb } else { -sink(bird, ground) })
+  wanted = Point { x: bird.at.x + run(bird, lift, ground), height: bird.at.height + rise }
+  at = if bird.is_airborne() { stopped_by(ground, bird.at, wanted) } else { bird.at }
+  Crane {
+    ..bird,
+    at,
+    fat: if flaps { bird.fat - 1 } else { bird.fat },
+    heading: next_heading(bird),
+    ticks: bird.ticks + 1,
+    idle_ticks: if rise < worthwhile_climb { bird.idle_ticks + 1 } else { 0 },
+    run: at.x - bird.at.x,
+    rise: at.height - bird.at.height,
+  }
+}
+
+// Gaining height outside rising air costs at least a gram. And wherever a crane is, it never gains
+// more than the air gave it and its fat bought, so a feeble updraft is no way to climb for free.
+pub spec fn is_paid_for(before: Crane, after: Crane, lift: Int) -> Bool {
+  gained = after.at.height - before.at.height
+  burned = before.fat - after.fat
+  burned >= 0
+    and (burned >= 1 or gained <= 0 or lift > 0)
+    and gained <= max(lift, 0) + burned * flap_climb
+}
+
+// The ground stops a crane and never pushes it up, which would be height for nothing.
+fn stopped_by(ground: Land, from: Point, to: Point) -> Point {
+  if ground.clearance(to) >= 0 { return to }
+  Point { x: from.x, height: max(to.height, min(from.height, ground.ground(from.x))) }
+}
+
+// How fast a crane that isn't flapping falls through the air around it.
+fn sink(bird: Crane, ground: Land) -> Int {
+  claim result >= 0
+
+  gliding = bird.nature.pace * 100 / true_glide
+  match bird.activity {
+    :circling => circling_sink
+    :gliding(target) if target.goal is :roost => max(gliding, landing_sink(bird, target.at, ground))
+    else => gliding
+  }
+}
+
+// Once the lake is in plain view, a crane gradually spills the height that it doesn't need.
+fn landing_sink(bird: Crane, perch: Point, ground: Land) -> Int {
+  margin = min(ground.clearance(bird.at) / 2, 150 * meter)
+  if not ground.is_clear(bird.at.raised(-margin), perch) { return -bird.rise - 25 }
+
+  ticks_left = max((perch.x - bird.at.x).ceil_div(max(bird.nature.pace, 1)), 1)
+  min((bird.at.height - perch.height) / ticks_left, -bird.rise + 25)
+}
+
+fn run(bird: Crane, lift: Int, ground: Land) -> Int {
+  match bird.activity {
+    :circling => circling_run(bird, lift)
+    :flapping => flapping_run(bird, ground)
+    :gliding(target) if target.goal is :roost =>
+      (target.at.x - bird.at.x).clamp(0, bird.nature.pace)
+    :spent => bird.nature.pace / 2
+    else => bird.nature.pace
+  }
+}
+
+// The cosine and the sine of each heading, in thousandths.
+const circle: List<(Int, Int)> = List.filled_by(ticks_per_turn, heading => {
+  angle = tau * F64(heading) / F64(ticks_per_turn)
+  ((angle.cos() * 1000.0).round().to_int_clamped(), (angle.sin() * 1000.0).round().to_int_clamped())
+})
+
+// A crane can't see the middle of a column. It edges outward in proportion to the lift that it
+// feels, so each turn moves its circle toward the stronger side.
+fn circling_run(bird: Crane, lift: Int) -> Int {
+  (forward, outward) = circle[bird.heading]
+  (forward * bird.nature.pace + outward * lift * 3 / 2) / 1000
+}
+
+// A flapping crane slows down for steep ground, so that it has time to climb over it.
+fn flapping_run(bird: Crane, ground: Land) -> Int {
+  var speed = bird.nature.pace * 3 / 4
+  for ahead in [40 * meter, 120 * meter, 240 * meter] {
+    shortfall = ground.ground(bird.at.x + ahead) + ahead / 2 - bird.at.height
+    if shortfall > 0 { speed = min(speed, ahead * flap_climb / shortfall) }
+  }
+
+  speed
+}
+
+fn next_heading(bird: Crane) -> Heading {
+  if bird.activity is :circling { (bird.heading + 1) % ticks_per_turn } else { 0 }
+}

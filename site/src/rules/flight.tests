@@ -1,0 +1,49 @@
+import ./crane { Target }
+import ./helpers { plain, plain_with_wall, point, warmed }
+
+fn flown(bird: Crane, ticks: Int, lift: Int = 0, ground: Land = plain()) -> Crane {
+  var moved = bird
+  for _ in 0..ticks { moved = fly(moved, lift, ground) }
+  moved
+}
+
+test "flapping buys height with fat, until there's none" {
+  bird = Crane { id: 0, at: point(0, 500), activity: :flapping, fat: 10 }
+  empty = flown(bird, 10)
+  expect (empty.fat, empty.at.height) == (0, 542 * meter)
+  expect flown(empty, 1).rise < 0
+}
+
+test "a glide is free, and goes five and a half times as far as it sinks" {
+  activity = crane.Activity.gliding(Target { at: point(5000, 0), goal: :slope })
+  bird = Crane { id: 0, at: point(0, 500), activity, nature: crane.Nature { pace: 1100 } }
+  expect flown(bird, 50).at == point(550, 400) and flown(bird, 50).fat == bird.fat
+}
+
+test "a turn in even lift ends above where it began, and is free" {
+  bird = Crane { id: 0, at: point(1000, 500), activity: :circling }
+  turned = flown(bird, ticks_per_turn, lift: circling_sink + meter)
+  expect (turned.at, turned.heading, turned.fat) == (point(1000, 544), 0, bird.fat)
+}
+
+test "a crane feels its way to the middle of a column from either side" {
+  (ground, above) = (plain(), warmed(plain(), [2000]))
+  var bird = Crane { id: 0, at: point(each(1800, 2200), 50), activity: :circling }
+  for _ in 0..4 * ticks_per_turn { bird = fly(bird, above.lift(ground, bird.at), ground) }
+
+  middle = 2000 * meter + bird.at.height / 7
+  expect bird.at.height > 600 * meter and (bird.at.x - middle).abs() < 100 * meter
+}
+
+test "a cliff stops a gliding crane without lifting it, and a flapping one climbs over" {
+  cliff = plain_with_wall(1000, 400)
+  bird = Crane { id: 0, at: point(800, 100), activity: :spent }
+  stopped = flown(bird, 100, ground: cliff)
+  expect stopped.at.x < 1000 * meter and cliff.clearance(stopped.at) == 0
+  expect flown(Crane { ..bird, activity: :flapping }, 150, ground: cliff).at.x > 1000 * meter
+}
+
+test "a crane with height to spare still lands on its perch" {
+  activity = crane.Activity.gliding(Target { at: point(2000, 0), goal: :roost })
+  expect flown(Crane { id: 0, at: point(0, each(400, 1500)), activity }, 175).at == point(2000, 0)
+}
