@@ -1,5 +1,6 @@
 // Small landscapes for the tests of the rules. Everything here is given in meters.
 import ./air { Air, Patch }
+import ./crane { Crane }
 import ./land { Cover, Land, Plot, Point, meter }
 
 pub fn point(x: Int, height: Int) -> Point { Point { x: x * meter, height: height * meter } }
@@ -25,4 +26,8 @@ pub fn warmed(ground: Land, places: [Int]) -> Air {
   }
 
   above
+}
+
+pub fn climber(id: Size, x: Int, height: Int, rise: Int = 400) -> Crane {
+  Crane { id, at: point(x, height), activity: :circling, rise }
 }

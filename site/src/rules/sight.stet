@@ -1,0 +1,25 @@
+// What one crane can see of the others. Nothing here is given the air, which is invisible.
+import ./crane { Crane }
+import ./flight { worthwhile_climb }
+import ./land { Land, meter }
+
+pub const sight_range = 2200 * meter
+
+// A flapping bird goes up too, but that says nothing about the air.
+pub fn is_climbing(bird: Crane) -> Bool {
+  bird.activity is :circling and bird.rise >= worthwhile_climb
+}
+
+pub fn sees_climbing(watcher: Crane, other: Crane, ground: Land) -> Bool {
+  claim if result {
+    other.id != watcher.id and other.activity is :circling and other.rise > 0
+  }
+
+  claim if result { -sight_range <= other.at.x - watcher.at.x <= sight_range }
+
+  (across, up) = (other.at.x - watcher.at.x, other.at.height - watcher.at.height)
+  other.id != watcher.id
+    and is_climbing(other)
+    and across * across + up * up <= sight_range * sight_range
+    and ground.is_clear(watcher.at, other.at)
+}

@@ -1,0 +1,22 @@
+import ./helpers { climber, plain, plain_with_wall, point }
+
+const watcher = Crane { id: 0, at: point(3000, 500), activity: :flapping }
+
+test "a crane sees a climber on either side, as far as its eyes reach" {
+  expect [800, 5200].all(x => sees_climbing(watcher, climber(1, x, 500), plain()))
+  expect not [799, 5201].any(x => sees_climbing(watcher, climber(1, x, 500), plain()))
+  expect not sees_climbing(watcher, climber(1, 5000, 1500), plain())
+}
+
+test "a ridge hides a climber until it rises into view" {
+  ridge = plain_with_wall(3500, 600)
+  expect not sees_climbing(watcher, climber(1, 4000, 650), ridge)
+  expect sees_climbing(watcher, climber(1, 4000, 750), ridge)
+}
+
+test "only another bird that's circling upward is a clue" {
+  other = climber(1, 4000, 500)
+  expect not sees_climbing(watcher, Crane { ..other, activity: :flapping }, plain())
+  expect not sees_climbing(watcher, Crane { ..other, rise: 0 }, plain())
+  expect not sees_climbing(other, other, plain())
+}
