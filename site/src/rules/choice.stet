@@ -1,0 +1,121 @@
+// How a crane decides what to do next. It's given the lift that it feels, the land and the other
+// birds, and never the air itself.
+import ./crane { Activity, Crane, Target, ticks_per_turn }
+import ./flight { circling_sink, worthwhile_climb }
+import ./land { Land, Point, meter }
+import ./targets { appears_reachable, is_witnessed }
+
+// A crane that gets this near the ground has misjudged its glide.
+const lowest_glide = 50 * meter
+
+// A crane doesn't turn back into the column that it's leaving, or stop flapping as soon as it
+// starts.
+const ticks_to_leave = 28
+const shortest_flapping = 20
+
+// What a crane has to go on. `lift` is what it feels, and `roost` is the middle of tonight's lake.
+pub data Senses { lift: Int, flock: [Crane], ground: read Land, roost: Point }
+
+// The activity that the crane begins now, or none if it carries on.
+pub fn choose(bird: Crane, senses: Senses) -> Activity? {
+  claim if result is some(activity) {
+    is_well_founded(bird, activity, senses.lift, senses.flock, senses.ground)
+  }
+
+  match bird.activity {
+    :waiting(ticks) => if bird.ticks >= ticks { last_resort(bird) } else { none }
+    :flapping => while_flapping(bird, senses)
+    :circling => while_circling(bird, senses)
+    :gliding(target) => while_gliding(bird, target, senses)
+    :spent => if senses.feels_lift() { :circling } else { landing(bird, senses) }
+    :stranded => if senses.feels_lift() { :circling } else { none }
+    :roosting | :left_behind => none
+  }
+}
+
+// A crane only starts to circle in lift that it feels. It only starts a glide that appears to reach
+// a target above ground, and if it expects lift there, that's because it sees another bird climb.
+pub spec fn is_well_founded(
+  bird: Crane,
+  begun: Activity,
+  lift: Int,
+  flock: [Crane],
+  ground: Land,
+) -> Bool {
+  match begun {
+    :circling => lift > 0
+    :gliding(target) => appears_reachable(bird, target.at)
+      and ground.clearance(target.at) >= 0
+      and (target.goal is not :climber(_) or is_witnessed(bird, target, flock, ground))
+    else => true
+  }
+}
+
+fn Senses.feels_lift(self) -> Bool { @lift >= circling_sink + worthwhile_climb }
+
+fn while_flapping(bird: Crane, senses: Senses) -> Activity? {
+  if senses.feels_lift() { return :circling }
+  if bird.ticks < shortest_flapping and bird.fat > 0 { return none }
+  if any_target(bird, senses) is some(target) { return :gliding(target) }
+  if bird.fat == 0 { :spent } else { none }
+}
+
+// A crane thinks of leaving once in each turn, as it comes round to face the way it's going.
+fn while_circling(bird: Crane, senses: Senses) -> Activity? {
+  if bird.heading != 0 { return none }
+
+  is_topped_out = bird.idle_ticks > ticks_per_turn * 3 / 4
+  spare = if is_topped_out { 0 } else { bird.nature.caution }
+  if known_target(bird, spare, senses) is some(target) { return :gliding(target) }
+
+  is_held_up = senses.lift > circling_sink / 2
+  will_wait = is_held_up and bird.idle_ticks < bird.nature.patience * ticks_per_turn
+  if is_topped_out and not will_wait { moving_on(bird, senses) } else { none }
+}
+
+fn while_gliding(bird: Crane, target: Target, senses: Senses) -> Activity? {
+  if target.goal is :roost { return while_landing(bird, senses) }
+  if senses.feels_lift() and bird.ticks > ticks_to_leave { return :circling }
+  if senses.ground.clearance(bird.at) < lowest_glide { return last_resort(bird) }
+  if bird.at.x >= target.at.x {
+    return if senses.feels_lift() { :circling } else { moving_on(bird, senses) }
+  }
+
+  // A crane that's only searching gives that up as soon as it knows of something better.
+  if target.goal is :slope { :gliding(try known_target(bird, 0, senses)) } else { none }
+}
+
+// Coming in to land, a crane may skim the ground as long as that's falling away ahead of it.
+fn while_landing(bird: Crane, senses: Senses) -> Activity? {
+  if is_over_roost(bird, senses) { return landing(bird, senses) }
+
+  is_short = senses.ground.clearance(bird.at) <= 0
+    or senses.ground.ground(bird.at.x + lowest_glide) > bird.at.height
+  if is_short { last_resort(bird) } else { none }
+}
+
+fn landing(bird: Crane, senses: Senses) -> Activity? {
+  if senses.ground.clearance(bird.at) > 0 { return none }
+  if is_over_roost(bird, senses) { :roosting } else { :stranded }
+}
+
+fn is_over_roost(bird: Crane, senses: Senses) -> Bool {
+  senses.ground.cover(bird.at.x) is :water and (bird.at.x - senses.roost.x).abs() < 1000 * meter
+}
+
+fn moving_on(bird: Crane, senses: Senses) -> Activity {
+  if any_target(bird, senses) is some(target) { :gliding(target) } else { last_resort(bird) }
+}
+
+fn last_resort(bird: Crane) -> Activity {
+  if bird.fat > 0 { :flapping } else { :spent }
+}
+
+fn known_target(bird: Crane, spare: Size, senses: Senses) -> Target? {
+  targets.perch(bird, senses.roost, senses.ground)
+    else targets.best_climb(bird, senses.flock, spare, senses.ground)
+}
+
+fn any_target(bird: Crane, senses: Senses) -> Target? {
+  known_target(bird, 0, senses) else targets.farthest_slope(bird, senses.roost, senses.ground)
+}

@@ -1,0 +1,76 @@
+import ./crane { Nature }
+import ./helpers { climber, plain, plain_with_wall, point }
+
+fn choice_of(bird: Crane, flock: [Crane] = [], lift: Int = 0, ground: Land = plain()) -> Activity? {
+  choose(bird, Senses { lift, flock, ground, roost: point(9000, 0) })
+}
+
+fn glide_to(x: Int, goal: crane.Goal, height: Int = 150) -> Activity {
+  :gliding(Target { at: point(x, height), goal })
+}
+
+// A glide of 1,100 m costs 200 m, and has to end 150 m up.
+test "a crane leaves for another's climb once it's high enough, and no sooner" {
+  flock = [climber(1, 2100, 800)]
+  expect choice_of(climber(0, 1000, 350), flock) == glide_to(2100, :climber(1))
+  expect choice_of(climber(0, 1000, 349), flock) is none
+  expect choice_of(Crane { ..climber(0, 1000, 350), heading: 20 }, flock) is none
+}
+
+test "a hopeful crane leaves too low, and a cautious one climbs on" {
+  flock = [climber(1, 2100, 800)]
+  hopeful = Crane { ..climber(0, 1000, 260), nature: Nature { believed_glide: 1000 } }
+  cautious = Crane { ..climber(0, 1000, 440), nature: Nature { caution: 100 * meter } }
+  expect choice_of(hopeful, flock) == glide_to(2100, :climber(1))
+  expect choice_of(cautious, flock) is none
+  expect choice_of(Crane { ..cautious, idle_ticks: 44 }, flock) == glide_to(2100, :climber(1))
+}
+
+test "a crane doesn't glide into a ridge, even if it can see a climber beyond" {
+  ridge = plain_with_wall(1500, 400)
+  expect choice_of(climber(0, 1000, 450), [climber(1, 2100, 900)], ground: ridge) is none
+}
+
+test "a crane prefers the faster climb, and ignores those behind it or in its own column" {
+  useless = [climber(1, 300, 500), climber(2, 1200, 500)]
+  useful = [
+    climber(3, 2100, 500, rise: 150),
+    climber(4, 2000, 500),
+    climber(5, 2200, 500, rise: 150),
+  ]
+  expect choice_of(climber(0, 1000, 900), useless) is none
+  expect choice_of(climber(0, 1000, 900), useful) == glide_to(2000, :climber(4))
+}
+
+test "at the top, with nobody to follow, a crane waits a while and then goes searching" {
+  bird = Crane { ..climber(0, 1000, 350), nature: Nature { patience: 2 }, idle_ticks: 60 }
+  expect choice_of(bird, lift: circling_sink) is none
+  expect choice_of(bird, lift: 0) == glide_to(2100, :slope)
+  expect choice_of(Crane { ..bird, idle_ticks: 88 }, lift: circling_sink) == glide_to(2100, :slope)
+}
+
+test "a crane circles when it feels lift, even if it's stranded" {
+  activity = each(Activity.flapping, Activity.spent, Activity.stranded, glide_to(3000, :slope))
+  bird = Crane { id: 0, at: point(1000, 100), activity, ticks: 30 }
+  expect choice_of(bird, lift: 240) == :circling
+  expect choice_of(bird, lift: 239) is none
+}
+
+test "a crane that misjudges has to flap, or comes down if it has no fat" {
+  short = Crane { id: 0, at: point(1000, 49), activity: glide_to(1500, :climber(1)) }
+  too_late = Crane { ..short, at: point(1500, 150) }
+  expect choice_of(short) == :flapping and choice_of(too_late) == :flapping
+  expect choice_of(Crane { ..short, fat: 0 }) == :spent
+  expect choice_of(Crane { id: 0, at: point(1000, 0), activity: :spent }) == :stranded
+}
+
+test "a crane heads for the roost when it can, and only roosts in that lake" {
+  home = glide_to(9000, :roost, height: 0)
+  expect choice_of(climber(0, 7900, 200), [climber(1, 8400, 500)]) == home
+  expect choice_of(climber(0, 7900, 199)) is none
+
+  down = Crane { id: 0, at: point(8900, 0), activity: home }
+  expect choice_of(down, ground: plain(:water)) == :roosting
+  expect choice_of(down, ground: plain(:rock)) == :flapping
+  expect choice_of(Crane { ..down, at: point(4000, 0) }, ground: plain(:water)) == :flapping
+}
