@@ -1,0 +1,117 @@
+// All the cranes together. Other modules can only change a Flock through these methods, so the
+// rules that are claimed here hold whatever the weather and the player do.
+import random
+import ./air { Air }
+import ./choice { Senses, choose, is_well_founded }
+import ./crane { Crane, Nature, full_fat }
+import ./flight { fly, is_paid_for }
+import ./land { Land, Point, meter }
+
+pub const flock_size = 48
+pub const family_size = 3
+
+// The grams that a crane puts back on in a night at a lake.
+pub const nightly_meal = 130
+
+const ticks_between_families = 42
+
+pub type Flock { pub readonly cranes: List<Crane> }
+  claim @cranes.size == flock_size
+
+// A flock that's standing in a lake, and about to leave it.
+pub fn Flock.new(lake: Point, ground: Land, seed: Int) -> Flock {
+  claim every bird in result.cranes { ground.clearance(bird.at) == 0 }
+
+  Flock { cranes: List.filled_by(flock_size, id => hatch(id, lake, ground, seed)) }
+}
+
+fn hatch(id: Size, lake: Point, ground: Land, seed: Int) -> Crane {
+  claim ground.clearance(result.at) == 0
+
+  var rng = random.stream(seed, id)
+  nature = Nature {
+    pace: rng.between(1000, 1450),
+    believed_glide: rng.between(480, 720),
+    caution: rng.between(0, 420) * meter,
+    patience: rng.between(0, 4),
+    perch: ((flock_size / 2 - id) * 11 + rng.between(-4, 4)) * meter,
+  }
+
+  at = ground.surface(lake.x + nature.perch)
+  Crane { id, at, activity: :waiting(departure(id)), nature, fat: rng.between(620, full_fat) }
+}
+
+// Families leave one after another, so the early ones mark the lift for those behind.
+fn departure(id: Size) -> Int {
+  id / family_size * ticks_between_families + id % family_size * 7
+}
+
+pub fn Flock.tick(edit self, above: Air, ground: Land, roost: Point) {
+  claim every k in 0..flock_size {
+    keeps_the_rules((old @cranes)[k], @cranes[k], old @cranes, above, ground)
+  }
+
+  // Every crane sees the others as they were before this tick, so their order doesn't matter.
+  @cranes = @cranes.map(bird => advance(bird, @cranes, above, ground, roost))
+}
+
+// All that's promised of one crane over one tick.
+spec fn keeps_the_rules(
+  before: Crane,
+  after: Crane,
+  flock: [Crane],
+  above: Air,
+  ground: Land,
+) -> Bool {
+  felt = above.lift(ground, before.at)
+  after.id == before.id
+    and is_paid_for(before, after, felt)
+    and (after.activity == before.activity
+      or is_well_founded(before, after.activity, felt, flock, ground))
+    and (ground.clearance(before.at) < 0 or ground.clearance(after.at) >= 0)
+}
+
+fn advance(bird: Crane, flock: [Crane], above: Air, ground: Land, roost: Point) -> Crane {
+  claim keeps_the_rules(bird, result, flock, above, ground)
+
+  lift = above.lift(ground, bird.at)
+  activity = choose(bird, Senses { lift, flock, ground, roost }) else return fly(bird, lift, ground)
+  fly(Crane { ..bird, activity, ticks: 0, idle_ticks: 0 }, lift, ground)
+}
+
+// However two skies differ, a crane that feels the same lift in both does exactly the same thing.
+pub proof fn unfelt_air_is_unknown(
+  bird: Crane,
+  flock: [Crane],
+  one: Air,
+  other: Air,
+  ground: Land,
+  roost: Point,
+) {
+  claim if advance(bird, flock, one, ground, roost) returns in_one {
+    if advance(bird, flock, other, ground, roost) returns in_other {
+      if one.lift(ground, bird.at) == other.lift(ground, bird.at) { in_one == in_other }
+    }
+  }
+}
+
+// At dawn, the cranes that reached the lake have fed and will fly on. The rest stay where they are.
+pub fn Flock.wake(edit self) {
+  claim every k in 0..flock_size {
+    (before, after) = ((old @cranes)[k], @cranes[k])
+    after.at == before.at
+      and if before.activity is :roosting {
+        after.activity is :waiting(_) and after.fat == min(before.fat + nightly_meal, full_fat)
+      } else {
+        after.activity is :left_behind and after.fat == before.fat
+      }
+  }
+
+  @cranes = @cranes.map(woken)
+}
+
+fn woken(bird: Crane) -> Crane {
+  if bird.activity is not :roosting { return Crane { ..bird, activity: :left_behind } }
+  fat = min(bird.fat + nightly_meal, full_fat)
+  Crane { ..bird, activity: :waiting(departure(bird.id)), ticks: 0, fat }
+}

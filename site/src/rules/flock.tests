@@ -1,0 +1,62 @@
+import ./helpers { plain, point, warmed }
+
+const roost = point(9500, 0)
+
+fn plain_with_lake() -> Land {
+  var ground = plain()
+  for plot in 455..495 { ground.plots[plot].cover = :water }
+  ground
+}
+
+// Crosses the plain while steady columns rise from these places.
+fn crossed(places: [Int], ticks: Int = 2400) -> Flock {
+  ground = plain_with_lake()
+  above = warmed(ground, places)
+  var birds = Flock(point(500, 0), ground, 1)
+  for _ in 0..ticks { birds.tick(above, ground, roost) }
+  birds
+}
+
+fn burned(birds: Flock) -> Int {
+  crossed([], ticks: 0).cranes.sum(bird => bird.fat) - birds.cranes.sum(bird => bird.fat)
+}
+
+test "a staircase of columns saves most of the fat that a crossing costs" {
+  (unaided, aided) = (crossed([]), crossed([900, 2800, 4700]))
+  expect (unaided.cranes + aided.cranes).all(bird => bird.activity is :roosting)
+  expect burned(aided) * 4 < burned(unaided)
+}
+
+test "nobody heads for a column until one crane has blundered into it, and then many do" {
+  ground = plain_with_lake()
+  above = warmed(ground, [900, 2600])
+  var birds = Flock(point(500, 0), ground, 1), is_found = false, followers = Set<Int>()
+  for _ in 0..1200 {
+    birds.tick(above, ground, roost)
+    for bird in birds.cranes {
+      if bird.activity is :gliding(target)
+          and target.goal is :climber(_)
+          and target.at.x > 2000 * meter {
+        expect is_found
+        followers.add(bird.id)
+      }
+    }
+
+    if birds.cranes.any(bird => bird.activity is :circling and bird.at.x > 2000 * meter) {
+      is_found = true
+    }
+  }
+
+  expect followers.size > flock_size / 2
+}
+
+test "families leave one after another" {
+  birds = crossed([], ticks: 60)
+  expect birds.cranes.filter(bird => bird.is_airborne()).map(bird => bird.id) == [0, 1, 2, 3, 4, 5]
+}
+
+test "dawn feeds the cranes at the lake, and leaves the others behind" {
+  bird = Crane { id: 4, at: roost, activity: :roosting, fat: 100, ticks: 500 }
+  expect woken(bird) == Crane { ..bird, activity: :waiting(49), fat: 230, ticks: 0 }
+  expect woken(Crane { ..bird, activity: :stranded }) == Crane { ..bird, activity: :left_behind }
+}
