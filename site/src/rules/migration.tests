@@ -1,0 +1,66 @@
+import ./land { meter }
+
+// A simple player, who keeps three stairs warm in turn, and stays below the snow.
+fn helpful_aim(journey: Migration) -> Int {
+  stair = journey.clock / 45 % 3
+  var x = journey.stage.start().x + [560, 1500, journey.stage.crest_at - 500][stair] * meter
+  while journey.ground.cover(x + 150 * meter) is :snow { x -= 50 * meter }
+  x
+}
+
+fn played(seed: Int, aim: fn(Migration) -> Int?) -> Migration {
+  var journey = Migration(seed)
+  for _ in 0..6 * day_ticks {
+    if journey.is_over() { break }
+    journey.tick(aim(journey))
+  }
+
+  journey
+}
+
+test "left alone, some of the flock gets through, and with help nearly all of it does" {
+  set_time_limit(120s)
+  seed = each(1, 2, 3)
+  (alone, helped) = (played(seed, _ => none), played(seed, journey => helpful_aim(journey)))
+  expect alone.is_over() and helped.is_over()
+  expect 0 < alone.census().roosting < 30
+  expect helped.census().roosting > 44
+}
+
+// This measures the birds from outside, and shares no code with the claims.
+test "wherever the sun is held, the journey ends and no crane cheats" {
+  set_time_limit(120s)
+  seed = each(4, 5, 6)
+  var journey = Migration(seed)
+  for tick in 0..6 * day_ticks {
+    before = copy journey.birds.cranes
+    journey.tick(journey.stage.start().x + (tick / 70 * 1777 * seed % 6400 - 800) * meter)
+    for k, bird in journey.birds.cranes {
+      expect journey.ground.clearance(bird.at) >= 0
+      if bird.at.height > before[k].at.height and bird.fat >= before[k].fat {
+        expect journey.above.lift(journey.ground, before[k].at) > 0
+      }
+    }
+  }
+
+  expect journey.is_over()
+}
+
+test "the player's sunlight warms the ground by day, and not after sunset" {
+  var journey = Migration(1)
+  x = Stage.first.start().x - 900 * meter
+  journey.tick(x)
+  expect journey.above.columns[journey.ground.plot_at(x)].warmth > 0
+
+  while journey.clock < sunset { journey.tick(none) }
+  journey.tick(x)
+  expect journey.above.columns[journey.ground.plot_at(x)].warmth == 0
+  expect journey.gaps().all(gap => gap.strength == 0)
+}
+
+test "the second day starts with the whole flock waiting at the first day's lake" {
+  var journey = Migration(1)
+  while journey.stage is :first { journey.tick(none) }
+  expect journey.census().waiting == flock.flock_size and journey.clock == 0
+  expect journey.birds.cranes.all(bird => bird.at.height == Stage.first.roost().height)
+}
