@@ -1,0 +1,57 @@
+// Draws a frame, from far to near.
+import browser
+import gpu
+import graphics { Frame, RenderPass }
+import shading { Rgb, Vec2, black, exp, transparent, vec2 }
+import ../rules/migration { Migration }
+import ./lens { Lens }
+import ./light { Light }
+import ./ranges
+import ./relief { scatter }
+import ./slopes
+
+pub fn paint(canvas: HTMLCanvasElement, journey: Migration, framing: Lens, seconds: F32) {
+  var frame = Frame.new(canvas)
+  window = Lens { ..framing, pixel: framing.size.y / F32(frame.height) }
+  hour = Light.at(F32(journey.clock))
+  heights = slopes.heights_of(journey.ground)
+
+  scene = frame.render_to_texture(frame.width, frame.height, transparent, (edit pass) => {
+    pass.camera = window.projection()
+    paint_mountains(edit pass, heights, window, hour, seconds)
+  })
+
+  frame.render_to_screen(black, (edit pass) => pass.fill(pixel => {
+    develop(pixel.sample(scene, pixel.uv).rgb(), pixel.uv, vec2(pixel.x, pixel.y))
+  }))
+}
+
+fn paint_mountains(
+  edit pass: RenderPass,
+  heights: gpu.Buffer<F32>,
+  window: Lens,
+  hour: Light,
+  seconds: F32,
+) {
+  pass.fill(pixel => {
+    place = pixel.position_2d()
+    depth = slopes.along(heights, place.x) - place.y
+    share = window.coverage(depth)
+    var color = black
+    if share < 1 {
+      color += ranges.color(place, window, hour, seconds) * (1 - share)
+    }
+
+    if share > 0 {
+      color += slopes.color(slopes.face_at(heights, place, depth), place, depth, hour) * share
+    }
+
+    color
+  })
+}
+
+// Lets bright colors fade gently to white, darkens the corners, and hides bands under a fine grain.
+fn develop(color: Rgb, uv: Vec2, pixel: Vec2) -> Rgb {
+  exposure = 1.4 - (uv - 0.5).length_squared() * 0.7 + (scatter(pixel) - 0.5) * 0.05
+  color.map(amount => 1 - exp(-amount * exposure))
+}
