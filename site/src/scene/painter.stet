@@ -4,13 +4,22 @@ import gpu
 import graphics { Frame, RenderPass }
 import shading { Rgb, Vec2, black, exp, transparent, vec2 }
 import ../rules/migration { Migration }
+import ./figure
 import ./lens { Lens }
 import ./light { Light }
+import ./pose { Pose }
 import ./ranges
 import ./relief { scatter }
 import ./slopes
+import ./strokes { Stroke }
 
-pub fn paint(canvas: HTMLCanvasElement, journey: Migration, framing: Lens, seconds: F32) {
+pub fn paint(
+  canvas: HTMLCanvasElement,
+  journey: Migration,
+  poses: [Pose],
+  framing: Lens,
+  seconds: F32,
+) {
   var frame = Frame.new(canvas)
   window = Lens { ..framing, pixel: framing.size.y / F32(frame.height) }
   hour = Light.at(F32(journey.clock))
@@ -19,6 +28,7 @@ pub fn paint(canvas: HTMLCanvasElement, journey: Migration, framing: Lens, secon
   scene = frame.render_to_texture(frame.width, frame.height, transparent, (edit pass) => {
     pass.camera = window.projection()
     paint_mountains(edit pass, heights, window, hour, seconds)
+    strokes.paint(edit pass, cranes(poses, hour, seconds), window)
   })
 
   frame.render_to_screen(black, (edit pass) => pass.fill(pixel => {
@@ -48,6 +58,15 @@ fn paint_mountains(
 
     color
   })
+}
+
+fn cranes(poses: [Pose], hour: Light, seconds: F32) -> List<Stroke> {
+  var drawn = List<Stroke>()
+  for id, stance in poses {
+    drawn.append(figure.strokes_of(stance, hour, seconds + F32(id) * 17.3))
+  }
+
+  drawn
 }
 
 // Lets bright colors fade gently to white, darkens the corners, and hides bands under a fine grain.
