@@ -31,8 +31,11 @@ task play {
   loop {
     now = await Window.next_frame()
     graphics.resize_to_display(canvas, most_pixels: 2_600_000)
-    @range.step(F32(min(now - last_frame, longest_frame_ms) / 1000.0))
-    @range.draw(canvas)
+    seconds = F32(min(now - last_frame, longest_frame_ms) / 1000.0)
+    @range.resize(F32(canvas.width) / F32(max(canvas.height, 1)))
+    @range.step(seconds)
+    @range.move_camera(seconds)
+    @range.scene().paint(canvas)
     last_frame = now
   }
 }

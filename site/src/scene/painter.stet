@@ -13,26 +13,28 @@ import ./relief { scatter }
 import ./slopes
 import ./strokes { Stroke }
 
-pub fn paint(
-  canvas: HTMLCanvasElement,
-  journey: Migration,
-  poses: [Pose],
-  framing: Lens,
+// All that a frame shows.
+pub data Scene {
+  journey: read Migration,
+  poses: List<Pose>,
+  window: Lens,
+  hour: Light,
   seconds: F32,
-) {
-  var frame = Frame.new(canvas)
-  window = Lens { ..framing, pixel: framing.size.y / F32(frame.height) }
-  hour = Light.at(F32(journey.clock))
-  heights = slopes.heights_of(journey.ground)
+}
 
-  scene = frame.render_to_texture(frame.width, frame.height, transparent, (edit pass) => {
+pub fn Scene.paint(self, canvas: HTMLCanvasElement) {
+  var frame = Frame.new(canvas)
+  window = Lens { ..@window, pixel: @window.size.y / F32(frame.height) }
+  heights = slopes.heights_of(@journey.ground)
+
+  picture = frame.render_to_texture(frame.width, frame.height, transparent, (edit pass) => {
     pass.camera = window.projection()
-    paint_mountains(edit pass, heights, window, hour, seconds)
-    strokes.paint(edit pass, cranes(poses, hour, seconds), window)
+    paint_mountains(edit pass, heights, window, @hour, @seconds)
+    strokes.paint(edit pass, cranes(@poses, @hour, @seconds), window)
   })
 
   frame.render_to_screen(black, (edit pass) => pass.fill(pixel => {
-    develop(pixel.sample(scene, pixel.uv).rgb(), pixel.uv, vec2(pixel.x, pixel.y))
+    develop(pixel.sample(picture, pixel.uv).rgb(), pixel.uv, vec2(pixel.x, pixel.y))
   }))
 }
 

@@ -1,0 +1,35 @@
+// Chooses what's in the window. Left alone, it shows the day's whole stage.
+import shading { Vec2, clamp, exp, mix, vec2 }
+import ./rules/route { Stage, stage_length }
+import ./scene/lens { Lens, in_meters }
+
+// These are in meters. A narrow window can't show a whole stage without making the cranes tiny.
+const stage_size = vec2(5800, 3250)
+const farthest_height: F32 = 5000
+
+// What the camera is looking at, and how many meters fit from the top of the window to the bottom.
+pub data Shot { center: Vec2, height: F32 }
+
+// `aspect` is the window's width over its height. If the stage doesn't fit, the shot is of the part
+// around `focus`.
+pub fn overview(stage: Stage, aspect: F32, focus: F32) -> Shot {
+  height = clamp(stage_size.x / aspect, stage_size.y, farthest_height)
+  middle = in_meters(stage.start()).x + stage_length / 2
+  slack = max(stage_size.x - height * aspect, 0) / 2
+  lowest = F32(min(stage.from, stage.to))
+  center =
+    vec2(clamp(focus, middle - slack, middle + slack), mix(lowest, F32(stage.crest), 0.4) + 580)
+  Shot { center, height }
+}
+
+pub fn Shot.ease_toward(edit self, wanted: Shot, seconds: F32) {
+  share = 1 - exp(-seconds)
+  self = Shot {
+    center: @center.mix(wanted.center, share),
+    height: mix(@height, wanted.height, share),
+  }
+}
+
+pub fn Shot.lens(self, aspect: F32) -> Lens {
+  Lens { center: @center, size: vec2(aspect, 1) * @height }
+}
