@@ -2,6 +2,7 @@
 import browser
 import gpu
 import graphics
+import shading { vec2 }
 import ./world { World }
 
 // A hidden tab gets no frames, so the time between two of them is limited.
@@ -9,7 +10,13 @@ const longest_frame_ms = 250.0
 
 var screen: HTMLCanvasElement? = none
 var has_gpu: Bool? = none
-var range = World(1)
+var world = World.opening()
+var is_pressed = false
+
+fn point(event: PointerEvent) {
+  uv = vec2(F32(event.x / max(event.width, 1.0)), F32(event.y / max(event.height, 1.0)))
+  @world.shine_at(if @is_pressed { uv } else { none })
+}
 
 // A browser may take its GPU away, as after a long sleep, and then have none for a while.
 task find_gpu {
@@ -32,10 +39,10 @@ task play {
     now = await Window.next_frame()
     graphics.resize_to_display(canvas, most_pixels: 2_600_000)
     seconds = F32(min(now - last_frame, longest_frame_ms) / 1000.0)
-    @range.resize(F32(canvas.width) / F32(max(canvas.height, 1)))
-    @range.step(seconds)
-    @range.move_camera(seconds)
-    @range.scene().paint(canvas)
+    @world.resize(F32(canvas.width) / F32(max(canvas.height, 1)))
+    @world.step(seconds)
+    @world.move_camera(seconds)
+    @world.scene().paint(canvas)
     last_frame = now
   }
 }
@@ -46,6 +53,19 @@ view Page() {
       role="img"
       aria-label="Cranes crossing a mountain range."
       on.mount={@screen = element}
+      on.pointerdown={
+        @is_pressed = true
+        point(event)
+      }
+      on.pointermove={point(event)}
+      on.pointerup={
+        @is_pressed = false
+        point(event)
+      }
+      on.pointercancel={
+        @is_pressed = false
+        point(event)
+      }
     ></canvas>
     if @has_gpu == false { <p>"This page needs WebGPU."</p> }
   </main>

@@ -1,18 +1,128 @@
-import test_tabs { BrowserTab, css, open_blank_tab, open_tab, wait }
+import shading { Vec2 }
+import test_tabs { BrowserTab, TestColor, css, open_blank_tab, open_tab, wait }
+import ./rules/land { meter }
+import ./scene/lens { in_meters }
+import ./scene/trails { Mark }
 
 with test_tabs
+
+const window_size = vec2(960, 600)
+const frame = 250ms
+
+// A page, and a world of the test's own that's put through the same steps. That one says where
+// things ought to be in the picture.
+type Visit { tab: BrowserTab, twin: World }
+
+fn visit() -> Visit {
+  tab = open_blank_tab()
+  tab.add_gpu()
+  tab.resize(960, 600)
+  tab.set_frame_rate(4)
+  tab.visit("/")
+  tab.set_gpu_drawing(false)
+
+  var page = Visit { tab, twin: World.opening() }
+  page.draw()
+  page
+}
+
+fn Visit.run(edit self, frames: Int) {
+  wait(frame * frames)
+  for _ in 0..frames {
+    @twin.step(0.25)
+    @twin.move_camera(0.25)
+  }
+}
+
+fn Visit.draw(edit self) {
+  @tab.set_gpu_drawing(true)
+  @run(1)
+  @tab.set_gpu_drawing(false)
+}
+
+fn Visit.pixel_of(self, place: Vec2) -> (F64, F64) {
+  pixel = @twin.scene().window.uv(place) * window_size
+  (F64(pixel.x), F64(pixel.y))
+}
+
+// The color at a place in the world, which is given in meters.
+fn Visit.color(self, place: Vec2) -> TestColor {
+  (x, y) = @pixel_of(place)
+  @tab.color_at(css("canvas"), x, y)
+}
+
+fn Visit.surface(self, x: Int) -> Vec2 { in_meters(@twin.journey.ground.surface(x * meter)) }
+
+fn Visit.hold_sun(edit self, place: Vec2) {
+  (x, y) = @pixel_of(place)
+  @tab.point_at(css("canvas"), x, y)
+  @tab.pointer_down()
+  @twin.shine_at(@twin.scene().window.uv(place))
+}
+
+fn Visit.let_go(edit self) {
+  @tab.pointer_up()
+  @twin.shine_at(none)
+}
+
+fn is_white(color: TestColor) -> Bool { color.r > 205 and color.g > 205 and color.b > 205 }
 
 test "a browser with no GPU is told that it needs one" {
   expect open_tab("/").is_visible("This page needs WebGPU.")
 }
 
-test "green slopes stand under a blue sky" {
-  tab = open_blank_tab()
-  tab.add_gpu()
-  tab.resize(640, 400)
-  tab.visit("/")
-  wait(50ms)
-  (sky, slope) =
-    (tab.color_at(css("canvas"), 320.0, 4.0), tab.color_at(css("canvas"), 280.0, 280.0))
-  expect sky.b > 100 and slope.g > slope.r and slope.b < 80
+test "the skyline is where the rules have the ground, with blue ranges behind it" {
+  set_time_limit(120s)
+  page = visit()
+  for x in [2000, 6100, 6400] {
+    expect page.color(page.surface(x) - vec2(0, 50)).b < 95
+    expect page.color(page.surface(x) + vec2(0, 90)).b > 100
+  }
+}
+
+test "every crane is drawn where it is" {
+  set_time_limit(120s)
+  page = visit()
+  poses = page.twin.scene().poses
+  expect poses.any(pose => pose.standing == 1) and poses.any(pose => pose.standing < 0.01)
+  for pose in poses {
+    expect is_white(page.color(pose.at + vec2(0, 23) * pose.standing))
+  }
+}
+
+// The colors in the middle of the latest few marks of some kind, that the cranes have left well
+// behind.
+fn Visit.trail_colors(self, is_wanted: fn(Mark) -> Bool) -> List<TestColor> {
+  scene = @twin.scene()
+  marks = scene.trails.marks.filter(mark => mark.seconds < scene.seconds - 1.5 and is_wanted(mark))
+  marks[marks.size - 12..].map(mark => @color(mark.from.mix(mark.to, 0.5) + vec2(2, 0)))
+}
+
+test "climbs leave pale coils, glides leave bluish threads, and flapping leaves embers" {
+  set_time_limit(120s)
+  page = visit()
+  coils = page.trail_colors(mark => mark.color == trails.coil and mark.strength > 0.5)
+  threads = page.trail_colors(mark => mark.color == trails.thread and mark.strength > 0.4)
+  embers = page.trail_colors(mark => mark.color == trails.ember)
+  expect coils.count(color => color.r > 150 and color.g > 150) > 8
+  expect threads.count(color => color.b > color.g > 135) > 8
+  expect embers.count(color => color.r > color.b) > 8
+}
+
+test "a press brings a shaft of sun down on the slope, which glows after it's gone" {
+  set_time_limit(180s)
+  var page = visit()
+  skyline = page.surface(6400)
+  (face, edge, air) = (skyline - vec2(0, 150), skyline - vec2(0, 25), skyline + vec2(-120, 500))
+  (dark_face, cold_edge, dim_air) = (page.color(face), page.color(edge), page.color(air))
+
+  page.hold_sun(face)
+  page.run(12)
+  page.draw()
+  expect page.color(face).r > dark_face.r + 50 and page.color(air).r > dim_air.r + 30
+
+  page.let_go()
+  page.run(6)
+  page.draw()
+  expect page.color(edge).r > cold_edge.r + 50 and page.color(air).r < dim_air.r + 10
 }

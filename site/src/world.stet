@@ -1,19 +1,28 @@
 // The migration as it's watched: this keeps the rules in time with the screen, and remembers what
 // only the picture needs.
+import shading { Vec2 }
 import ./camera { Shot }
+import ./rules/air { Patch }
 import ./rules/land
 import ./rules/migration { Migration, ticks_per_second }
-import ./scene/lens { Lens }
+import ./scene/lens { Lens, in_centimeters }
 import ./scene/light { Light }
 import ./scene/painter { Scene }
 import ./scene/pose { Pose }
+import ./scene/sunlight { Beam }
+import ./scene/trails { Trails }
 
 pub type World {
   pub readonly journey: Migration,
   // Each crane's poses at the last two ticks.
   poses: List<(Pose, Pose)>,
+  trails: Trails = Trails(),
   shot: Shot,
   aspect: F32 = 1.6,
+  // Where in the window the player is holding the sun, and the patch that's drawn, which fades in
+  // and out.
+  hand: Vec2? = none,
+  patch: Patch = Patch { x: 0, strength: 0 },
   // How much of the time until the next tick has passed, from 0 to 1.
   progress: F32 = 0,
   seconds: F32 = 0,
@@ -23,6 +32,13 @@ pub fn World.new(seed: Int) -> World {
   journey = Migration(seed)
   poses = journey.birds.cranes.map(bird => (Pose.of(bird), Pose.of(bird)))
   World { journey, poses, shot: camera.overview(:first, 1.6, 0) }
+}
+
+// A morning that's well under way, so that there are trails to see from the first frame.
+pub fn World.opening() -> World {
+  var world = World(1)
+  world.step(32)
+  world
 }
 
 // ## Time
@@ -37,12 +53,28 @@ pub fn World.step(edit self, seconds: F32) {
 }
 
 fn World.tick(edit self) {
-  @journey.tick(none)
+  aim = @aim()
+  @journey.tick(aim)
+  brightening = if aim is none { -8 } else { 50 }
+  @patch = Patch {
+    x: aim else @patch.x,
+    strength: (@patch.strength + brightening).clamp(0, @journey.sunshine()),
+  }
+
   for id, bird in @journey.birds.cranes {
     latest = @poses[id].1
-    @poses[id] = (latest, latest.following(bird))
+    next = latest.following(bird)
+    @trails.extend(bird, latest.at, next.at, @seconds - @progress / ticks_per_second)
+    @poses[id] = (latest, next)
   }
 }
+
+// ## The sun
+
+// `hand` runs from (0, 0) to (1, 1) across the window, or is none when the sun is let go.
+pub fn World.shine_at(edit self, hand: Vec2?) { @hand = hand }
+
+fn World.aim(self) -> Int? { in_centimeters(@window().place(try @hand).x) }
 
 // ## The camera
 
@@ -75,9 +107,12 @@ fn World.window(self) -> Lens { @shot.lens(@aspect) }
 // ## The picture
 
 pub fn World.scene(self) -> Scene {
+  patches = @journey.gaps() + [Patch { ..@patch, x: @aim() else @patch.x }]
   Scene {
     journey: @journey,
     poses: @poses.map(((earlier, latest)) => earlier.blend(latest, @progress)),
+    trails: @trails,
+    beams: patches.map(patch => Beam.of(patch, @journey.ground)),
     window: @window(),
     hour: Light.at(F32(@journey.clock)),
     seconds: @seconds,

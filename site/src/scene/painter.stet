@@ -1,7 +1,8 @@
-// Draws a frame, from far to near.
+// Draws a frame, from far to near. Nothing is kept on the GPU between frames, so losing it loses
+// nothing.
 import browser
 import gpu
-import graphics { Frame, RenderPass }
+import graphics { Frame, RenderPass, Texture }
 import shading { Rgb, Vec2, black, exp, transparent, vec2 }
 import ../rules/migration { Migration }
 import ./figure
@@ -12,11 +13,15 @@ import ./ranges
 import ./relief { scatter }
 import ./slopes
 import ./strokes { Stroke }
+import ./sunlight { Beam }
+import ./trails { Trails }
 
 // All that a frame shows.
 pub data Scene {
   journey: read Migration,
   poses: List<Pose>,
+  trails: read Trails,
+  beams: List<Beam>,
   window: Lens,
   hour: Light,
   seconds: F32,
@@ -25,12 +30,14 @@ pub data Scene {
 pub fn Scene.paint(self, canvas: HTMLCanvasElement) {
   var frame = Frame.new(canvas)
   window = Lens { ..@window, pixel: @window.size.y / F32(frame.height) }
-  heights = slopes.heights_of(@journey.ground)
+  beams = gpu.Buffer.of(@beams)
 
   picture = frame.render_to_texture(frame.width, frame.height, transparent, (edit pass) => {
     pass.camera = window.projection()
-    paint_mountains(edit pass, heights, window, @hour, @seconds)
-    strokes.paint(edit pass, cranes(@poses, @hour, @seconds), window)
+    @paint_mountains(edit pass, beams, window)
+    sunlight.paint_shafts(edit pass, beams, @hour, @seconds)
+    @trails.paint(edit pass, window, @seconds)
+    strokes.paint(edit pass, @cranes(), window)
   })
 
   frame.render_to_screen(black, (edit pass) => pass.fill(pixel => {
@@ -38,13 +45,9 @@ pub fn Scene.paint(self, canvas: HTMLCanvasElement) {
   }))
 }
 
-fn paint_mountains(
-  edit pass: RenderPass,
-  heights: gpu.Buffer<F32>,
-  window: Lens,
-  hour: Light,
-  seconds: F32,
-) {
+fn Scene.paint_mountains(self, edit pass: RenderPass, beams: gpu.Buffer<Beam>, window: Lens) {
+  (hour, seconds) = (@hour, @seconds)
+  (heights, warmth) = (slopes.heights_of(@journey.ground), sunlight.warmth_of(@journey.above))
   pass.fill(pixel => {
     place = pixel.position_2d()
     depth = slopes.along(heights, place.x) - place.y
@@ -55,17 +58,19 @@ fn paint_mountains(
     }
 
     if share > 0 {
-      color += slopes.color(slopes.face_at(heights, place, depth), place, depth, hour) * share
+      face = slopes.face_at(heights, place, depth)
+      lit = slopes.color(face, place, depth, hour, sunlight.on_slope(beams, place, depth))
+      color += (lit + sunlight.glow(slopes.along(warmth, place.x), place, depth, seconds)) * share
     }
 
     color
   })
 }
 
-fn cranes(poses: [Pose], hour: Light, seconds: F32) -> List<Stroke> {
+fn Scene.cranes(self) -> List<Stroke> {
   var drawn = List<Stroke>()
-  for id, stance in poses {
-    drawn.append(figure.strokes_of(stance, hour, seconds + F32(id) * 17.3))
+  for id, stance in @poses {
+    drawn.append(figure.strokes_of(stance, @hour, @seconds + F32(id) * 17.3))
   }
 
   drawn

@@ -29,11 +29,13 @@ pub fn face_at(heights: gpu.Buffer<F32>, place: Vec2, depth: F32) -> Face {
   carve((place + noise(place / 40) * 14) / 460, clamp(slope * 1.2, -0.9, 0.9))
 }
 
-pub fn color(face: Face, place: Vec2, depth: F32, hour: Light) -> Rgb {
+// `patch` is the light of any patches of sun that fall there.
+pub fn color(face: Face, place: Vec2, depth: F32, hour: Light, patch: Rgb) -> Rgb {
   // The route lies under thin cloud, so it's dimmer than the far summits.
   sunlit = face.sunlit(hour.side) * mix(0.25, 0.62, smoothstep(1100, 0, depth))
   rim = exp(-max(depth, 0) / 9) * 0.45
-  hour.on(surface(face, place, depth), sunlit + rim)
+  ground = surface(face, place, depth)
+  hour.on(ground, sunlit + rim) + ground * patch * (0.35 + sunlit)
 }
 
 // Snow lies lower in the gullies than on the spurs. At the skyline it starts just where the rules

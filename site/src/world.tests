@@ -1,0 +1,19 @@
+import shading { vec2 }
+
+fn World.warmth_at(self, x: Int) -> Int {
+  @journey.above.columns[@journey.ground.plot_at(x * land.meter)].warmth
+}
+
+// No gap in the cloud opens beyond the crest, so any warmth there is the player's.
+test "holding the sun warms the slope under the pointer, which cools once it's let go" {
+  var world = World(1)
+  world.shine_at(world.window().uv(vec2(6300, 3000)))
+  world.step(3)
+  held = world.warmth_at(6300)
+  expect held > 70_000 and world.warmth_at(5900) == 0
+
+  world.shine_at(none)
+  world.step(3)
+  expect 0 < world.warmth_at(6300) < held
+  expect world.scene().beams.all(beam => beam.foot.x < 6000 or beam.strength == 0)
+}
