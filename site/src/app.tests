@@ -74,7 +74,7 @@ test "a browser with no GPU is told that it needs one" {
 test "the skyline is where the rules have the ground, with blue ranges behind it" {
   set_time_limit(120s)
   page = visit()
-  for x in [2000, 6100, 6400] {
+  for x in [4250, 6100, 6400] {
     expect page.color(page.surface(x) - vec2(0, 50)).b < 95
     expect page.color(page.surface(x) + vec2(0, 90)).b > 100
   }
@@ -125,4 +125,20 @@ test "a press brings a shaft of sun down on the slope, which glows after it's go
   page.run(6)
   page.draw()
   expect page.color(edge).r > cold_edge.r + 50 and page.color(air).r < dim_air.r + 10
+}
+
+test "the lakes are turquoise, and trees stand out above the skyline" {
+  set_time_limit(120s)
+  page = visit()
+  for x in [2600, 7200] {
+    water = page.color(page.surface(x) - vec2(0, 85))
+    expect water.g > water.r + 25 and water.b > 110
+  }
+
+  tall = page.twin.scene().trees
+    .filter(tree => 3750 < tree.root.x < 4200 and tree.height * 0.4 > tree.depth + 8)
+  expect not tall.is_empty()
+  for tree in tall {
+    expect page.color(tree.root + vec2(0, tree.height * 0.4)).b < 95
+  }
 }

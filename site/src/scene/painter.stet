@@ -2,16 +2,18 @@
 // nothing.
 import browser
 import gpu
-import graphics { Frame, RenderPass, Texture }
+import graphics { Frame }
 import shading { Rgb, Vec2, black, exp, transparent, vec2 }
 import ../rules/migration { Migration }
 import ./figure
+import ./forest { Tree }
+import ./lakes
 import ./lens { Lens }
 import ./light { Light }
 import ./pose { Pose }
 import ./ranges
 import ./relief { scatter }
-import ./slopes
+import ./slopes { Slopes }
 import ./strokes { Stroke }
 import ./sunlight { Beam }
 import ./trails { Trails }
@@ -19,6 +21,7 @@ import ./trails { Trails }
 // All that a frame shows.
 pub data Scene {
   journey: read Migration,
+  trees: [Tree],
   poses: List<Pose>,
   trails: read Trails,
   beams: List<Beam>,
@@ -30,12 +33,17 @@ pub data Scene {
 pub fn Scene.paint(self, canvas: HTMLCanvasElement) {
   var frame = Frame.new(canvas)
   window = Lens { ..@window, pixel: @window.size.y / F32(frame.height) }
-  beams = gpu.Buffer.of(@beams)
+  ridge = @slopes()
 
   picture = frame.render_to_texture(frame.width, frame.height, transparent, (edit pass) => {
     pass.camera = window.projection()
-    @paint_mountains(edit pass, beams, window)
-    sunlight.paint_shafts(edit pass, beams, @hour, @seconds)
+    pass.fill(pixel => landscape(pixel.position_2d(), ridge, window))
+    forest.paint(edit pass, @trees, ridge, window)
+    pass.fill_with_alpha(
+      :alpha,
+      pixel => ranges.foreground(pixel.position_2d(), window, ridge.hour),
+    )
+    sunlight.paint_shafts(edit pass, ridge.beams, @hour, @seconds)
     @trails.paint(edit pass, window, @seconds)
     strokes.paint(edit pass, @cranes(), window)
   })
@@ -45,26 +53,31 @@ pub fn Scene.paint(self, canvas: HTMLCanvasElement) {
   }))
 }
 
-fn Scene.paint_mountains(self, edit pass: RenderPass, beams: gpu.Buffer<Beam>, window: Lens) {
-  (hour, seconds) = (@hour, @seconds)
-  (heights, warmth) = (slopes.heights_of(@journey.ground), sunlight.warmth_of(@journey.above))
-  pass.fill(pixel => {
-    place = pixel.position_2d()
-    depth = slopes.along(heights, place.x) - place.y
-    share = window.coverage(depth)
-    var color = black
-    if share < 1 {
-      color += ranges.color(place, window, hour, seconds) * (1 - share)
-    }
+fn Scene.slopes(self) -> Slopes {
+  Slopes {
+    heights: gpu.Buffer.of(slopes.heights_of(@journey.ground)),
+    warmth: sunlight.warmth_of(@journey.above),
+    beams: gpu.Buffer.of(@beams),
+    hour: @hour,
+    seconds: @seconds,
+  }
+}
 
-    if share > 0 {
-      face = slopes.face_at(heights, place, depth)
-      lit = slopes.color(face, place, depth, hour, sunlight.on_slope(beams, place, depth))
-      color += (lit + sunlight.glow(slopes.along(warmth, place.x), place, depth, seconds)) * share
-    }
+fn landscape(place: Vec2, ridge: Slopes, window: Lens) -> Rgb {
+  depth = ridge.depth(place)
+  share = window.coverage(depth)
+  var color = black
+  if share < 1 {
+    distance = ranges.color(place, window, ridge.hour, ridge.seconds)
+    color += lakes.far_shore(distance, place.x, -depth, window, ridge.hour) * (1 - share)
+  }
 
-    color
-  })
+  if share > 0 {
+    dry = ridge.color(place, depth)
+    color += lakes.over(dry, place, depth, window, ridge.hour, ridge.seconds) * share
+  }
+
+  color
 }
 
 fn Scene.cranes(self) -> List<Stroke> {

@@ -1,9 +1,9 @@
 // The ranges behind the route. They're only scenery, and are kept dim so that trails show against
 // them.
-import shading { Rgb, Vec2, clamp, mix, noise, rgb, smoothstep, vec2 }
+import shading { Rgb, Rgba, Vec2, abs, clamp, floor, fract, mix, noise, rgb, smoothstep, vec2 }
 import ./lens { Lens }
 import ./light { Light }
-import ./relief { billows, carve, summits }
+import ./relief { billows, carve, scatter, summits }
 import ./sky
 
 // The summits stand up to `height` above `foot`, and about `spacing` apart.
@@ -49,12 +49,29 @@ fn Range.face(self, at: Vec2, depth: F32, hour: Light, seconds: F32) -> Rgb {
   face = carve(at / 420, slope)
 
   snow = smoothstep(-25, 25, at.y - @snow_line - face.rib * 330)
-  surface = rgb(0.07, 0.085, 0.13).mix(rgb(0.85, 0.85, 0.9), snow)
-  hazy = hour.on(surface, face.sunlit(hour.side) * mix(0.55, 1, snow)).mix(hour.haze, @haze)
+  surface = rgb(0.06, 0.085, 0.135).mix(rgb(0.85, 0.85, 0.9), snow)
+  hazy = hour.on(surface, face.sunlit(hour.side) * mix(0.9, 1.7, snow)).mix(hour.haze, @haze)
 
   drift = billows(vec2((at.x - seconds * 9) / 900, at.y / 220))
   hazy.mix(
     hour.haze.mix(hour.mist(), 0.3),
     smoothstep(380, -380, at.y - @foot - (drift - 0.5) * 520) * 0.92,
   )
+}
+
+// A line of dark, wooded hills that stands between us and the route.
+pub fn foreground(place: Vec2, window: Lens, hour: Light) -> Rgba {
+  at = window.on_layer(place, 1.25)
+  var inside = foothill(at.x) - at.y
+  for spacing in [F32(47), 71] {
+    trunk = (floor(at.x / spacing) + 0.5) * spacing
+    below_tip = foothill(trunk) + spacing * (0.3 + scatter(vec2(trunk, spacing)) * 1.3) - at.y
+    inside = max(inside, below_tip * mix(0.2, 0.3, fract(below_tip / 17)) - abs(at.x - trunk))
+  }
+
+  hour.on(rgb(0.01, 0.03, 0.04), 0.1).mix(hour.haze, 0.07).with_alpha(window.coverage(inside))
+}
+
+fn foothill(x: F32) -> F32 {
+  noise(vec2(x / 1100, 3)) * 330 + noise(vec2(x / 300, 8)) * 70 - 1040
 }

@@ -10,7 +10,7 @@ import ./light { Light }
 
 const radius = F32(patch_radius / meter)
 const shaft_height: F32 = 4200
-const gold = rgb(1, 0.7, 0.3)
+const gold = rgb(1, 0.66, 0.16)
 
 // `foot` is where it meets the skyline, and `strength` is from 0 to 1.
 pub data Beam { foot: Vec2, strength: F32 }
@@ -60,5 +60,5 @@ fn shaft(uv: Vec2, seconds: F32) -> F32 {
   rays =
     noise(vec2(across * 4, seconds * 0.3)) * 0.7 + noise(vec2(across * 13, seconds * 0.5)) * 0.3
   fading = smoothstep(0, 1, uv.y) * smoothstep(1, 0.88, uv.y)
-  smoothstep(1, 0.35, abs(across)) * fading * (0.07 + rays * 0.2)
+  smoothstep(1, 0.35, abs(across)) * fading * (0.08 + rays * 0.3)
 }
