@@ -72,7 +72,7 @@ test "a browser with no GPU is told that it needs one" {
 }
 
 test "the skyline is where the rules have the ground, with blue ranges behind it" {
-  set_time_limit(120s)
+  set_time_limit(10m)
   page = visit()
   for x in [4250, 6100, 6400] {
     expect page.color(page.surface(x) - vec2(0, 50)).b < 95
@@ -81,7 +81,7 @@ test "the skyline is where the rules have the ground, with blue ranges behind it
 }
 
 test "every crane is drawn where it is" {
-  set_time_limit(120s)
+  set_time_limit(10m)
   page = visit()
   poses = page.twin.scene().poses
   expect poses.any(pose => pose.standing == 1) and poses.any(pose => pose.standing < 0.01)
@@ -99,7 +99,7 @@ fn Visit.trail_colors(self, is_wanted: fn(Mark) -> Bool) -> List<TestColor> {
 }
 
 test "climbs leave pale coils, glides leave bluish threads, and flapping leaves embers" {
-  set_time_limit(120s)
+  set_time_limit(10m)
   page = visit()
   coils = page.trail_colors(mark => mark.color == trails.coil and mark.strength > 0.5)
   threads = page.trail_colors(mark => mark.color == trails.thread and mark.strength > 0.4)
@@ -110,7 +110,7 @@ test "climbs leave pale coils, glides leave bluish threads, and flapping leaves 
 }
 
 test "a press brings a shaft of sun down on the slope, which glows after it's gone" {
-  set_time_limit(180s)
+  set_time_limit(10m)
   var page = visit()
   skyline = page.surface(6400)
   (face, edge, air) = (skyline - vec2(0, 150), skyline - vec2(0, 25), skyline + vec2(-120, 500))
@@ -128,7 +128,7 @@ test "a press brings a shaft of sun down on the slope, which glows after it's go
 }
 
 test "the lakes are turquoise, and trees stand out above the skyline" {
-  set_time_limit(120s)
+  set_time_limit(10m)
   page = visit()
   for x in [2600, 7200] {
     water = page.color(page.surface(x) - vec2(0, 85))

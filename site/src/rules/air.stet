@@ -10,10 +10,10 @@ pub const least_warmth = 12_000
 
 // These are for each tick, and the speeds are in centimeters.
 const fastest_warming = 3600
-const fastest_lift = 760
+const fastest_lift = 920
 const column_growth = 1300
 
-const tallest_column = 1150 * meter
+const tallest_column = 1100 * meter
 const fading_depth = 300 * meter
 
 // The wind carries the air a meter onward each time it rises this many.
@@ -37,7 +37,7 @@ pub fn Air.warm(edit self, ground: Land, patch: Patch) {
     light = max(100 - off_center * off_center / 100, 0) * patch.strength / 100
     absorbed = light * ground.plots[plot].cover.absorbs / 100
 
-    // Weak light has a lower limit as well as a slower rate, so snow never gets warm enough.
+    // Weak light has a lower limit as well as a slower rate, so snow never gets very warm.
     edit column = @columns[plot]
     room = max(full_warmth * absorbed / 100 - column.warmth, 0)
     column.warmth = min(column.warmth + min(fastest_warming * absorbed / 100, room), full_warmth)
@@ -56,12 +56,18 @@ fn full_reach(warmth: Warmth) -> Int {
   tallest_column * (full_warmth + warmth) / (2 * full_warmth)
 }
 
-// How far the air at a point rises in a tick. What goes up comes down on either side, where this is
-// negative.
+// How far the air at a point rises in a tick. It's negative where the air sinks, which it does on
+// either side of a column, and behind a ridge.
 pub fn Air.lift(self, ground: Land, at: Point) -> Int {
   before = @updraft(ground, Point { ..at, x: at.x - patch_radius })
   beyond = @updraft(ground, Point { ..at, x: at.x + patch_radius })
-  @updraft(ground, at) - (before + beyond) / 7
+  @updraft(ground, at) - (before + beyond) / 7 - lee_sink(ground, at)
+}
+
+// The wind follows the ground down. It's felt less the higher one is.
+fn lee_sink(ground: Land, at: Point) -> Int {
+  drop = max(ground.ground(at.x - 300 * meter) - ground.ground(at.x), 0)
+  drop * 4 * meter / (300 * meter + max(ground.clearance(at), 0))
 }
 
 fn Air.updraft(self, ground: Land, at: Point) -> Int {

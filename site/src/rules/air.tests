@@ -37,8 +37,14 @@ fn lift_over(cover: land.Cover) -> Int {
   warmed(plain(cover), [2000]).lift(plain(cover), point(2000, 0))
 }
 
-expect lift_over(:rock) > lift_over(:forest) > 0
-expect lift_over(:snow) == 0 and lift_over(:water) == 0
+expect lift_over(:rock) > lift_over(:forest) > 2 * lift_over(:snow) > 0
+expect lift_over(:water) == 0
+
+test "air sinks behind a ridge, and a cold ridge lifts nothing" {
+  ridge = helpers.plain_with_wall(1000, 200)
+  expect Air(ridge).lift(ridge, point(1300, 100)) < Air(ridge).lift(ridge, point(1300, 900)) < 0
+  for x in 0..2000 by 10 { expect Air(ridge).lift(ridge, point(x, 250)) <= 0 }
+}
 
 test "sunlight anywhere, even off the land, lifts no faster than the limit" (places: List<i16>) {
   above = warmed(plain(), places.map(x => Int(x)))

@@ -11,9 +11,9 @@ pub const flock_size = 48
 pub const family_size = 3
 
 // The grams that a crane puts back on in a night at a lake.
-pub const nightly_meal = 130
+pub const nightly_meal = 90
 
-const ticks_between_families = 42
+const ticks_between_families = 52
 
 pub type Flock { pub readonly cranes: List<Crane> }
   claim @cranes.size == flock_size
@@ -30,7 +30,7 @@ fn hatch(id: Size, lake: Point, ground: Land, seed: Int) -> Crane {
 
   var rng = random.stream(seed, id)
   nature = Nature {
-    pace: rng.between(1000, 1450),
+    pace: rng.between(1050, 1700),
     believed_glide: rng.between(480, 720),
     caution: rng.between(0, 420) * meter,
     patience: rng.between(0, 4),

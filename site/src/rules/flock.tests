@@ -51,12 +51,20 @@ test "nobody heads for a column until one crane has blundered into it, and then 
 }
 
 test "families leave one after another" {
-  birds = crossed([], ticks: 60)
+  birds = crossed([], ticks: 70)
   expect birds.cranes.filter(bird => bird.is_airborne()).map(bird => bird.id) == [0, 1, 2, 3, 4, 5]
 }
 
 test "dawn feeds the cranes at the lake, and leaves the others behind" {
   bird = Crane { id: 4, at: roost, activity: :roosting, fat: 100, ticks: 500 }
-  expect woken(bird) == Crane { ..bird, activity: :waiting(49), fat: 230, ticks: 0 }
+  expect woken(bird) == Crane { ..bird, activity: :waiting(59), fat: 190, ticks: 0 }
   expect woken(Crane { ..bird, activity: :stranded }) == Crane { ..bird, activity: :left_behind }
+}
+
+test "warming the ground under a stranded crane lifts it off for nothing, even from snow" {
+  ground = plain(each(land.Cover.rock, land.Cover.snow))
+  above = warmed(ground, [2000])
+  var bird = Crane { id: 0, at: point(2000, 0), activity: :stranded, fat: 0 }
+  for _ in 0..300 { bird = advance(bird, [], above, ground, roost) }
+  expect bird.at.height > 300 * meter and bird.fat == 0
 }

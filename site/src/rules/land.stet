@@ -12,9 +12,9 @@ pub data Point { x: Length, height: Length }
 // `absorbs` is the percentage of sunlight that the ground turns into warmth.
 pub table Cover | absorbs: Int {
   water         | 0
-  forest        | 80
+  forest        | 88
   rock          | 100
-  snow          | 12
+  snow          | 48
 }
 
 // A strip of ground. Its height is that of its left edge, from which it slopes evenly to the next.

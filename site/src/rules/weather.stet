@@ -5,7 +5,7 @@ import ./land { meter }
 import ./route { Stage }
 
 const gap_count = 3
-const cycle_ticks = 800
+const cycle_ticks = 700
 const open_ticks = 330
 const fading_ticks = 50
 
@@ -24,7 +24,7 @@ fn gap(number: Size, stage: Stage, tick: Size, seed: Int) -> Patch {
 
   var rng = random.stream(seed, (Int(stage) * 100 + elapsed / cycle_ticks) * gap_count + number)
   part = (stage.crest_at - 600) / gap_count
-  brightest = rng.between(66, 82) - Int(stage) * 5
+  brightest = rng.between(74, 86) - Int(stage) * 4
   Patch {
     x: stage.start().x + (600 + number * part + rng.below(part * 2 / 3)) * meter,
     strength: brightest * openness / fading_ticks,
