@@ -1,8 +1,9 @@
-import shading { Vec2 }
+import shading { Vec2, vec2 }
 import test_tabs { BrowserTab, TestColor, css, open_blank_tab, open_tab, wait }
 import ./rules/land { meter }
 import ./scene/lens { in_meters }
 import ./scene/trails { Mark }
+import ./world { World }
 
 with test_tabs
 
@@ -141,4 +142,28 @@ test "the lakes are turquoise, and trees stand out above the skyline" {
   for tree in tall {
     expect page.color(tree.root + vec2(0, tree.height * 0.4)).b < 95
   }
+}
+
+test "the page counts the cranes through a day, reports at nightfall, and starts the next" {
+  set_time_limit(10m)
+  var page = visit()
+  page.run(60)
+  cranes = page.twin.journey.birds.cranes
+  waiting = cranes.count(bird => bird.activity is :waiting(_))
+  flying = cranes.count(bird => bird.is_airborne())
+  fat = cranes.sum(bird => bird.fat) / 48
+  expect page.tab.is_visible("Day 1 of 5 · Larch Ridge, 2,650 m")
+  expect page.tab.is_visible("Press and hold a slope ahead of the cranes to warm it.")
+  expect page.tab.texts(css(".tally dd"))
+    == ["{waiting}", "{flying}", "{48 - waiting - flying}", "{fat} g"]
+
+  while not page.twin.journey.is_day_done() { page.run(8) }
+  expect page.tab.is_visible("48 cranes reached Mirror Tarn.")
+  page.draw()
+  (moon, night_sky) =
+    (page.tab.color_at(css("canvas"), 641.0, 81.0), page.tab.color_at(css("canvas"), 300.0, 250.0))
+  expect moon.r > 180 and night_sky.b < 100
+
+  page.run(40)
+  expect page.tab.is_visible("Day 2 of 5 · The Three Sisters, 3,350 m")
 }

@@ -1,6 +1,6 @@
 // The migration as it's watched: this keeps the rules in time with the screen, and remembers what
 // only the picture needs.
-import shading { Vec2 }
+import shading { Vec2, vec2 }
 import ./camera { Shot }
 import ./rules/air { Patch }
 import ./rules/land
@@ -41,10 +41,17 @@ pub fn World.new(seed: Int) -> World {
   }
 }
 
-// A morning that's well under way, so that there are trails to see from the first frame.
+// A morning that's well under way, with two stairs already warmed, so that the first frame shows
+// what there is to do.
 pub fn World.opening() -> World {
   var world = World(1)
-  world.step(32)
+  for turn in 0..14 {
+    world.shine_at(vec2(if turn % 2 == 0 { 0.2 } else { 0.42 }, 0.5))
+    world.step(3)
+  }
+
+  world.shine_at(none)
+  world.step(1)
   world
 }
 

@@ -1,5 +1,3 @@
-import shading { vec2 }
-
 fn World.warmth_at(self, x: Int) -> Int {
   @journey.above.columns[@journey.ground.plot_at(x * land.meter)].warmth
 }

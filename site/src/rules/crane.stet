@@ -54,7 +54,7 @@ pub data Crane {
   heading: Heading = 0,
   // How many ticks it has spent on this activity.
   ticks: Int = 0,
-  // How many ticks in a row it has gone without a worthwhile climb.
+  // This counts up while it has no worthwhile climb, and down while it has a brisk one.
   idle_ticks: Int = 0,
   // How far it moved, onward and upward, in the last tick.
   run: Int = 0,

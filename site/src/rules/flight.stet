@@ -10,6 +10,7 @@ pub const flap_climb = 420
 // A circling crane flies slowly through the air, so it sinks less than it would in a glide.
 pub const circling_sink = 130
 pub const worthwhile_climb = 110
+const brisk_climb = 220
 
 // `lift` is how far the air rises where the crane is.
 pub fn fly(bird: Crane, lift: Int, ground: Land) -> Crane {
@@ -28,7 +29,11 @@ pub fn fly(bird: Crane, lift: Int, ground: Land) -> Crane {
     fat: if flaps { bird.fat - 1 } else { bird.fat },
     heading: next_heading(bird),
     ticks: bird.ticks + 1,
-    idle_ticks: if rise < worthwhile_climb { bird.idle_ticks + 1 } else { 0 },
+    idle_ticks: if rise < worthwhile_climb {
+      bird.idle_ticks + 1
+    } else {
+      max(bird.idle_ticks - rise / brisk_climb, 0)
+    },
     run: at.x - bird.at.x,
     rise: at.height - bird.at.height,
   }

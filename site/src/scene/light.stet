@@ -18,9 +18,9 @@ pub data Light {
 table Hour | tick: Int | zenith: u32 | horizon: u32 | haze: u32 | sun: u32 | shade: u32
     | side: F32 {
   dawn      | 0            | 0x27346e | 0xf5a58a | 0x484a80 | 0xffa480 | 0x6468a4 | -1
-  morning   | 380          | 0x1f4a8c | 0xf3cdb0 | 0x3b5a8e | 0xffd6ac | 0x6c82ba | -0.9
-  noon      | 900          | 0x174a94 | 0xa9cbe2 | 0x335e8e | 0xfff0d8 | 0x6e8cbe | -0.6
-  afternoon | 1350         | 0x214684 | 0xf0cf9e | 0x3f5686 | 0xffd69a | 0x6e7cb2 | 0.8
+  morning   | 620          | 0x1f4a8c | 0xf3cdb0 | 0x3b5a8e | 0xffd6ac | 0x6c82ba | -0.9
+  noon      | 1060         | 0x174a94 | 0xa9cbe2 | 0x335e8e | 0xfff0d8 | 0x6e8cbe | -0.6
+  afternoon | 1400         | 0x214684 | 0xf0cf9e | 0x3f5686 | 0xffd69a | 0x6e7cb2 | 0.8
   evening   | sunset - 80  | 0x2c2c68 | 0xff9660 | 0x524074 | 0xff8858 | 0x665a9a | 1
   dusk      | sunset + 120 | 0x141a48 | 0x9a5478 | 0x2e2f60 | 0x905878 | 0x464a88 | 1
   night     | midnight     | 0x060b24 | 0x24386c | 0x16244c | 0x5a72a4 | 0x2c3a6c | 0.8

@@ -1,0 +1,28 @@
+// The text that's laid over the picture.
+import ./rules/crane { full_fat }
+import ./session
+import ./words
+
+pub view Heading() {
+  count = session.census
+
+  <header>
+    <hgroup><h1>"Borrowed Lift"</h1><p>{words.day(session.stage)}</p></hgroup>
+    <dl class="tally">
+      <Figure label="Waiting" value="{count.waiting}"/>
+      <Figure label="Flying" value="{count.flying}"/>
+      <Figure label="Across" value="{count.roosting}"/>
+      if count.stranded > 0 {
+        <Figure label="Stranded" value="{count.stranded}" class="urgent"/>
+      }
+      if count.left_behind > 0 { <Figure label="Left behind" value="{count.left_behind}"/> }
+      <Figure label="Fat" value="{count.mean_fat} g" class.urgent={count.mean_fat < full_fat / 4}/>
+    </dl>
+  </header>
+}
+
+view Figure(label: Str, value: Str, ...div) {<div ...><dt>{label}</dt><dd>{value}</dd></div>}
+
+pub view Advice() {
+  <p class="advice" role="status">{session.advice else ""}</p>
+}

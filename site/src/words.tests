@@ -1,0 +1,18 @@
+expect day(:fourth) == "Day 4 of 5 · The White Wall, 5,000 m"
+
+expect nightfall(:first, Census { roosting: 48 }) == "48 cranes reached Mirror Tarn."
+
+expect nightfall(:second, Census { roosting: 1, stranded: 7, left_behind: 40 })
+  == "1 crane reached Salt Lake. 7 will be left behind."
+
+test "the player is only asked to warm anything while the sun is up" {
+  stuck = Census { stranded: 2 }
+  expect advice(:third, stuck, true, true)
+    == "2 cranes have no fat left. Warm the ground there before sunset."
+  expect advice(:third, stuck, false, each(false, true)) is none
+}
+
+test "a day's tip shows until the last crane has left the lake" {
+  expect advice(:fourth, Census { waiting: 1, flying: 47 }, true, true) == morning_tip(:fourth)
+  expect advice(:fourth, Census { flying: 48 }, true, true) is none
+}
