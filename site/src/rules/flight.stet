@@ -12,6 +12,9 @@ pub const circling_sink = 130
 pub const worthwhile_climb = 110
 const brisk_climb = 220
 
+// A landing crane steepens or flattens its descent by this much in a tick.
+const sink_change = 25
+
 // `lift` is how far the air rises where the crane is.
 pub fn fly(bird: Crane, lift: Int, ground: Land) -> Crane {
   claim is_paid_for(bird, result, lift)
@@ -20,7 +23,7 @@ pub fn fly(bird: Crane, lift: Int, ground: Land) -> Crane {
   claim result.id == bird.id and result.activity == bird.activity
 
   flaps = bird.activity is :flapping and bird.fat > 0
-  rise = lift + (if flaps { flap_climb } else { -sink(bird, ground) })
+  rise = lift + (if flaps { flap_climb } else { -sink(bird, lift, ground) })
   wanted = Point { x: bird.at.x + run(bird, lift, ground), height: bird.at.height + rise }
   at = if bird.is_airborne() { stopped_by(ground, bird.at, wanted) } else { bird.at }
   Crane {
@@ -56,24 +59,26 @@ fn stopped_by(ground: Land, from: Point, to: Point) -> Point {
 }
 
 // How fast a crane that isn't flapping falls through the air around it.
-fn sink(bird: Crane, ground: Land) -> Int {
+fn sink(bird: Crane, lift: Int, ground: Land) -> Int {
   claim result >= 0
 
   gliding = bird.nature.pace * 100 / true_glide
   match bird.activity {
     :circling => circling_sink
-    :gliding(target) if target.goal is :roost => max(gliding, landing_sink(bird, target.at, ground))
+    :gliding(target) if target.goal is :roost =>
+      max(gliding, landing_sink(bird, target.at, lift, ground))
     else => gliding
   }
 }
 
 // Once the lake is in plain view, a crane gradually spills the height that it doesn't need.
-fn landing_sink(bird: Crane, perch: Point, ground: Land) -> Int {
+fn landing_sink(bird: Crane, perch: Point, lift: Int, ground: Land) -> Int {
+  last_sink = lift - bird.rise
   margin = min(ground.clearance(bird.at) / 2, 150 * meter)
-  if not ground.is_clear(bird.at.raised(-margin), perch) { return -bird.rise - 25 }
+  if not ground.is_clear(bird.at.raised(-margin), perch) { return last_sink - sink_change }
 
   ticks_left = max((perch.x - bird.at.x).ceil_div(max(bird.nature.pace, 1)), 1)
-  min((bird.at.height - perch.height) / ticks_left, -bird.rise + 25)
+  min((bird.at.height - perch.height) / ticks_left, last_sink + sink_change)
 }
 
 fn run(bird: Crane, lift: Int, ground: Land) -> Int {

@@ -47,3 +47,9 @@ test "a crane with height to spare still lands on its perch" {
   activity = crane.Activity.gliding(Target { at: point(2000, 0), goal: :roost })
   expect flown(Crane { id: 0, at: point(0, each(400, 1500)), activity }, 175).at == point(2000, 0)
 }
+
+test "sinking air doesn't start a dive while a ridge still hides the lake" {
+  activity = crane.Activity.gliding(Target { at: point(3000, 0), goal: :roost })
+  bird = Crane { id: 0, at: point(0, 1000), activity, nature: crane.Nature { pace: 1100 } }
+  expect flown(bird, 20, lift: -100, ground: plain_with_wall(2000, 500)).rise == -300
+}
