@@ -24,6 +24,9 @@ hgroup p { margin: 0; color: inherit; }
 .urgent { color: #ffb08a; }
 
 .advice { margin: 0; font: italic 1.15rem/1.5 var(--font-heading); }
+.toolbar { display: flex; gap: 0.25rem; pointer-events: auto; text-shadow: none; }
+.toolbar button { color: inherit; }
+.toolbar button[aria-pressed="true"] { color: #101830; background: #f3d9a4; }
 .notice { position: fixed; inset: 40% 0 auto; text-align: center; }
 .toasts { --toasts-inset: 5.5rem 1rem auto auto; }
 

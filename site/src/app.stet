@@ -3,6 +3,7 @@ import browser
 import gpu
 import graphics
 import widgets/toasts
+import ./controls
 import ./panels
 import ./session
 
@@ -38,7 +39,7 @@ task play {
 }
 
 view Page() {
-  <main class="dark">
+  <main class="dark" on.keydown={controls.press(event)}>
     <canvas
       role="img"
       aria-label="Cranes crossing a mountain range. Press and hold a slope to warm it, and they'll climb in the air that rises."
@@ -52,8 +53,9 @@ view Page() {
       <p class="notice">"This page needs WebGPU."</p>
     } else {
       <panels.Heading/>
-      <footer><panels.Advice/></footer>
+      <footer><panels.Advice/><controls.Toolbar/></footer>
     }
+    <controls.Help/>
     <toasts.ToastList/>
   </main>
 }

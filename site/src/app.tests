@@ -14,7 +14,8 @@ const frame = 250ms
 // things ought to be in the picture.
 type Visit { tab: BrowserTab, twin: World }
 
-fn visit() -> Visit {
+// Drawing is slow without a real GPU, so nothing is drawn until a test asks.
+fn visit_unseen() -> Visit {
   tab = open_blank_tab()
   tab.add_gpu()
   tab.resize(960, 600)
@@ -22,7 +23,11 @@ fn visit() -> Visit {
   tab.visit("/")
   tab.set_gpu_drawing(false)
 
-  var page = Visit { tab, twin: World.opening() }
+  Visit { tab, twin: World.opening() }
+}
+
+fn visit() -> Visit {
+  var page = visit_unseen()
   page.draw()
   page
 }
@@ -166,4 +171,46 @@ test "the page counts the cranes through a day, reports at nightfall, and starts
 
   page.run(40)
   expect page.tab.is_visible("Day 2 of 5 · The Three Sisters, 3,350 m")
+}
+
+fn Visit.shows_same_fat(self) -> Bool {
+  @tab.texts(css(".tally dd")).last() == "{@twin.journey.census().mean_fat} g"
+}
+
+test "the world can be paused and hurried" {
+  set_time_limit(10m)
+  var page = visit_unseen()
+  page.tab.click("Pause")
+  wait(30s)
+  expect page.tab.attribute("Pause", "aria-pressed") == "true" and page.shows_same_fat()
+
+  page.tab.press("h")
+  wait(5s)
+  expect not page.shows_same_fat()
+  page.twin.step(20)
+  expect page.shows_same_fat()
+}
+
+test "the arrow keys hold the sun as a pointer does" {
+  set_time_limit(10m)
+  var page = visit_unseen()
+  for _ in 0..7 { page.tab.press("right") }
+  page.run(2)
+  page.draw()
+  air = page.surface(6400) + vec2(-150, 700)
+  expect page.color(air).r > page.color(air + vec2(600, 0)).r + 40
+
+  page.tab.press("up")
+  page.run(4)
+  page.draw()
+  expect page.color(air).r < page.color(air + vec2(600, 0)).r + 20
+}
+
+test "the help opens and closes" {
+  set_time_limit(10m)
+  tab = visit_unseen().tab
+  tab.click("How it works")
+  expect tab.is_visible("A staircase of warm air") and tab.is_visible("Shine farther left")
+  tab.click("Back to the cranes")
+  expect not tab.is_visible("A staircase of warm air")
 }

@@ -1,11 +1,24 @@
 // The page's state: the world, and what the player is doing to it.
 import browser
-import shading { Vec2, vec2 }
+import shading { Vec2, saturate, vec2 }
 import widgets/toasts
 import ./words
 import ./world { World }
 
+// An arrow key moves the sun by this share of the window's width.
+const sun_stride: F32 = 0.04
+
+pub table Pace | speed: F32 {
+  paused       | 0
+  steady       | 1
+  hurried      | 4
+}
+
+pub var pace = Pace.steady
 var world = World.opening()
+
+// Where in the window the sun was last held.
+var hand = vec2(0.5, 0.5)
 var is_pressed = false
 var has_shone = false
 
@@ -17,9 +30,13 @@ live is_day_done = @world.journey.is_day_done()
 // `seconds` is the time since the last frame.
 pub fn show_frame(canvas: HTMLCanvasElement, seconds: F32) {
   @world.resize(F32(max(canvas.width, 1)) / F32(max(canvas.height, 1)))
-  @world.step(seconds)
+  @world.step(seconds * @pace.speed)
   @world.move_camera(seconds)
   @world.scene().paint(canvas)
+}
+
+pub fn toggle_pace(chosen: Pace) {
+  @pace = if @pace == chosen { :steady } else { chosen }
 }
 
 task report_nightfall {
@@ -28,15 +45,26 @@ task report_nightfall {
   toasts.show(words.nightfall(@stage, @census), duration: 9s)
 }
 
+// ## The sun
+
+fn shine(at: Vec2) {
+  (@hand, @has_shone) = (at, true)
+  @world.shine_at(at)
+}
+
+pub fn nudge_sun(strides: F32) {
+  shine(vec2(saturate(@hand.x + strides * sun_stride), @hand.y))
+}
+
 // ## The pointer
 
 pub fn press(event: PointerEvent) {
-  (@is_pressed, @has_shone) = (true, true)
+  @is_pressed = true
   move(event)
 }
 
 pub fn move(event: PointerEvent) {
-  if @is_pressed { @world.shine_at(across_window(event.x, event.y, event)) }
+  if @is_pressed { shine(across_window(event.x, event.y, event)) }
 }
 
 pub fn release() {

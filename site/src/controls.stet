@@ -1,0 +1,79 @@
+// The buttons and keys, and the page that explains them.
+import icons { Icon }
+import widgets/dialog
+import widgets/shortcuts { Command }
+import widgets/tooltips
+import ./session
+
+type Request = sun_left | sun_right | sun_off | pause | hurry | help
+
+const commands: List<Command<Request>> = [
+  Command { id: :sun_left, label: "Shine farther left", keys: "left" },
+  Command { id: :sun_right, label: "Shine farther right", keys: "right" },
+  Command { id: :sun_off, label: "Stop shining", keys: "up" },
+  Command { id: :pause, label: "Pause", keys: "p" },
+  Command { id: :hurry, label: "Hurry", keys: "h" },
+  Command { id: :help, label: "How it works", keys: "?" },
+]
+
+var listener = shortcuts.Listener()
+var shows_help = false
+
+pub fn press(key: KeyEvent) {
+  if @listener.press(key, commands) is some(request) { grant(request) }
+}
+
+fn grant(request: Request) {
+  match request {
+    :sun_left => session.nudge_sun(-1)
+    :sun_right => session.nudge_sun(1)
+    :sun_off => session.release()
+    :pause => session.toggle_pace(:paused)
+    :hurry => session.toggle_pace(:hurried)
+    :help => @shows_help = true
+  }
+}
+
+pub view Toolbar() {
+  <div class="toolbar">
+    <Button request={:pause} icon={icons.pause} aria-pressed={session.pace == :paused}/>
+    <Button request={:hurry} icon={icons.fast_forward} aria-pressed={session.pace == :hurried}/>
+    <Button request={:help} icon={icons.info}/>
+    <tooltips.Tooltips/>
+  </div>
+}
+
+view Button(request: Request, icon: icons.Drawing, ...button) {
+  command = commands.first_where(it => it.id == request) else return
+  <button
+    class="ghost icon"
+    aria-label={command.label}
+    data-tip={command.label}
+    data-tip-keys={command.keys.upper_ascii()}
+    on.click={grant(request)}
+    ...
+  >
+    <Icon name={icon}/>
+  </button>
+}
+
+pub view Help() {
+  if @shows_help {
+    <dialog.Dialog aria-label="About Borrowed Lift" on.close={@shows_help = false}>
+      <h2>"A staircase of warm air"</h2>
+      <p>
+        "The cranes have five ridges to cross, one each day. Hold your patch of sunlight on a slope for a few seconds, and air will rise from it for a while."
+      </p>
+      <p>
+        "Nobody can see that air. A crane has to feel it, or see another crane circling up in it. It sets off when it thinks it's high enough, and if it's wrong it has to flap, which burns fat."
+      </p>
+      <p>
+        "A pale coil is a climb, a thread is a glide, and red dashes are fat. A crane with none left comes down, and is left behind unless you lift it."
+      </p>
+      <shortcuts.Sheet commands={commands}/>
+      <footer>
+        <button class="primary" on.click={@shows_help = false}>"Back to the cranes"</button>
+      </footer>
+    </dialog.Dialog>
+  }
+}
