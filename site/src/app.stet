@@ -5,6 +5,7 @@ import graphics
 import widgets/toasts
 import ./controls
 import ./panels
+import ./scene/painter { Painter }
 import ./session
 
 // A hidden tab gets no frames, so the time between two of them is limited.
@@ -29,11 +30,12 @@ task find_gpu {
 task play {
   run while @has_gpu == true and @screen is some(canvas)
 
+  var artist = Painter()
   var last_frame = await Window.next_frame()
   loop {
     now = await Window.next_frame()
     graphics.resize_to_display(canvas, most_pixels: 2_600_000)
-    session.show_frame(canvas, F32(min(now - last_frame, longest_frame_ms) / 1000.0))
+    session.show_frame(edit artist, canvas, F32(min(now - last_frame, longest_frame_ms) / 1000.0))
     last_frame = now
   }
 }

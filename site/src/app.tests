@@ -1,6 +1,7 @@
 import shading { Vec2, vec2 }
 import test_tabs { BrowserTab, TestColor, css, open_blank_tab, open_tab, wait }
 import ./rules/land { meter }
+import ./scene/forest
 import ./scene/lens { in_meters }
 import ./scene/trails { Mark }
 import ./world { World }
@@ -100,7 +101,8 @@ test "every crane is drawn where it is" {
 // behind.
 fn Visit.trail_colors(self, is_wanted: fn(Mark) -> Bool) -> List<TestColor> {
   scene = @twin.scene()
-  marks = scene.trails.marks.filter(mark => mark.seconds < scene.seconds - 1.5 and is_wanted(mark))
+  marks = scene.trails.batches.values()
+    .flat_map(batch => batch.filter(mark => mark.seconds < scene.seconds - 1.5 and is_wanted(mark)))
   marks[marks.size - 12..].map(mark => @color(mark.from.mix(mark.to, 0.5) + vec2(2, 0)))
 }
 
@@ -141,7 +143,7 @@ test "the lakes are turquoise, and trees stand out above the skyline" {
     expect water.g > water.r + 25 and water.b > 110
   }
 
-  tall = page.twin.scene().trees
+  tall = forest.plant(page.twin.journey.ground)
     .filter(tree => 3750 < tree.root.x < 4200 and tree.height * 0.4 > tree.depth + 8)
   expect not tall.is_empty()
   for tree in tall {
@@ -213,4 +215,20 @@ test "the help opens and closes" {
   expect tab.is_visible("A staircase of warm air") and tab.is_visible("Shine farther left")
   tab.click("Back to the cranes")
   expect not tab.is_visible("A staircase of warm air")
+}
+
+test "losing the GPU loses nothing of the migration" {
+  set_time_limit(10m)
+  var page = visit_unseen()
+  page.run(40)
+  page.tab.click("Pause")
+  page.tab.lose_gpu()
+  wait(3s)
+  page.tab.click("Pause")
+  page.draw()
+  expect page.shows_same_fat()
+  expect page
+      .trail_colors(mark => mark.color == trails.coil and mark.strength > 0.5)
+      .count(color => color.r > 150)
+    > 8
 }

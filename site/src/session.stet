@@ -2,6 +2,7 @@
 import browser
 import shading { Vec2, saturate, vec2 }
 import widgets/toasts
+import ./scene/painter { Painter }
 import ./words
 import ./world { World }
 
@@ -28,11 +29,11 @@ pub live advice = words.advice(@stage, @census, @world.journey.sunshine() > 0, @
 live is_day_done = @world.journey.is_day_done()
 
 // `seconds` is the time since the last frame.
-pub fn show_frame(canvas: HTMLCanvasElement, seconds: F32) {
+pub fn show_frame(edit artist: Painter, canvas: HTMLCanvasElement, seconds: F32) {
   @world.resize(F32(max(canvas.width, 1)) / F32(max(canvas.height, 1)))
   @world.step(seconds * @pace.speed)
   @world.move_camera(seconds)
-  @world.scene().paint(canvas)
+  artist.paint(@world.scene(), canvas)
 }
 
 pub fn toggle_pace(chosen: Pace) {

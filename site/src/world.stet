@@ -5,7 +5,6 @@ import ./camera { Shot }
 import ./rules/air { Patch }
 import ./rules/land
 import ./rules/migration { Migration, ticks_per_second }
-import ./scene/forest { Tree }
 import ./scene/lens { Lens, in_centimeters }
 import ./scene/light { Light }
 import ./scene/painter { Scene }
@@ -15,7 +14,6 @@ import ./scene/trails { Trails }
 
 pub type World {
   pub readonly journey: Migration,
-  trees: List<Tree>,
   // Each crane's poses at the last two ticks.
   poses: List<(Pose, Pose)>,
   trails: Trails = Trails(),
@@ -33,12 +31,7 @@ pub type World {
 pub fn World.new(seed: Int) -> World {
   journey = Migration(seed)
   poses = journey.birds.cranes.map(bird => (Pose.of(bird), Pose.of(bird)))
-  World {
-    trees: forest.plant(journey.ground),
-    journey,
-    poses,
-    shot: camera.overview(:first, 1.6, 0),
-  }
+  World { journey, poses, shot: camera.overview(:first, 1.6, 0) }
 }
 
 // A morning that's well under way, with two stairs already warmed, so that the first frame shows
@@ -64,6 +57,8 @@ pub fn World.step(edit self, seconds: F32) {
     @progress -= 1
     @tick()
   }
+
+  @trails.forget_faded(@seconds)
 }
 
 fn World.tick(edit self) {
@@ -124,7 +119,6 @@ pub fn World.scene(self) -> Scene {
   patches = @journey.gaps() + [Patch { ..@patch, x: @aim() else @patch.x }]
   Scene {
     journey: @journey,
-    trees: @trees,
     poses: @poses.map(((earlier, latest)) => earlier.blend(latest, @progress)),
     trails: @trails,
     beams: patches.map(patch => Beam.of(patch, @journey.ground)),

@@ -9,7 +9,9 @@ import ./lens { Lens }
 import ./relief { Face }
 import ./slopes { Slopes }
 
+// These are in meters.
 const spacing = 26
+const stand_width = 1200
 
 // Below this many rows, the mist hides the slope.
 const row_count = 40
@@ -47,15 +49,27 @@ fn sprout(heights: [F32], column: Int, row: Int) -> Tree? {
   }
 }
 
-pub fn paint(edit pass: RenderPass, trees: [Tree], ridge: Slopes, window: Lens) {
-  pass.draw_quads(
-    gpu.Buffer.of(
-      trees.filter(tree => abs(tree.root.x - window.center.x) < window.size.x / 2 + 30)
-    ),
-    :alpha,
-    tree => Quad.rectangle(tree.root + vec2(0, tree.height / 2), vec2(0.64, 1) * tree.height, 0),
-    (pixel, tree) => tree.color_at(pixel.position_2d(), ridge, window),
-  )
+// The forest is kept on the GPU in stands, so that those outside the window can be skipped.
+pub fn stands(trees: [Tree]) -> List<gpu.Buffer<Tree>> {
+  var groups = List.filled(route.length / stand_width + 1, List<Tree>())
+  for tree in trees {
+    groups[tree.root.x.to_int_clamped() / stand_width].push(tree)
+  }
+
+  groups.map(group => gpu.Buffer.of(group))
+}
+
+pub fn paint(edit pass: RenderPass, woods: [gpu.Buffer<Tree>], ridge: Slopes, window: Lens) {
+  for number, stand in woods {
+    distance = abs((F32(number) + 0.5) * stand_width - window.center.x)
+    if distance > (window.size.x + stand_width) / 2 + spacing { continue }
+    pass.draw_quads(
+      stand,
+      :alpha,
+      tree => Quad.rectangle(tree.root + vec2(0, tree.height / 2), vec2(0.64, 1) * tree.height, 0),
+      (pixel, tree) => tree.color_at(pixel.position_2d(), ridge, window),
+    )
+  }
 }
 
 fn Tree.color_at(self, place: Vec2, ridge: Slopes, window: Lens) -> Rgba {

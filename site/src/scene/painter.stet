@@ -1,8 +1,7 @@
-// Draws a frame, from far to near. Nothing is kept on the GPU between frames, so losing it loses
-// nothing.
+// Draws a frame, from far to near.
 import browser
 import gpu
-import graphics { Frame }
+import graphics { Frame, RenderPass }
 import shading { Rgb, Vec2, black, exp, transparent, vec2 }
 import ../rules/migration { Migration }
 import ./figure
@@ -21,7 +20,7 @@ import ./trails { Trails }
 // All that a frame shows.
 pub data Scene {
   journey: read Migration,
-  trees: [Tree],
+
   poses: List<Pose>,
   trails: read Trails,
   beams: List<Beam>,
@@ -30,27 +29,48 @@ pub data Scene {
   seconds: F32,
 }
 
-pub fn Scene.paint(self, canvas: HTMLCanvasElement) {
+// What's kept on the GPU from one frame to the next. It can all be made again if the GPU is lost.
+pub type Painter {
+  seed: Int? = none,
+  woods: List<gpu.Buffer<Tree>> = [],
+  marks: trails.Copies = Map(),
+}
+
+pub fn Painter.new() -> Painter { Painter {} }
+
+pub fn Painter.paint(edit self, scene: Scene, canvas: HTMLCanvasElement) {
+  // Each migration has its own seed, and its own mountains.
+  if @seed != scene.journey.seed {
+    self = Painter {
+      seed: scene.journey.seed,
+      woods: forest.stands(forest.plant(scene.journey.ground)),
+    }
+  }
+
+  scene.trails.update_copies(edit @marks)
+
   var frame = Frame.new(canvas)
-  window = Lens { ..@window, pixel: @window.size.y / F32(frame.height) }
-  ridge = @slopes()
-
-  picture = frame.render_to_texture(frame.width, frame.height, transparent, (edit pass) => {
-    pass.camera = window.projection()
-    pass.fill(pixel => landscape(pixel.position_2d(), ridge, window))
-    forest.paint(edit pass, @trees, ridge, window)
-    pass.fill_with_alpha(
-      :alpha,
-      pixel => ranges.foreground(pixel.position_2d(), window, ridge.hour),
-    )
-    sunlight.paint_shafts(edit pass, ridge.beams, @hour, @seconds)
-    @trails.paint(edit pass, window, @seconds)
-    strokes.paint(edit pass, @cranes(), window)
-  })
-
+  window = Lens { ..scene.window, pixel: scene.window.size.y / F32(frame.height) }
+  picture = frame.render_to_texture(
+    frame.width,
+    frame.height,
+    transparent,
+    (edit pass) => @paint_layers(edit pass, scene, window),
+  )
   frame.render_to_screen(black, (edit pass) => pass.fill(pixel => {
     develop(pixel.sample(picture, pixel.uv).rgb(), pixel.uv, vec2(pixel.x, pixel.y))
   }))
+}
+
+fn Painter.paint_layers(self, edit pass: RenderPass, scene: Scene, window: Lens) {
+  (ridge, hour) = (scene.slopes(), scene.hour)
+  pass.camera = window.projection()
+  pass.fill(pixel => landscape(pixel.position_2d(), ridge, window))
+  forest.paint(edit pass, @woods, ridge, window)
+  pass.fill_with_alpha(:alpha, pixel => ranges.foreground(pixel.position_2d(), window, hour))
+  sunlight.paint_shafts(edit pass, ridge.beams, hour, scene.seconds)
+  trails.paint(edit pass, @marks, window, scene.seconds)
+  strokes.paint(edit pass, scene.cranes(), window)
 }
 
 fn Scene.slopes(self) -> Slopes {

@@ -4,12 +4,10 @@ import gpu
 import graphics { RenderPass }
 import shading { Quad, Rgb, Vec2, abs, exp, mix, rgb, saturate, smoothstep, vec2 }
 import ../rules/crane { Crane }
-import ../rules/flock { flock_size }
 import ../rules/migration { ticks_per_second }
 import ./lens { Lens }
 
 const lasting_seconds = 30
-const most_marks = flock_size * lasting_seconds * ticks_per_second
 
 pub const coil = rgb(1.7, 1.45, 1.05)
 pub const thread = rgb(0.85, 1.15, 1.5)
@@ -18,20 +16,20 @@ pub const ember = rgb(2.2, 0.36, 0.09)
 // The piece of a trail that was flown in the tick that began at `seconds`.
 pub data Mark { from: Vec2, to: Vec2, seconds: F32, color: Rgb, strength: F32 }
 
-// Once the list is full, each new mark takes the place of the oldest.
-pub type Trails { pub readonly marks: List<Mark> = [], oldest: Size = 0 }
+// The marks are kept in batches, by the second that they were made in. Only the newest batch ever
+// changes, so the others are sent to the GPU just once.
+pub type Trails { pub readonly batches: Map<Int, List<Mark>> = Map() }
 
 pub fn Trails.new() -> Trails { Trails {} }
 
 pub fn Trails.extend(edit self, bird: Crane, from: Vec2, to: Vec2, seconds: F32) {
   (color, strength) = ink(bird) else return
-  mark = Mark { from, to, seconds, color, strength }
-  if @marks.size < most_marks {
-    @marks.push(mark)
-  } else {
-    @marks[@oldest] = mark
-    @oldest = (@oldest + 1) % most_marks
-  }
+  @batches.get_or_insert(seconds.to_int_clamped(), [])
+    .push(Mark { from, to, seconds, color, strength })
+}
+
+pub fn Trails.forget_faded(edit self, now: F32) {
+  @batches.retain((second, _) => F32(second + 1 + lasting_seconds) > now)
 }
 
 // A faster climb leaves a brighter coil. Most cranes leave faint trails, since a column in which
@@ -46,17 +44,29 @@ fn ink(bird: Crane) -> (Rgb, F32)? {
   }
 }
 
-pub fn Trails.paint(self, edit pass: RenderPass, window: Lens, now: F32) {
+// The GPU's copy of each batch.
+pub type Copies = Map<Int, gpu.Buffer<Mark>>
+
+pub fn Trails.update_copies(self, edit copies: Copies) {
+  copies.retain((second, _) => @batches.has(second))
+  for second, marks in @batches {
+    if copies.get(second)?.size != marks.size { copies[second] = gpu.Buffer.of(marks) }
+  }
+}
+
+pub fn paint(edit pass: RenderPass, copies: Copies, window: Lens, now: F32) {
   radius = max(window.size.y / 1900, window.pixel / 2)
-  pass.draw_quads(
-    gpu.Buffer.of(@marks),
-    :alpha,
-    mark => mark.quad(radius + window.pixel, now),
-    (pixel, mark) => {
-      off_center = abs(pixel.uv.y * 2 - 1) * (radius + window.pixel)
-      mark.color.with_alpha(mark.opacity(now) * window.coverage(radius - off_center))
-    },
-  )
+  for _, marks in copies {
+    pass.draw_quads(
+      marks,
+      :alpha,
+      mark => mark.quad(radius + window.pixel, now),
+      (pixel, mark) => {
+        off_center = abs(pixel.uv.y * 2 - 1) * (radius + window.pixel)
+        mark.color.with_alpha(mark.opacity(now) * window.coverage(radius - off_center))
+      },
+    )
+  }
 }
 
 // The newest mark stops at the crane, and older ones drift a little with the wind. They have square

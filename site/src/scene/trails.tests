@@ -6,14 +6,18 @@ test "a coil is brighter where the climb is faster, and a standing crane leaves 
   expect ink(Crane { ..climber(0, 0, 0), activity: :roosting }) is none
 }
 
-test "the list stops growing, and only loses marks that have faded away" {
-  var all = Trails(), now: F32 = 0
-  for tick in 0..1000 {
-    now = F32(tick) / ticks_per_second
-    for id in 0..flock_size { all.extend(climber(id, 0, 0), vec2(0, 0), vec2(9, 0), now) }
+test "a mark is kept until it has faded, and the GPU's copy keeps up" {
+  var all = Trails(), copies = Copies()
+  for seconds in [F32(0.9), 1.1, 1.2] {
+    all.extend(climber(0, 0, 0), vec2(0, 0), vec2(9, 0), seconds)
+    all.update_copies(edit copies)
   }
 
-  expect all.marks.size == most_marks
-  expect all.marks.count(mark => mark.seconds == now) == flock_size
-  expect all.marks[all.oldest].opacity(now) < 0.001
+  all.forget_faded(30.9)
+  expect all.batches.get(0) is some([mark]) and mark.opacity(30.9) < 0.001
+  expect copies.map((second, marks) => (second, marks.size)) == [(0, 1), (1, 2)]
+
+  all.forget_faded(31)
+  all.update_copies(edit copies)
+  expect copies.keys() == [1]
 }
