@@ -27,6 +27,8 @@ hgroup p { margin: 0; color: inherit; }
 .toolbar { display: flex; gap: 0.25rem; pointer-events: auto; text-shadow: none; }
 .toolbar button { color: inherit; }
 .toolbar button[aria-pressed="true"] { color: #101830; background: #f3d9a4; }
+.portrait h2 { margin: 0; font: 400 1.3rem var(--font-heading); color: #f3d9a4; }
+.portrait p { margin: 0; }
 .notice { position: fixed; inset: 40% 0 auto; text-align: center; }
 .toasts { --toasts-inset: 5.5rem 1rem auto auto; }
 

@@ -55,7 +55,14 @@ view Page() {
       <p class="notice">"This page needs WebGPU."</p>
     } else {
       <panels.Heading/>
-      <footer><panels.Advice/><controls.Toolbar/></footer>
+      <footer>
+        if session.followed is some(bird) {
+          <panels.Portrait bird={bird}/>
+        } else {
+          <panels.Advice/>
+        }
+        <controls.Toolbar/>
+      </footer>
     }
     <controls.Help/>
     <toasts.ToastList/>

@@ -4,6 +4,7 @@ import ./rules/land { meter }
 import ./scene/forest
 import ./scene/lens { in_meters }
 import ./scene/trails { Mark }
+import ./words
 import ./world { World }
 
 with test_tabs
@@ -231,4 +232,24 @@ test "losing the GPU loses nothing of the migration" {
       .trail_colors(mark => mark.color == trails.coil and mark.strength > 0.5)
       .count(color => color.r > 150)
     > 8
+}
+
+test "a followed crane is named, and is seen close up inside a ring" {
+  set_time_limit(10m)
+  var page = visit_unseen()
+  page.tab.click("Follow a crane")
+  page.twin.follow_next()
+  page.run(12)
+  page.draw()
+  bird = page.twin.journey.birds.cranes[0]
+  at = page.twin.scene().poses[0].at
+  expect page.tab.is_visible("Mother Alazeya") and page.tab.is_visible(words.doing(bird))
+  expect page.tab.is_visible(
+    "{(bird.at.height / 100).with_commas()} m up, with {bird.fat} g of fat"
+  )
+  expect is_white(page.color(at))
+  expect page.color(at + vec2(0, 72)).r > page.color(at + vec2(0, 72)).b
+
+  page.tab.click("See the whole ridge")
+  expect not page.tab.is_visible("Mother Alazeya")
 }

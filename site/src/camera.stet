@@ -22,6 +22,11 @@ pub fn overview(stage: Stage, aspect: F32, focus: F32) -> Shot {
   Shot { center, height }
 }
 
+// A crane is shown with room ahead of it, and with some of the ground below.
+pub fn close_up(bird: Vec2, aspect: F32) -> Shot {
+  Shot { center: bird + vec2(200 * aspect, -130), height: 1500 }
+}
+
 pub fn Shot.ease_toward(edit self, wanted: Shot, seconds: F32) {
   share = 1 - exp(-seconds)
   self = Shot {

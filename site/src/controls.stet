@@ -5,12 +5,14 @@ import widgets/shortcuts { Command }
 import widgets/tooltips
 import ./session
 
-type Request = sun_left | sun_right | sun_off | pause | hurry | help
+type Request = sun_left | sun_right | sun_off | follow | overview | pause | hurry | help
 
 const commands: List<Command<Request>> = [
   Command { id: :sun_left, label: "Shine farther left", keys: "left" },
   Command { id: :sun_right, label: "Shine farther right", keys: "right" },
   Command { id: :sun_off, label: "Stop shining", keys: "up" },
+  Command { id: :follow, label: "Follow a crane", keys: "f" },
+  Command { id: :overview, label: "See the whole ridge", keys: "r" },
   Command { id: :pause, label: "Pause", keys: "p" },
   Command { id: :hurry, label: "Hurry", keys: "h" },
   Command { id: :help, label: "How it works", keys: "?" },
@@ -28,6 +30,8 @@ fn grant(request: Request) {
     :sun_left => session.nudge_sun(-1)
     :sun_right => session.nudge_sun(1)
     :sun_off => session.release()
+    :follow => session.follow_next()
+    :overview => session.watch_stage()
     :pause => session.toggle_pace(:paused)
     :hurry => session.toggle_pace(:hurried)
     :help => @shows_help = true
@@ -36,6 +40,8 @@ fn grant(request: Request) {
 
 pub view Toolbar() {
   <div class="toolbar">
+    if not session.shows_stage { <Button request={:overview} icon={icons.mountain}/> }
+    <Button request={:follow} icon={icons.bird}/>
     <Button request={:pause} icon={icons.pause} aria-pressed={session.pace == :paused}/>
     <Button request={:hurry} icon={icons.fast_forward} aria-pressed={session.pace == :hurried}/>
     <Button request={:help} icon={icons.info}/>

@@ -1,5 +1,6 @@
 // The text that's laid over the picture.
-import ./rules/crane { full_fat }
+import ./rules/crane { Crane, full_fat }
+import ./rules/land { meter }
 import ./session
 import ./words
 
@@ -25,4 +26,12 @@ view Figure(label: Str, value: Str, ...div) {<div ...><dt>{label}</dt><dd>{value
 
 pub view Advice() {
   <p class="advice" role="status">{session.advice else ""}</p>
+}
+
+pub view Portrait(bird: Crane) {
+  <section class="portrait">
+    <h2>{words.name(bird.id)}</h2>
+    <p>"{(bird.at.height / meter).with_commas()} m up, with {bird.fat} g of fat"</p>
+    <p class="advice">{words.doing(bird)}</p>
+  </section>
 }

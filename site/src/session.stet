@@ -26,6 +26,8 @@ var has_shone = false
 pub live stage = @world.journey.stage
 pub live census = @world.journey.census()
 pub live advice = words.advice(@stage, @census, @world.journey.sunshine() > 0, @has_shone)
+pub live followed = @world.followed()
+pub live shows_stage = @world.watching is :stage
 live is_day_done = @world.journey.is_day_done()
 
 // `seconds` is the time since the last frame.
@@ -39,6 +41,10 @@ pub fn show_frame(edit artist: Painter, canvas: HTMLCanvasElement, seconds: F32)
 pub fn toggle_pace(chosen: Pace) {
   @pace = if @pace == chosen { :steady } else { chosen }
 }
+
+pub fn follow_next() { @world.follow_next() }
+
+pub fn watch_stage() { @world.watch_stage() }
 
 task report_nightfall {
   run while @is_day_done

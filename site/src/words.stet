@@ -1,4 +1,6 @@
 // What the page says about the migration.
+import ./rules/crane { Crane, Goal }
+import ./rules/flock { family_size }
 import ./rules/migration { Census }
 import ./rules/route { Stage }
 
@@ -34,4 +36,36 @@ table morning_tip(stage: Stage) -> Str {
 pub fn nightfall(stage: Stage, count: Census) -> Text {
   arrived = "{count.roosting.with_noun("crane", "cranes")} reached {stage.lake}."
   if count.stranded == 0 { arrived } else { "{arrived} {count.stranded} will be left behind." }
+}
+
+// A crane is known by its family's name, which is that of a northern river.
+const families: [Str; _] = [
+  "Alazeya", "Amga", "Anabar", "Chukochya", "Indigirka", "Khroma", "Kolyma", "Kunovat", "Lena",
+  "Maya", "Ob", "Olenyok", "Omolon", "Tura", "Vilyuy", "Yana",
+]
+
+const members: [Str; _] = ["Mother", "Father", "Young"]
+
+pub fn name(id: Size) -> Text { "{members[id % family_size]} {families[id / family_size]}" }
+
+pub fn doing(bird: Crane) -> Text {
+  match bird.activity {
+    :waiting(_) => "Waiting for its turn to leave."
+    :flapping => "Too low to glide anywhere, and burning fat."
+    :circling if bird.idle_ticks > 20 => "The lift is fading. Watching for another bird to climb."
+    :circling => "Feels the air rising, and is circling in it."
+    :gliding(target) => gliding(target.goal)
+    :spent => "Out of fat, and coming down."
+    :stranded => "Stranded. Only warm air can lift it now."
+    :roosting => "Safe at the lake."
+    :left_behind => "Left behind."
+  }
+}
+
+fn gliding(goal: Goal) -> Text {
+  match goal {
+    :climber(other) => "Saw {name(other)} climbing, and thinks it can get there."
+    :roost => "Thinks it's high enough to reach the lake."
+    :slope => "Sees no climb within reach, so is going to try a slope."
+  }
 }

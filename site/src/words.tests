@@ -16,3 +16,8 @@ test "a day's tip shows until the last crane has left the lake" {
   expect advice(:fourth, Census { waiting: 1, flying: 47 }, true, true) == morning_tip(:fourth)
   expect advice(:fourth, Census { flying: 48 }, true, true) is none
 }
+
+test "every crane has a name of its own" {
+  expect Set.of(List.filled_by(flock.flock_size, name)).size == flock.flock_size
+  expect gliding(:climber(26)) == "Saw Young Lena climbing, and thinks it can get there."
+}

@@ -3,6 +3,7 @@
 import shading { Vec2, vec2 }
 import ./camera { Shot }
 import ./rules/air { Patch }
+import ./rules/crane { Crane }
 import ./rules/land
 import ./rules/migration { Migration, ticks_per_second }
 import ./scene/lens { Lens, in_centimeters }
@@ -12,11 +13,14 @@ import ./scene/pose { Pose }
 import ./scene/sunlight { Beam }
 import ./scene/trails { Trails }
 
+pub type Subject = stage | crane(id: Size)
+
 pub type World {
   pub readonly journey: Migration,
   // Each crane's poses at the last two ticks.
   poses: List<(Pose, Pose)>,
   trails: Trails = Trails(),
+  pub readonly watching: Subject = :stage,
   shot: Shot,
   aspect: F32 = 1.6,
   // Where in the window the player is holding the sun, and the patch that's drawn, which fades in
@@ -64,6 +68,8 @@ pub fn World.step(edit self, seconds: F32) {
 fn World.tick(edit self) {
   aim = @aim()
   @journey.tick(aim)
+  if @journey.is_day_done() { @watching = :stage }
+
   brightening = if aim is none { -8 } else { 50 }
   @patch = Patch {
     x: aim else @patch.x,
@@ -98,8 +104,29 @@ pub fn World.move_camera(edit self, seconds: F32) {
   @shot.ease_toward(@wanted_shot(), seconds * 0.9)
 }
 
-// The camera moves on to the next stage during the night.
+// Follows the next crane that's in the air, if any is.
+pub fn World.follow_next(edit self) {
+  flying = @journey.birds.cranes.filter(bird => bird.is_airborne()).map(bird => bird.id)
+  current: Int = @followed()?.id else -1
+  next = flying.first_where(id => id > current) else flying.first()
+  if next is some(id) { @watching = :crane(id) }
+}
+
+pub fn World.watch_stage(edit self) { @watching = :stage }
+
+pub fn World.followed(self) -> Crane? {
+  if @watching is :crane(id) { @journey.birds.cranes[id] } else { none }
+}
+
 fn World.wanted_shot(self) -> Shot {
+  match @watching {
+    :stage => @overview()
+    :crane(id) => camera.close_up(@poses[id].1.at, @aspect)
+  }
+}
+
+// The camera moves on to the next stage during the night.
+fn World.overview(self) -> Shot {
   today = @journey.stage
   stage = if @journey.is_day_done() { today.next() else today } else { today }
   camera.overview(stage, @aspect, @middle_of_flock())
@@ -122,6 +149,7 @@ pub fn World.scene(self) -> Scene {
     poses: @poses.map(((earlier, latest)) => earlier.blend(latest, @progress)),
     trails: @trails,
     beams: patches.map(patch => Beam.of(patch, @journey.ground)),
+    followed: @followed()?.id,
     window: @window(),
     hour: Light.at(F32(@journey.clock)),
     seconds: @seconds,

@@ -15,3 +15,25 @@ test "holding the sun warms the slope under the pointer, which cools once it's l
   expect 0 < world.warmth_at(6300) < held
   expect world.scene().beams.all(beam => beam.foot.x < 6000 or beam.strength == 0)
 }
+
+test "following takes each flying crane in turn, and keeps it in the window" {
+  var world = World.opening()
+  world.follow_next()
+  expect world.followed()?.id == 0
+  world.follow_next()
+  for _ in 0..100 {
+    world.step(0.1)
+    world.move_camera(0.1)
+  }
+
+  expect world.followed()?.id == 1
+  expect (world.window().uv(world.scene().poses[1].at) - 0.5).length() < 0.2
+  expect world.window().size.y < 1600
+}
+
+test "the camera lets go of its crane at the end of the day" {
+  var world = World.opening()
+  world.follow_next()
+  while world.journey.stage is :first { world.step(1) }
+  expect world.watching is :stage
+}

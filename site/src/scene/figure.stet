@@ -9,10 +9,10 @@ import ./strokes { Stroke }
 const wing_length: F32 = 58
 
 const plumage = rgb(1, 0.98, 0.95)
-const underwing = rgb(0.55, 0.58, 0.68)
+const trailing_edge = rgb(0.22, 0.25, 0.33)
 const wing_tip = rgb(0.006, 0.006, 0.012)
 const bare_skin = rgb(0.6, 0.04, 0.025)
-const leg = rgb(0.32, 0.13, 0.12)
+const leg = rgb(0.2, 0.07, 0.06)
 
 // A point on a crane has x toward its bill, y toward its left wing and z toward its back.
 type Figure { stance: Pose, glow: Rgb, drawn: List<Stroke> = [] }
@@ -98,7 +98,7 @@ fn Figure.add_wing(edit self, side: F32, seconds: F32) {
 
   for k in 1..=5 {
     root = shoulder.mix(wrist, F32(k) / 5)
-    @add(root, root + back * 0.23, 0.05, 0.045, underwing)
+    @add(root, root + back * 0.23, 0.05, 0.045, trailing_edge)
     @add(root, root + back * 0.15, 0.055, 0.05, plumage)
   }
 

@@ -4,6 +4,7 @@ import gpu
 import graphics { Frame, RenderPass }
 import shading { Rgb, Vec2, black, exp, transparent, vec2 }
 import ../rules/migration { Migration }
+import ./cues
 import ./figure
 import ./forest { Tree }
 import ./lakes
@@ -24,6 +25,7 @@ pub data Scene {
   poses: List<Pose>,
   trails: read Trails,
   beams: List<Beam>,
+  followed: Size?,
   window: Lens,
   hour: Light,
   seconds: F32,
@@ -70,7 +72,9 @@ fn Painter.paint_layers(self, edit pass: RenderPass, scene: Scene, window: Lens)
   pass.fill_with_alpha(:alpha, pixel => ranges.foreground(pixel.position_2d(), window, hour))
   sunlight.paint_shafts(edit pass, ridge.beams, hour, scene.seconds)
   trails.paint(edit pass, @marks, window, scene.seconds)
-  strokes.paint(edit pass, scene.cranes(), window)
+  hints =
+    cues.strokes_of(scene.journey.birds.cranes, scene.poses, scene.followed, window, scene.seconds)
+  strokes.paint(edit pass, hints + scene.cranes(), window)
 }
 
 fn Scene.slopes(self) -> Slopes {
