@@ -48,8 +48,9 @@ view Page() {
       on.mount={@screen = element}
       on.pointerdown={session.press(event)}
       on.pointermove={session.move(event)}
-      on.pointerup={session.release()}
-      on.pointercancel={session.release()}
+      on.pointerup={session.release(event)}
+      on.pointercancel={session.release(event)}
+      on.wheel.prevent={session.turn_wheel(event)}
     ></canvas>
     if @has_gpu == false {
       <p class="notice">"This page needs WebGPU."</p>

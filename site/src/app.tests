@@ -253,3 +253,11 @@ test "a followed crane is named, and is seen close up inside a ring" {
   page.tab.click("See the whole ridge")
   expect not page.tab.is_visible("Mother Alazeya")
 }
+
+test "the wheel moves the camera, and a button brings it back" {
+  set_time_limit(10m)
+  tab = visit_unseen().tab
+  tab.scroll_by(css("canvas"), 0.0, -300.0)
+  tab.click("See the whole ridge")
+  expect not tab.is_visible("See the whole ridge")
+}

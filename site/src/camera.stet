@@ -5,6 +5,7 @@ import ./scene/lens { Lens, in_meters }
 
 // These are in meters. A narrow window can't show a whole stage without making the cranes tiny.
 const stage_size = vec2(5800, 3250)
+const nearest_height: F32 = 900
 const farthest_height: F32 = 5000
 
 // What the camera is looking at, and how many meters fit from the top of the window to the bottom.
@@ -25,6 +26,26 @@ pub fn overview(stage: Stage, aspect: F32, focus: F32) -> Shot {
 // A crane is shown with room ahead of it, and with some of the ground below.
 pub fn close_up(bird: Vec2, aspect: F32) -> Shot {
   Shot { center: bird + vec2(200 * aspect, -130), height: 1500 }
+}
+
+// Magnifies the picture about `anchor`, and drags it by `shift`. Both are in fractions of the
+// window. The camera stays over the stage, so the flock can't be lost.
+pub fn Shot.moved(self, anchor: Vec2, shift: Vec2, zoom: F32, stage: Stage, aspect: F32) -> Shot {
+  zoomed = Shot {
+    ..self,
+    height: clamp(@height / zoom, nearest_height, overview(stage, aspect, 0).height),
+  }
+
+  center = @center + @lens(aspect).place(anchor - shift) - zoomed.lens(aspect).place(anchor)
+
+  half_width = min(zoomed.height * aspect, stage_size.x) / 2
+  margin = (stage_size.x - stage_length) / 2 - half_width
+  low = vec2(
+    in_meters(stage.start()).x - margin,
+    F32(min(stage.from, stage.to)) + zoomed.height * 0.15,
+  )
+  high = vec2(in_meters(stage.roost()).x + margin, F32(stage.crest) + 600)
+  Shot { ..zoomed, center: center.max(low).min(high) }
 }
 
 pub fn Shot.ease_toward(edit self, wanted: Shot, seconds: F32) {

@@ -17,3 +17,18 @@ test "a phone shows the part of the stage where the flock is" (stage: Stage) {
     expect shows(overview(stage, 0.46, lake.x), 0.46, lake)
   }
 }
+
+test "zooming keeps the place under the pointer where it is, and dragging carries it along" {
+  (before, anchor) = (overview(:second, 1.6, 0), vec2(0.3, 0.6))
+  after = before.moved(anchor + 0.1, vec2(0.1, 0.1), 2, :second, 1.6)
+  expect after.height == before.height / 2
+  expect (after.lens(1.6).place(anchor + 0.1) - before.lens(1.6).place(anchor)).length() < 0.1
+}
+
+test "the camera can't be dragged away from the stage" (stage: Stage, x: i8, y: i8, zoom: u8) {
+  shot = overview(stage, 1.6, 0)
+    .moved(vec2(0.5, 0.5), vec2(F32(x), F32(y)), F32(zoom) / 20 + 0.01, stage, 1.6)
+  expect in_meters(stage.start()).x <= shot.center.x <= in_meters(stage.roost()).x
+  expect F32(min(stage.from, stage.to)) < shot.center.y <= F32(stage.crest + 600)
+  expect 900 <= shot.height <= 3625
+}

@@ -29,7 +29,7 @@ fn grant(request: Request) {
   match request {
     :sun_left => session.nudge_sun(-1)
     :sun_right => session.nudge_sun(1)
-    :sun_off => session.release()
+    :sun_off => session.stop_shining()
     :follow => session.follow_next()
     :overview => session.watch_stage()
     :pause => session.toggle_pace(:paused)
@@ -76,6 +76,7 @@ pub view Help() {
       <p>
         "A pale coil is a climb, a thread is a glide, and red dashes are fat. A crane with none left comes down, and is left behind unless you lift it."
       </p>
+      <p>"Use the wheel or two fingers to look closer."</p>
       <shortcuts.Sheet commands={commands}/>
       <footer>
         <button class="primary" on.click={@shows_help = false}>"Back to the cranes"</button>

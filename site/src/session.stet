@@ -1,6 +1,7 @@
 // The page's state: the world, and what the player is doing to it.
 import browser
 import shading { Vec2, saturate, vec2 }
+import extra/gestures
 import widgets/toasts
 import ./scene/painter { Painter }
 import ./words
@@ -20,7 +21,7 @@ var world = World.opening()
 
 // Where in the window the sun was last held.
 var hand = vec2(0.5, 0.5)
-var is_pressed = false
+var pointers = gestures.Pointers()
 var has_shone = false
 
 pub live stage = @world.journey.stage
@@ -63,20 +64,40 @@ pub fn nudge_sun(strides: F32) {
   shine(vec2(saturate(@hand.x + strides * sun_stride), @hand.y))
 }
 
+pub fn stop_shining() { @world.shine_at(none) }
+
 // ## The pointer
 
+// One finger holds the sun, and two move the camera.
 pub fn press(event: PointerEvent) {
-  @is_pressed = true
-  move(event)
+  @pointers.press(event)
+  if @pointers.count() == 1 {
+    shine(across_window(event.x, event.y, event))
+  } else {
+    stop_shining()
+  }
 }
 
 pub fn move(event: PointerEvent) {
-  if @is_pressed { shine(across_window(event.x, event.y, event)) }
+  if @pointers.move(event) is some(motion) and motion.pointer_count > 1 {
+    drag_camera(motion, event)
+  }
+
+  if @pointers.count() == 1 { shine(across_window(event.x, event.y, event)) }
 }
 
-pub fn release() {
-  @is_pressed = false
-  @world.shine_at(none)
+pub fn release(event: PointerEvent) {
+  @pointers.cancel(event)
+  stop_shining()
+}
+
+pub fn turn_wheel(event: PointerEvent) {
+  drag_camera(gestures.wheel(event, always_zooms: true), event)
+}
+
+fn drag_camera(motion: gestures.Motion, event: PointerEvent) {
+  anchor = across_window(motion.x, motion.y, event)
+  @world.drag_camera(anchor, across_window(motion.dx, motion.dy, event), F32(motion.scale))
 }
 
 // Turns pixels into fractions of the window's size.

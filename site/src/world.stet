@@ -13,7 +13,8 @@ import ./scene/pose { Pose }
 import ./scene/sunlight { Beam }
 import ./scene/trails { Trails }
 
-pub type Subject = stage | crane(id: Size)
+// The camera is `placed` once the player has moved it by hand.
+pub type Subject = stage | crane(id: Size) | placed
 
 pub type World {
   pub readonly journey: Migration,
@@ -114,6 +115,12 @@ pub fn World.follow_next(edit self) {
 
 pub fn World.watch_stage(edit self) { @watching = :stage }
 
+pub fn World.drag_camera(edit self, anchor: Vec2, shift: Vec2, zoom: F32) {
+  if @journey.is_day_done() { return }
+  @shot = @shot.moved(anchor, shift, zoom, @journey.stage, @aspect)
+  @watching = :placed
+}
+
 pub fn World.followed(self) -> Crane? {
   if @watching is :crane(id) { @journey.birds.cranes[id] } else { none }
 }
@@ -121,6 +128,7 @@ pub fn World.followed(self) -> Crane? {
 fn World.wanted_shot(self) -> Shot {
   match @watching {
     :stage => @overview()
+    :placed => @shot
     :crane(id) => camera.close_up(@poses[id].1.at, @aspect)
   }
 }
