@@ -3,7 +3,8 @@
 
 :root { --font-heading: "Iowan Old Style", "Palatino Linotype", Palatino, Georgia, serif; }
 html, body { height: 100%; overflow: hidden; background: #101830; }
-canvas { position: fixed; inset: 0; width: 100%; height: 100%; touch-action: none; cursor: crosshair; }
+canvas { position: fixed; inset: 0; width: 100%; height: 100%; touch-action: none; cursor: crosshair; transition: opacity 1s; }
+canvas.faded { opacity: 0; }
 
 /* Text lies over the picture, and lets presses through to the slopes beneath it. */
 main > header, main > footer {
@@ -29,7 +30,12 @@ hgroup p { margin: 0; color: inherit; }
 .toolbar button[aria-pressed="true"] { color: #101830; background: #f3d9a4; }
 .portrait h2 { margin: 0; font: 400 1.3rem var(--font-heading); color: #f3d9a4; }
 .portrait p { margin: 0; }
+.ending { position: fixed; inset: 29% 1rem auto; text-shadow: 0 1px 8px #0a1230; text-align: center; color: #fdf6ea; }
+.ending h2 { margin: 0; font: 400 2.2rem/1.2 var(--font-heading); }
+.ending button { text-shadow: none; }
+.ending p { margin: 0.5rem 0 1.25rem; font: italic 1.15rem var(--font-heading); }
 .notice { position: fixed; inset: 40% 0 auto; text-align: center; }
+.toast, dialog { background: #141d40; border-color: #34406e; }
 .toasts { --toasts-inset: 5.5rem 1rem auto auto; }
 
 @media (max-width: 640px) {

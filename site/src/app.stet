@@ -43,6 +43,7 @@ task play {
 view Page() {
   <main class="dark" on.keydown={controls.press(event)}>
     <canvas
+      class.faded={session.start_next_autumn.running}
       role="img"
       aria-label="Cranes crossing a mountain range. Press and hold a slope to warm it, and they'll climb in the air that rises."
       on.mount={@screen = element}
@@ -56,6 +57,7 @@ view Page() {
       <p class="notice">"This page needs WebGPU."</p>
     } else {
       <panels.Heading/>
+      if session.is_over { <panels.Ending/> }
       <footer>
         if session.followed is some(bird) {
           <panels.Portrait bird={bird}/>

@@ -14,7 +14,7 @@ const frame = 250ms
 
 // A page, and a world of the test's own that's put through the same steps. That one says where
 // things ought to be in the picture.
-type Visit { tab: BrowserTab, twin: World }
+type Visit { tab: BrowserTab, twin: World, speed: F32 = 1 }
 
 // Drawing is slow without a real GPU, so nothing is drawn until a test asks.
 fn visit_unseen() -> Visit {
@@ -37,9 +37,14 @@ fn visit() -> Visit {
 fn Visit.run(edit self, frames: Int) {
   wait(frame * frames)
   for _ in 0..frames {
-    @twin.step(0.25)
+    @twin.step(0.25 * @speed)
     @twin.move_camera(0.25)
   }
+}
+
+fn Visit.hurry(edit self) {
+  @tab.click("Hurry")
+  @speed = 4
 }
 
 fn Visit.draw(edit self) {
@@ -260,4 +265,28 @@ test "the wheel moves the camera, and a button brings it back" {
   tab.scroll_by(css("canvas"), 0.0, -300.0)
   tab.click("See the whole ridge")
   expect not tab.is_visible("See the whole ridge")
+}
+
+test "stranded cranes are pointed out, and the journey ends with a count and begins again" {
+  set_time_limit(15m)
+  var page = visit_unseen()
+  page.hurry()
+  while page.twin.journey.census().stranded < 3 { page.run(4) }
+  stranded = page.twin.journey.census().stranded
+  expect page.tab.is_visible(
+    "{stranded} cranes have no fat left. Warm the ground there before sunset."
+  )
+  expect page.tab.texts(css(".tally .urgent dd")).first() == "{stranded}"
+
+  page.draw()
+  stage = page.twin.journey.stage
+  snow = page.color(page.surface(stage.start().x / meter + stage.crest_at) - vec2(0, 60))
+  expect snow.r > 100 and snow.b > 150
+
+  while not page.twin.journey.is_over() { page.run(4) }
+  expect page.tab.is_visible("{page.twin.journey.census().roosting} of 48 cranes reached the marsh")
+  expect page.tab.is_visible(words.cost(page.twin.journey.burned))
+  wait(30s)
+  expect page.tab.is_visible("Day 1 of 5 · Larch Ridge, 2,650 m")
+    and not page.tab.is_visible("Next autumn")
 }

@@ -35,3 +35,12 @@ pub view Portrait(bird: Crane) {
     <p class="advice">{words.doing(bird)}</p>
   </section>
 }
+
+// This isn't a dialog, since the world goes on to the next autumn by itself if nobody answers.
+pub view Ending() {
+  <section class="ending" role="status">
+    <h2>{words.outcome(session.census)}</h2>
+    <p>{words.cost(session.burned)}</p>
+    <button class="primary" on.click={session.start_next_autumn()}>"Next autumn"</button>
+  </section>
+}

@@ -29,6 +29,8 @@ pub live census = @world.journey.census()
 pub live advice = words.advice(@stage, @census, @world.journey.sunshine() > 0, @has_shone)
 pub live followed = @world.followed()
 pub live shows_stage = @world.watching is :stage
+pub live burned = @world.journey.burned
+pub live is_over = @world.journey.is_over()
 live is_day_done = @world.journey.is_day_done()
 
 // `seconds` is the time since the last frame.
@@ -48,9 +50,24 @@ pub fn follow_next() { @world.follow_next() }
 pub fn watch_stage() { @world.watch_stage() }
 
 task report_nightfall {
-  run while @is_day_done
+  run while @is_day_done and not @is_over
 
   toasts.show(words.nightfall(@stage, @census), duration: 9s)
+}
+
+task linger_at_the_end {
+  run while @is_over and @pace != :paused
+
+  await sleep(25s)
+  start_next_autumn()
+}
+
+// The wait gives the picture time to fade out.
+pub action start_next_autumn() {
+  skip if running
+
+  await sleep(1s)
+  @world = World(Random.below(1_000_000))
 }
 
 // ## The sun

@@ -1,6 +1,6 @@
 // What the page says about the migration.
 import ./rules/crane { Crane, Goal }
-import ./rules/flock { family_size }
+import ./rules/flock { family_size, flock_size }
 import ./rules/migration { Census }
 import ./rules/route { Stage }
 
@@ -14,12 +14,12 @@ pub fn advice(stage: Stage, count: Census, is_sunny: Bool, has_shone: Bool) -> T
     return if count.flying > 0 { "The sun has set, and the slopes are cooling." } else { none }
   }
 
-  if not has_shone {
-    return "Press and hold a slope ahead of the cranes to warm it."
-  }
-
   if count.stranded > 0 {
     return "{count.stranded.with_noun("crane has", "cranes have")} no fat left. Warm the ground there before sunset."
+  }
+
+  if not has_shone {
+    return "Press and hold a slope ahead of the cranes to warm it."
   }
 
   if count.waiting > 0 { morning_tip(stage) } else { none }
@@ -68,4 +68,14 @@ fn gliding(goal: Goal) -> Text {
     :roost => "Thinks it's high enough to reach the lake."
     :slope => "Sees no climb within reach, so is going to try a slope."
   }
+}
+
+pub fn outcome(count: Census) -> Text {
+  if count.roosting == flock_size { return "All {flock_size} cranes reached the marsh" }
+  "{count.roosting} of {flock_size} cranes reached the marsh"
+}
+
+// `burned` is all the fat that the flock spent, in grams.
+pub fn cost(burned: Int) -> Text {
+  "The crossing cost them {(F64(burned) / 1000.0).to_fixed(1)} kg of fat."
 }

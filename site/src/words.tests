@@ -18,6 +18,13 @@ test "a day's tip shows until the last crane has left the lake" {
 }
 
 test "every crane has a name of its own" {
-  expect Set.of(List.filled_by(flock.flock_size, name)).size == flock.flock_size
+  expect Set.of(List.filled_by(flock_size, name)).size == flock_size
   expect gliding(:climber(26)) == "Saw Young Lena climbing, and thinks it can get there."
 }
+
+expect outcome(Census { roosting: 48 }) == "All 48 cranes reached the marsh"
+
+expect outcome(Census { roosting: 17, stranded: 1, left_behind: 30 })
+  == "17 of 48 cranes reached the marsh"
+
+expect cost(12_340) == "The crossing cost them 12.3 kg of fat."

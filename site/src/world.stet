@@ -136,7 +136,12 @@ fn World.wanted_shot(self) -> Shot {
 // The camera moves on to the next stage during the night.
 fn World.overview(self) -> Shot {
   today = @journey.stage
-  stage = if @journey.is_day_done() { today.next() else today } else { today }
+  stage = if @journey.is_day_done() and not @journey.is_over() {
+    today.next() else today
+  } else {
+    today
+  }
+
   camera.overview(stage, @aspect, @middle_of_flock())
 }
 

@@ -46,6 +46,8 @@ fn departure(id: Size) -> Int {
   id / family_size * ticks_between_families + id % family_size * 7
 }
 
+pub fn Flock.total_fat(self) -> Int { @cranes.sum(bird => bird.fat) }
+
 pub fn Flock.tick(edit self, above: Air, ground: Land, roost: Point) {
   claim every k in 0..flock_size {
     keeps_the_rules((old @cranes)[k], @cranes[k], old @cranes, above, ground)

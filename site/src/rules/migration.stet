@@ -20,6 +20,8 @@ pub type Migration {
   pub readonly birds: Flock,
   pub readonly stage: Stage = :first,
   pub readonly clock: Size = 0,
+  // The grams of fat that the whole flock has spent so far.
+  pub readonly burned: Int = 0,
 }
 
 pub fn Migration.new(seed: Int) -> Migration {
@@ -32,7 +34,10 @@ pub fn Migration.tick(edit self, aim: Int?) {
   @above.tick()
   for patch in @gaps() { @above.warm(@ground, patch) }
   if aim is some(x) { @above.warm(@ground, Patch { x, strength: @sunshine() }) }
+
+  fat_before = @birds.total_fat()
   @birds.tick(@above, @ground, @stage.roost())
+  @burned += fat_before - @birds.total_fat()
 
   @clock += @clock_speed()
   if @clock >= day_ticks and @stage.next() is some(next) {
@@ -55,7 +60,9 @@ fn Migration.clock_speed(self) -> Size {
 
 pub fn Migration.is_day_done(self) -> Bool { @clock >= midnight and @census().flying == 0 }
 
-pub fn Migration.is_over(self) -> Bool { @is_day_done() and @stage.next() is none }
+pub fn Migration.is_over(self) -> Bool {
+  @is_day_done() and (@stage.next() is none or @census().roosting == 0)
+}
 
 // The strength of the sun, as a percentage.
 pub fn Migration.sunshine(self) -> Int { ((sunset - @clock) * 100 / twilight_ticks).clamp(0, 100) }

@@ -64,3 +64,21 @@ test "the second day starts with the whole flock waiting at the first day's lake
   expect journey.census().waiting == flock.flock_size and journey.clock == 0
   expect journey.birds.cranes.all(bird => bird.at.height == Stage.first.roost().height)
 }
+
+test "the fat that's reported as burned is what the flock has lost" {
+  var journey = Migration(2)
+  at_dawn = journey.birds.cranes.sum(bird => bird.fat)
+  while not journey.is_day_done() { journey.tick(none) }
+  expect journey.burned == at_dawn - journey.birds.cranes.sum(bird => bird.fat) > 0
+}
+
+test "any crane that's stranded on the real slopes can be lifted off them" {
+  set_time_limit(120s)
+  var journey = Migration(each(1, 2, 3))
+  while journey.census().stranded < 10 { journey.tick(none) }
+  for bird in journey.birds.cranes.filter(it => it.activity is :stranded) {
+    var rescue = copy journey
+    for _ in 0..200 { rescue.tick(bird.at.x) }
+    expect rescue.birds.cranes[bird.id].at.height > bird.at.height + 100 * meter
+  }
+}
