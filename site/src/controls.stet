@@ -74,7 +74,7 @@ pub view Help() {
         "Nobody can see that air. A crane has to feel it, or see another crane circling up in it. It sets off when it thinks it's high enough, and if it's wrong it has to flap, which burns fat."
       </p>
       <p>
-        "A pale coil is a climb, a thread is a glide, and red dashes are fat. A crane with none left comes down, and is left behind unless you lift it."
+        "A pale coil is a climb, a thread is a glide, red dashes are fat, and gold dots lead to the bird that a crane has just seen. A crane with none left comes down, and is left behind unless you lift it."
       </p>
       <p>"Use the wheel or two fingers to look closer."</p>
       <shortcuts.Sheet commands={commands}/>

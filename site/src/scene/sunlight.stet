@@ -46,11 +46,12 @@ pub fn glow(warmth: F32, place: Vec2, depth: F32, seconds: F32) -> Rgb {
 
 pub fn paint_shafts(edit pass: RenderPass, beams: gpu.Buffer<Beam>, hour: Light, seconds: F32) {
   up = vec2(hour.side * 0.3, 1) * (shaft_height / 2)
+  color = gold * (hour.sun * 0.8 + 0.35)
   pass.draw_quads(
     beams,
     :add,
     beam => Quad { center: beam.foot + up * 0.85, across: vec2(radius, 0), down: up * -1 },
-    (pixel, beam) => gold.with_alpha(shaft(pixel.uv, seconds) * beam.strength),
+    (pixel, beam) => color.with_alpha(shaft(pixel.uv, seconds) * beam.strength),
   )
 }
 
