@@ -16,6 +16,10 @@ const column_growth = 1300
 const tallest_column = 1100 * meter
 const fading_depth = 300 * meter
 
+// A column that rises this fast turns the sinking wind aside altogether. Full sun on snow is just
+// enough, so a crane that's stranded behind a ridge can still be lifted.
+const sheltering_lift = 360
+
 // The wind carries the air a meter onward each time it rises this many.
 const rise_per_drift = 7
 
@@ -61,7 +65,9 @@ fn full_reach(warmth: Warmth) -> Int {
 pub fn Air.lift(self, ground: Land, at: Point) -> Int {
   before = @updraft(ground, Point { ..at, x: at.x - patch_radius })
   beyond = @updraft(ground, Point { ..at, x: at.x + patch_radius })
-  @updraft(ground, at) - (before + beyond) / 7 - lee_sink(ground, at)
+  rising = @updraft(ground, at)
+  exposure = max(sheltering_lift - rising, 0)
+  rising - (before + beyond) / 7 - lee_sink(ground, at) * exposure / sheltering_lift
 }
 
 // The wind follows the ground down. It's felt less the higher one is.

@@ -46,6 +46,12 @@ test "air sinks behind a ridge, and a cold ridge lifts nothing" {
   for x in 0..2000 by 10 { expect Air(ridge).lift(ridge, point(x, 250)) <= 0 }
 }
 
+test "a strong column rises as fast behind a ridge as on a plain" {
+  ridge = helpers.plain_with_wall(1000, 200)
+  expect Air(ridge).lift(ridge, point(1300, 0)) < -250
+  expect warmed(ridge, [1300]).lift(ridge, point(1300, 0)) == fastest_lift
+}
+
 test "sunlight anywhere, even off the land, lifts no faster than the limit" (places: List<i16>) {
   above = warmed(plain(), places.map(x => Int(x)))
   for x in 0..10_000 by 100 { expect above.lift(plain(), point(x, 50)) <= fastest_lift }

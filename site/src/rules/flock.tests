@@ -1,4 +1,5 @@
 import ./helpers { plain, point, warmed }
+import ./route
 
 const roost = point(9500, 0)
 
@@ -67,4 +68,23 @@ test "warming the ground under a stranded crane lifts it off for nothing, even f
   var bird = Crane { id: 0, at: point(2000, 0), activity: :stranded, fat: 0 }
   for _ in 0..300 { bird = advance(bird, [], above, ground, roost) }
   expect bird.at.height > 300 * meter and bird.fat == 0
+}
+
+// Beyond the crest, a crane may leave for the lake before it has climbed that far.
+test "sunlight lifts a stranded crane 100 m from anywhere on dry land, or gets it home" (
+  seed: u16,
+) {
+  set_time_limit(120s)
+  (ground, stage) = (route.survey(seed), route.Stage.all[each(0..5)])
+  for x in stage.start().x / meter + seed % 70..stage.roost().x / meter by 70 {
+    if ground.cover(x * meter) is :water { continue }
+    (above, start) = (warmed(ground, [x]), ground.surface(x * meter))
+    hatched = hatch(x % flock_size, start, ground, seed)
+    var bird = Crane { ..hatched, at: start, activity: :stranded, fat: 0 }, ticks = 0
+    while bird.at.height <= start.height + 100 * meter and bird.activity is not :roosting {
+      bird = advance(bird, [], above, ground, stage.roost())
+      ticks += 1
+      expect bird.activity is not :stranded and ticks < 400
+    }
+  }
 }

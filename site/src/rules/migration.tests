@@ -1,3 +1,4 @@
+import ./crane { Crane }
 import ./land { meter }
 
 // A simple player, who keeps three stairs warm in turn, and stays below the snow.
@@ -72,13 +73,41 @@ test "the fat that's reported as burned is what the flock has lost" {
   expect journey.burned == at_dawn - journey.birds.cranes.sum(bird => bird.fat) > 0
 }
 
+// Whether sunlight that's held on a crane gets it 100 m higher in this time, or else to the lake.
+// Near the crest, it may leave for that before it has climbed so far.
+fn is_rescued(journey: Migration, bird: Crane, ticks: Int) -> Bool {
+  var rescue = copy journey
+  for _ in 0..ticks {
+    rescue.tick(bird.at.x)
+    now = rescue.birds.cranes[bird.id]
+    if now.at.height > bird.at.height + 100 * meter or now.activity is :roosting { return true }
+  }
+
+  false
+}
+
 test "any crane that's stranded on the real slopes can be lifted off them" {
   set_time_limit(120s)
   var journey = Migration(each(1, 2, 3))
   while journey.census().stranded < 10 { journey.tick(none) }
   for bird in journey.birds.cranes.filter(it => it.activity is :stranded) {
-    var rescue = copy journey
-    for _ in 0..200 { rescue.tick(bird.at.x) }
-    expect rescue.birds.cranes[bird.id].at.height > bird.at.height + 100 * meter
+    expect is_rescued(journey, bird, 200)
   }
+}
+
+// Each of these seeds strands a crane on snow behind a ridge, where the wind sinks.
+test "every crane that comes down before evening can be lifted off again" {
+  set_time_limit(120s)
+  var journey = Migration(each(4, 14, 26)), tried = Set<Int>()
+  while not journey.is_over() {
+    journey.tick(none)
+    for bird in journey.birds.cranes {
+      if bird.activity is not :stranded or tried.has(bird.id) { continue }
+      if journey.clock > sunset - twilight_ticks - 8 * ticks_per_second { continue }
+      expect is_rescued(journey, bird, 300)
+      tried.add(bird.id)
+    }
+  }
+
+  expect tried.size > 10
 }
