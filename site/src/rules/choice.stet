@@ -23,11 +23,11 @@ pub fn choose(bird: Crane, senses: Senses) -> Activity? {
   }
 
   match bird.activity {
-    :waiting(ticks) => if bird.ticks >= ticks { last_resort(bird) } else { none }
+    :waiting(ticks) => if bird.ticks >= ticks { last_resort(bird, senses) } else { none }
     :flapping => while_flapping(bird, senses)
     :circling => while_circling(bird, senses)
     :gliding(target) => while_gliding(bird, target, senses)
-    :spent => if senses.feels_lift() { :circling } else { landing(bird, senses) }
+    :spent => while_spent(bird, senses)
     :stranded => if senses.feels_lift() { :circling } else { none }
     :roosting | :left_behind => none
   }
@@ -76,7 +76,7 @@ fn while_circling(bird: Crane, senses: Senses) -> Activity? {
 fn while_gliding(bird: Crane, target: Target, senses: Senses) -> Activity? {
   if target.goal is :roost { return while_landing(bird, senses) }
   if senses.feels_lift() and bird.ticks > ticks_to_leave { return :circling }
-  if senses.ground.clearance(bird.at) < lowest_glide { return last_resort(bird) }
+  if senses.ground.clearance(bird.at) < lowest_glide { return last_resort(bird, senses) }
   if bird.at.x >= target.at.x {
     return if senses.feels_lift() { :circling } else { moving_on(bird, senses) }
   }
@@ -91,7 +91,13 @@ fn while_landing(bird: Crane, senses: Senses) -> Activity? {
 
   is_short = senses.ground.clearance(bird.at) <= 0
     or senses.ground.ground(bird.at.x + lowest_glide) > bird.at.height
-  if is_short { last_resort(bird) } else { none }
+  if is_short { last_resort(bird, senses) } else { none }
+}
+
+fn while_spent(bird: Crane, senses: Senses) -> Activity? {
+  if senses.feels_lift() { return :circling }
+  if landing(bird, senses) is some(landed) { return landed }
+  :gliding(try any_target(bird, senses))
 }
 
 fn landing(bird: Crane, senses: Senses) -> Activity? {
@@ -104,11 +110,14 @@ fn is_over_roost(bird: Crane, senses: Senses) -> Bool {
 }
 
 fn moving_on(bird: Crane, senses: Senses) -> Activity {
-  if any_target(bird, senses) is some(target) { :gliding(target) } else { last_resort(bird) }
+  if any_target(bird, senses) is some(target) { return :gliding(target) }
+  if bird.fat > 0 { :flapping } else { :spent }
 }
 
-fn last_resort(bird: Crane) -> Activity {
-  if bird.fat > 0 { :flapping } else { :spent }
+// A crane that's too low for comfort flaps. If it can't, it glides on while anything is in reach.
+fn last_resort(bird: Crane, senses: Senses) -> Activity {
+  if bird.fat > 0 { return :flapping }
+  landing(bird, senses) else moving_on(bird, senses)
 }
 
 fn known_target(bird: Crane, spare: Size, senses: Senses) -> Target? {

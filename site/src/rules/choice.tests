@@ -74,3 +74,22 @@ test "a crane heads for the roost when it can, and only roosts in that lake" {
   expect choice_of(down, ground: plain(:rock)) == :flapping
   expect choice_of(Crane { ..down, at: point(4000, 0) }, ground: plain(:water)) == :flapping
 }
+
+test "a crane with no fat doesn't give up on a target that's in reach, however low it is" {
+  ridge = plain_with_wall(1000, 500)
+  activity = each(Activity.spent, Activity.flapping, glide_to(1500, :climber(1)))
+  skimming = Crane { id: 0, at: point(1000, 510), activity, fat: 0 }
+  expect choice_of(skimming, ground: ridge) == glide_to(2400, :slope)
+  expect choice_of(skimming, [climber(1, 2100, 800)], ground: ridge) == glide_to(2100, :climber(1))
+}
+
+test "a spent crane lands in the lake, and doesn't drift over it" {
+  bird = Crane { id: 0, at: point(8800, 100), activity: :spent, fat: 0 }
+  expect choice_of(bird, ground: plain(:water)) == glide_to(9000, :roost, height: 0)
+}
+
+// If it kept setting off, the night would wait for it forever.
+test "a glide that touches the ground with no fat ends there, whatever seems in reach" {
+  bird = Crane { id: 0, at: point(1000, 500), activity: glide_to(2400, :slope), fat: 0 }
+  expect choice_of(bird, ground: plain_with_wall(1000, 500)) == :stranded
+}
