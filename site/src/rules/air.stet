@@ -24,18 +24,33 @@ const sheltering_lift = 360
 const rise_per_drift = 7
 
 pub type Warmth = Int where 0 <= it <= full_warmth
+pub type Percent = Int where 0 <= it <= 100
+pub type Reach = Int where 0 <= it <= tallest_column
 
-// A patch of sunlight on the ground. Its strength is a percentage.
-pub data Patch { x: Int, strength: Int }
+// No air carries anything higher than this above the sea.
+pub const highest_air = land.highest_ground + tallest_column + fastest_lift
+
+// Even behind a cliff as tall as the land allows, air sinks slower than this limit.
+pub type Lift = Int where -200 * meter <= it <= fastest_lift
+
+// A patch of sunlight on the ground.
+pub data Patch { x: Int, strength: Percent }
 
 // The air that rises from one plot, and how far above that plot it reaches.
-pub data Column { warmth: Warmth = 0, reach: Int = 0 }
+pub data Column { warmth: Warmth = 0, reach: Reach = 0 }
 
 pub type Air { pub readonly columns: List<Column> }
 
 pub fn Air.new(over: Land) -> Air { Air { columns: List.filled(over.plots.size, Column {}) } }
 
+pub spec fn Air.covers(self, ground: Land) -> Bool { @columns.size == ground.plots.size }
+
 pub fn Air.warm(edit self, ground: Land, patch: Patch) {
+  proved require @covers(ground)
+  claim @covers(ground)
+  claim never panics
+
+  if patch.x < -patch_radius or patch.x > ground.length() + patch_radius { return }
   for plot in ground.plot_at(patch.x - patch_radius)..=ground.plot_at(patch.x + patch_radius) {
     off_center = (plot * plot_width - patch.x) * 100 / patch_radius
     light = max(100 - off_center * off_center / 100, 0) * patch.strength / 100
@@ -62,7 +77,12 @@ fn full_reach(warmth: Warmth) -> Int {
 
 // How far the air at a point rises in a tick. It's negative where the air sinks, which it does on
 // either side of a column, and behind a ridge.
-pub fn Air.lift(self, ground: Land, at: Point) -> Int {
+pub fn Air.lift(self, ground: Land, at: Point) -> Lift {
+  proved require @covers(ground) and 0 <= at.x <= land.longest_land
+  claim result <= 0 or at.height + result <= highest_air
+  claim never panics
+  claim terminates
+
   before = @updraft(ground, Point { ..at, x: at.x - patch_radius })
   beyond = @updraft(ground, Point { ..at, x: at.x + patch_radius })
   rising = @updraft(ground, at)

@@ -56,3 +56,9 @@ test "sunlight anywhere, even off the land, lifts no faster than the limit" (pla
   above = warmed(plain(), places.map(x => Int(x)))
   for x in 0..10_000 by 100 { expect above.lift(plain(), point(x, 50)) <= fastest_lift }
 }
+
+test "sunlight that's far off the land warms nothing" {
+  var above = Air(plain())
+  above.warm(plain(), Patch { x: each(Int.min_value(), Int.max_value()), strength: 100 })
+  expect above == Air(plain())
+}

@@ -1,9 +1,17 @@
 // What a crane is. flight.stet moves one, and choice.stet decides what it does next.
-import ./land { Point }
+import ./air { highest_air }
+import ./land { Point, longest_land, meter }
 
 // Fat is counted in whole grams.
 pub const full_fat = 900
 pub type Fat = Int where 0 <= it <= full_fat
+
+// The height that a gram of fat buys, in centimeters.
+pub const flap_climb = 420
+
+const highest_flight = highest_air + full_fat * flap_climb
+pub type Rise = Int where -highest_flight <= it <= highest_flight
+pub type Ticks = Int where it >= 0
 
 // How far around its circle a crane has turned. At 0 it faces along the route.
 pub const ticks_per_turn = 44
@@ -30,11 +38,15 @@ pub type Activity =
 pub const true_glide = 550
 
 pub type Glide = Int where it > 0
+pub type Pace = Int where 0 < it <= 100 * meter
+
+pub const farthest_perch = 300 * meter
+pub type Perch = Int where -farthest_perch <= it <= farthest_perch
 
 // What makes one crane differ from the next.
 pub data Nature {
   // Its speed, in centimeters for each tick. A faster crane turns in wider circles.
-  pace: Size = 1200,
+  pace: Pace = 1200,
   // What it believes `true_glide` to be.
   believed_glide: Glide = true_glide,
   // The height that it likes to have to spare, before it gives up a good climb.
@@ -42,9 +54,11 @@ pub data Nature {
   // How many turns it will wait at the top of a column for another bird to show the way.
   patience: Size = 0,
   // How far from the middle of a lake it likes to stand.
-  perch: Int = 0,
+  perch: Perch = 0,
 }
 
+// A crane is within the world, and no higher than the air and the fat that it has burned could have
+// taken it.
 pub data Crane {
   id: Size,
   at: Point,
@@ -53,12 +67,12 @@ pub data Crane {
   fat: Fat = full_fat,
   heading: Heading = 0,
   // How many ticks it has spent on this activity.
-  ticks: Int = 0,
+  ticks: Ticks = 0,
   // This counts up while it has no worthwhile climb, and down while it has a brisk one.
-  idle_ticks: Int = 0,
+  idle_ticks: Ticks = 0,
   // How far it moved, onward and upward, in the last tick.
   run: Int = 0,
-  rise: Int = 0,
-}
+  rise: Rise = 0,
+} where 0 <= at.x <= longest_land and 0 <= at.height <= highest_flight - fat * flap_climb
 
 pub fn Crane.is_airborne(self) -> Bool { @activity is :flapping | :circling | :gliding(_) | :spent }

@@ -1,11 +1,9 @@
 // Moves a crane through one tick. Nothing else changes a crane's height or burns its fat, so the
 // price of climbing is kept here. Speeds are in centimeters for each tick.
 import math { tau }
-import ./crane { Crane, Heading, ticks_per_turn, true_glide }
+import ./air { Lift, highest_air }
+import ./crane { Crane, Heading, flap_climb, ticks_per_turn, true_glide }
 import ./land { Land, Point, meter }
-
-// The height that a gram of fat buys.
-pub const flap_climb = 420
 
 // A circling crane flies slowly through the air, so it sinks less than it would in a glide.
 pub const circling_sink = 130
@@ -16,7 +14,9 @@ const brisk_climb = 220
 const sink_change = 25
 
 // `lift` is how far the air rises where the crane is.
-pub fn fly(bird: Crane, lift: Int, ground: Land) -> Crane {
+pub fn fly(bird: Crane, lift: Lift, ground: Land) -> Crane {
+  proved require lift <= 0 or bird.at.height + lift <= highest_air
+  claim never panics
   claim is_paid_for(bird, result, lift)
   claim result.fat == bird.fat - (if bird.activity is :flapping and bird.fat > 0 { 1 } else { 0 })
   claim if ground.clearance(bird.at) >= 0 { ground.clearance(result.at) >= 0 }
@@ -31,9 +31,9 @@ pub fn fly(bird: Crane, lift: Int, ground: Land) -> Crane {
     at,
     fat: if flaps { bird.fat - 1 } else { bird.fat },
     heading: next_heading(bird),
-    ticks: bird.ticks + 1,
+    ticks: bird.ticks.saturating_add(1),
     idle_ticks: if rise < worthwhile_climb {
-      bird.idle_ticks + 1
+      bird.idle_ticks.saturating_add(1)
     } else {
       max(bird.idle_ticks - rise / brisk_climb, 0)
     },
@@ -52,14 +52,15 @@ pub spec fn is_paid_for(before: Crane, after: Crane, lift: Int) -> Bool {
     and gained <= max(lift, 0) + burned * flap_climb
 }
 
-// The ground stops a crane and never pushes it up, which would be height for nothing.
+// The ground stops a crane and never pushes it up, which would be height for nothing. The ends of
+// the land stop it too.
 fn stopped_by(ground: Land, from: Point, to: Point) -> Point {
-  if ground.clearance(to) >= 0 { return to }
+  if 0 <= to.x <= ground.length() and ground.clearance(to) >= 0 { return to }
   Point { x: from.x, height: max(to.height, min(from.height, ground.ground(from.x))) }
 }
 
 // How fast a crane that isn't flapping falls through the air around it.
-fn sink(bird: Crane, lift: Int, ground: Land) -> Int {
+fn sink(bird: Crane, lift: Lift, ground: Land) -> Int {
   claim result >= 0
 
   gliding = bird.nature.pace * 100 / true_glide
@@ -77,11 +78,11 @@ fn landing_sink(bird: Crane, perch: Point, lift: Int, ground: Land) -> Int {
   margin = min(ground.clearance(bird.at) / 2, 150 * meter)
   if not ground.is_clear(bird.at.raised(-margin), perch) { return last_sink - sink_change }
 
-  ticks_left = max((perch.x - bird.at.x).ceil_div(max(bird.nature.pace, 1)), 1)
+  ticks_left = max((perch.x - bird.at.x).ceil_div(bird.nature.pace), 1)
   min((bird.at.height - perch.height) / ticks_left, last_sink + sink_change)
 }
 
-fn run(bird: Crane, lift: Int, ground: Land) -> Int {
+fn run(bird: Crane, lift: Lift, ground: Land) -> Int {
   match bird.activity {
     :circling => circling_run(bird, lift)
     :flapping => flapping_run(bird, ground)
@@ -100,7 +101,7 @@ const circle: List<(Int, Int)> = List.filled_by(ticks_per_turn, heading => {
 
 // A crane can't see the middle of a column. It edges outward in proportion to the lift that it
 // feels, so each turn moves its circle toward the stronger side.
-fn circling_run(bird: Crane, lift: Int) -> Int {
+fn circling_run(bird: Crane, lift: Lift) -> Int {
   (forward, outward) = circle[bird.heading]
   (forward * bird.nature.pace + outward * lift * 3 / 2) / 1000
 }

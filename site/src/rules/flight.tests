@@ -53,3 +53,10 @@ test "sinking air doesn't start a dive while a ridge still hides the lake" {
   bird = Crane { id: 0, at: point(0, 1000), activity, nature: crane.Nature { pace: 1100 } }
   expect flown(bird, 20, lift: -100, ground: plain_with_wall(2000, 500)).rise == -300
 }
+
+test "neither end of the land lets a crane through" {
+  leaving = Crane { id: 0, at: point(9900, 500), activity: :flapping }
+  expect 9990 * meter < flown(leaving, 100).at.x <= 10_000 * meter
+  turning = Crane { id: 0, at: point(5, 500), activity: :circling, heading: ticks_per_turn / 2 }
+  expect flown(turning, 3).at.x == 5 * meter
+}

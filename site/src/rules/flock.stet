@@ -3,7 +3,7 @@
 import random
 import ./air { Air }
 import ./choice { Senses, choose, is_well_founded }
-import ./crane { Crane, Nature, full_fat }
+import ./crane { Crane, Nature, farthest_perch, full_fat }
 import ./flight { fly, is_paid_for }
 import ./land { Land, Point, meter }
 
@@ -17,15 +17,23 @@ const ticks_between_families = 52
 
 pub type Flock { pub readonly cranes: List<Crane> }
   claim @cranes.size == flock_size
+  // So a meal never leaves a crane higher than its fat allows.
+  claim every bird in @cranes {
+    bird.activity is not :roosting or bird.at.height <= land.highest_ground
+  }
 
 // A flock that's standing in a lake, and about to leave it.
 pub fn Flock.new(lake: Point, ground: Land, seed: Int) -> Flock {
+  proved require farthest_perch <= lake.x <= land.longest_land - farthest_perch
   claim every bird in result.cranes { ground.clearance(bird.at) == 0 }
 
   Flock { cranes: List.filled_by(flock_size, id => hatch(id, lake, ground, seed)) }
 }
 
 fn hatch(id: Size, lake: Point, ground: Land, seed: Int) -> Crane {
+  proved require id < flock_size
+  proved require farthest_perch <= lake.x <= land.longest_land - farthest_perch
+  claim never panics
   claim ground.clearance(result.at) == 0
 
   var rng = random.stream(seed, id)
@@ -49,6 +57,8 @@ fn departure(id: Size) -> Int {
 pub fn Flock.total_fat(self) -> Int { @cranes.sum(bird => bird.fat) }
 
 pub fn Flock.tick(edit self, above: Air, ground: Land, roost: Point) {
+  proved require above.covers(ground) and 0 <= roost.x <= land.longest_land
+  claim never panics
   claim every k in 0..flock_size {
     keeps_the_rules((old @cranes)[k], @cranes[k], old @cranes, above, ground)
   }
@@ -65,6 +75,8 @@ spec fn keeps_the_rules(
   above: Air,
   ground: Land,
 ) -> Bool {
+  require above.covers(ground)
+
   felt = above.lift(ground, before.at)
   after.id == before.id
     and is_paid_for(before, after, felt)
@@ -74,6 +86,8 @@ spec fn keeps_the_rules(
 }
 
 fn advance(bird: Crane, flock: [Crane], above: Air, ground: Land, roost: Point) -> Crane {
+  proved require above.covers(ground) and 0 <= roost.x <= land.longest_land
+  claim never panics
   claim keeps_the_rules(bird, result, flock, above, ground)
 
   lift = above.lift(ground, bird.at)
@@ -90,6 +104,7 @@ pub proof fn unfelt_air_is_unknown(
   ground: Land,
   roost: Point,
 ) {
+  require one.covers(ground) and other.covers(ground) and 0 <= roost.x <= land.longest_land
   claim if advance(bird, flock, one, ground, roost) returns in_one {
     if advance(bird, flock, other, ground, roost) returns in_other {
       if one.lift(ground, bird.at) == other.lift(ground, bird.at) { in_one == in_other }

@@ -72,10 +72,11 @@ test "warming the ground under a stranded crane lifts it off for nothing, even f
 
 // Beyond the crest, a crane may leave for the lake before it has climbed that far.
 test "sunlight lifts a stranded crane 100 m from anywhere on dry land, or gets it home" (
+  stage: route.Stage,
   seed: u16,
 ) {
   set_time_limit(120s)
-  (ground, stage) = (route.survey(seed), route.Stage.all[each(0..5)])
+  ground = route.survey(seed)
   for x in stage.start().x / meter + seed % 70..stage.roost().x / meter by 70 {
     if ground.cover(x * meter) is :water { continue }
     (above, start) = (warmed(ground, [x]), ground.surface(x * meter))

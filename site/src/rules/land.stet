@@ -7,6 +7,11 @@ pub const plot_width = 20 * meter
 // Ten thousand kilometers is more than any route needs, and two such lengths can be multiplied.
 pub type Length = Int where -1_000_000_000 <= it <= 1_000_000_000
 
+// No land is higher or longer than this, which leaves room for anything that a crane works out.
+pub const highest_ground = 9000 * meter
+pub const longest_land = 1_000_000 * meter
+pub type Elevation = Int where 0 <= it <= highest_ground
+
 pub data Point { x: Length, height: Length }
 
 // `absorbs` is the percentage of sunlight that the ground turns into warmth.
@@ -18,16 +23,20 @@ pub table Cover | absorbs: Int {
 }
 
 // A strip of ground. Its height is that of its left edge, from which it slopes evenly to the next.
-pub data Plot { height: Length, cover: Cover }
+pub data Plot { height: Elevation, cover: Cover }
 
-pub data Land { plots: List<Plot> } where plots.size > 0
+pub data Land { plots: List<Plot> } where 0 < plots.size <= longest_land / plot_width
+
+pub fn Land.length(self) -> Int { @plots.size * plot_width }
 
 // The number of the plot at x. Beyond either end of the land, it's the last one on that side.
 pub fn Land.plot_at(self, x: Int) -> Size { (x / plot_width).clamp(0, @plots.size - 1) }
 
 pub fn Land.cover(self, x: Int) -> Cover { @plots[@plot_at(x)].cover }
 
-pub fn Land.ground(self, x: Int) -> Int {
+pub fn Land.ground(self, x: Length) -> Elevation {
+  claim never panics
+
   left = @plots[@plot_at(x)].height
   right = @plots[@plot_at(x + plot_width)].height
   left + (right - left) * x.floor_mod(plot_width) / plot_width
@@ -39,6 +48,8 @@ pub fn Land.clearance(self, at: Point) -> Int { at.height - @ground(at.x) }
 
 // Whether a straight line between two points stays out of the ground between them.
 pub fn Land.is_clear(self, a: Point, b: Point) -> Bool {
+  claim never panics
+
   (left, right) = if a.x <= b.x { (a, b) } else { (b, a) }
   (run, rise) = (right.x - left.x, right.height - left.height)
   for plot in @plot_at(left.x) + 1..=@plot_at(right.x) {

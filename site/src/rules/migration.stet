@@ -4,6 +4,7 @@ import ./flock { Flock }
 import ./land { Land }
 import ./route { Stage }
 import ./weather
+import ./crane
 
 pub const ticks_per_second = 15
 
@@ -23,14 +24,23 @@ pub type Migration {
   // The grams of fat that the whole flock has spent so far.
   pub readonly burned: Int = 0,
 }
+  claim @above.covers(@ground)
+  claim @clock < day_ticks
+  claim 0 <= @burned <= (Int(@stage) + 1) * flock.flock_size * crane.full_fat - @birds.total_fat()
 
 pub fn Migration.new(seed: Int) -> Migration {
+  claim never panics
+  claim terminates
+
   ground = route.survey(seed)
   Migration { seed, above: Air(ground), birds: Flock(Stage.first.start(), ground, seed), ground }
 }
 
 // `aim` is where the player is holding the patch of sunlight, if anywhere.
 pub fn Migration.tick(edit self, aim: Int?) {
+  claim never panics
+  claim terminates
+
   @above.tick()
   for patch in @gaps() { @above.warm(@ground, patch) }
   if aim is some(x) { @above.warm(@ground, Patch { x, strength: @sunshine() }) }

@@ -37,6 +37,8 @@ pub fn snow_line(x: F32) -> F32 { 2480 + x * 0.09 }
 pub fn tree_line(x: F32) -> F32 { snow_line(x) - 620 }
 
 pub fn survey(seed: Int) -> Land {
+  claim never panics
+
   corners = outline(seed)
   var plots = List<Plot>()
   for k in 1..corners.size {
@@ -51,6 +53,7 @@ pub fn survey(seed: Int) -> Land {
 
 // A summit, the bottom of a saddle or the shore of a lake, in meters.
 data Corner { x: Int, height: Int, is_shore: Bool = false }
+  where 0 <= x <= length and 0 <= height <= land.highest_ground / meter
 
 // Each stage climbs to its crest over two lower summits.
 fn outline(seed: Int) -> List<Corner> {
@@ -89,7 +92,10 @@ fn plot_between(left: Corner, right: Corner, x: F32, seed: Int) -> Plot {
   up = (x - F32(low.x)) / F32(high.x - low.x)
   smooth = mix(F32(low.height), F32(high.height), up * (0.45 + 0.55 * up))
   height = smooth + crags(x, F32(seed % 1000)) * smoothstep(0.1, 0.7, up)
-  Plot { height: (height * meter).to_int_clamped(), cover: cover_at(x, height) }
+  Plot {
+    height: (height * meter).to_int_clamped(0, land.highest_ground),
+    cover: cover_at(x, height),
+  }
 }
 
 fn crags(x: F32, seed: F32) -> F32 {
