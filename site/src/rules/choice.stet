@@ -44,7 +44,7 @@ pub spec fn is_well_founded(
 ) -> Bool {
   match begun {
     :circling => lift > 0
-    :gliding(target) => appears_reachable(bird, target.at)
+    :gliding(target) => appears_reachable(bird, target.at, ground)
       and ground.clearance(target.at) >= 0
       and (target.goal is not :climber(_) or is_witnessed(bird, target, flock, ground))
     else => true

@@ -31,6 +31,13 @@ test "a crane doesn't glide into a ridge, even if it can see a climber beyond" {
   expect choice_of(climber(0, 1000, 450), [climber(1, 2100, 900)], ground: ridge) is none
 }
 
+test "a cautious crane doesn't glide into a ridge either" {
+  cautious = Crane { ..climber(0, 1000, 450), nature: Nature { caution: 50 * meter } }
+  flock = [climber(1, 2100, 900)]
+  expect choice_of(cautious, flock) == glide_to(2100, :climber(1))
+  expect choice_of(cautious, flock, ground: plain_with_wall(1500, 400)) is none
+}
+
 test "a crane prefers the faster climb, and ignores those behind it or in its own column" {
   useless = [climber(1, 300, 500), climber(2, 1200, 500)]
   useful = [

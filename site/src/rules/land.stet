@@ -46,8 +46,20 @@ pub fn Land.surface(self, x: Int) -> Point { Point { x, height: @ground(x) } }
 
 pub fn Land.clearance(self, at: Point) -> Int { at.height - @ground(at.x) }
 
+// The ground is straight between the edges of its plots, so only an edge can stand in a line's way.
+pub spec fn Land.is_open_between(self, a: Point, b: Point) -> Bool {
+  every k, plot in @plots {
+    x = k * plot_width
+    if min(a.x, b.x) < x <= max(a.x, b.x) {
+      (from_a, from_b) = ((x - a.x).abs(), (x - b.x).abs())
+      plot.height * (from_a + from_b) <= a.height * from_b + b.height * from_a
+    }
+  }
+}
+
 // Whether a straight line between two points stays out of the ground between them.
 pub fn Land.is_clear(self, a: Point, b: Point) -> Bool {
+  claim if a.x >= 0 and b.x >= 0 { result == @is_open_between(a, b) }
   claim never panics
 
   (left, right) = if a.x <= b.x { (a, b) } else { (b, a) }

@@ -10,12 +10,21 @@ pub fn is_climbing(bird: Crane) -> Bool {
   bird.activity is :circling and bird.rise >= worthwhile_climb
 }
 
-pub fn sees_climbing(watcher: Crane, other: Crane, ground: Land) -> Bool {
-  claim if result {
-    other.id != watcher.id and other.activity is :circling and other.rise > 0
-  }
+// The other crane is circling upward, within range, and with no ground between the two.
+pub spec fn is_seen_climbing(watcher: Crane, other: Crane, ground: Land) -> Bool {
+  (across, up) = (watcher.at.x - other.at.x, watcher.at.height - other.at.height)
+  other.id != watcher.id
+    and other.activity is :circling
+    and other.rise >= worthwhile_climb
+    and across * across + up * up <= sight_range * sight_range
+    and ground.is_open_between(watcher.at, other.at)
+}
 
-  claim if result { -sight_range <= other.at.x - watcher.at.x <= sight_range }
+pub fn sees_climbing(watcher: Crane, other: Crane, ground: Land) -> Bool {
+  claim result == is_seen_climbing(watcher, other, ground)
+  claim if result {
+    other.rise > 0 and (other.at.x - watcher.at.x).abs() <= 2200 * meter
+  }
 
   (across, up) = (other.at.x - watcher.at.x, other.at.height - watcher.at.height)
   other.id != watcher.id
