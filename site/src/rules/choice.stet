@@ -2,8 +2,8 @@
 // birds, and never the air itself.
 import ./crane { Activity, Crane, Target, ticks_per_turn }
 import ./flight { circling_sink, worthwhile_climb }
-import ./land { Land, Point, meter }
-import ./targets { appears_reachable, is_witnessed }
+import ./land { Land, Point, Site, meter }
+import ./targets { appears_reachable, has_nothing_in_reach, is_witnessed, own_place }
 
 // A crane that gets this near the ground has misjudged its glide.
 const lowest_glide = 50 * meter
@@ -14,12 +14,14 @@ const ticks_to_leave = 28
 const shortest_flapping = 20
 
 // What a crane has to go on. `lift` is what it feels, and `roost` is the middle of tonight's lake.
-pub data Senses { lift: Int, flock: [Crane], ground: read Land, roost: Point }
+pub data Senses { lift: Int, flock: [Crane], ground: read Land, roost: Site }
 
 // The activity that the crane begins now, or none if it carries on.
 pub fn choose(bird: Crane, senses: Senses) -> Activity? {
   claim if result is some(activity) {
-    is_well_founded(bird, activity, senses.lift, senses.flock, senses.ground)
+    is_well_founded(bird, activity, senses)
+  } else {
+    may_carry_on(bird, senses)
   }
 
   match bird.activity {
@@ -33,22 +35,52 @@ pub fn choose(bird: Crane, senses: Senses) -> Activity? {
   }
 }
 
-// A crane only starts to circle in lift that it feels. It only starts a glide that appears to reach
-// a target above ground, and if it expects lift there, that's because it sees another bird climb.
-pub spec fn is_well_founded(
-  bird: Crane,
-  begun: Activity,
-  lift: Int,
-  flock: [Crane],
-  ground: Land,
-) -> Bool {
+// When a crane may begin each activity.
+pub spec fn is_well_founded(bird: Crane, begun: Activity, senses: Senses) -> Bool {
   match begun {
-    :circling => lift > 0
-    :gliding(target) => appears_reachable(bird, target.at, ground)
-      and ground.clearance(target.at) >= 0
-      and (target.goal is not :climber(_) or is_witnessed(bird, target, flock, ground))
-    else => true
+    :circling => senses.lift > 0
+    :gliding(target) => is_fair_target(bird, target, senses)
+    :flapping => bird.fat > 0
+    :spent =>
+      bird.fat == 0 and has_nothing_in_reach(bird, senses.flock, senses.roost, senses.ground)
+    :stranded => (bird.fat == 0 or bird.activity is :spent)
+      and senses.ground.clearance(bird.at) <= 0
+      and not is_on_lake(bird.at, senses.roost, senses.ground)
+    :roosting => is_on_lake(bird.at, senses.roost, senses.ground)
+    // Only dawn brings these.
+    :waiting(_) | :left_behind => false
   }
+}
+
+// The target is above ground and appears reachable. If the crane expects lift there, that's because
+// it sees another bird climb.
+spec fn is_fair_target(bird: Crane, target: Target, senses: Senses) -> Bool {
+  appears_reachable(bird, target.at, senses.ground)
+    and senses.ground.clearance(target.at) >= 0
+    and match target.goal {
+      :climber(_) => is_witnessed(bird, target, senses.flock, senses.ground)
+      :roost => target.at == own_place(bird, senses.roost, senses.ground)
+      :slope => target.at.x <= senses.roost.x
+    }
+}
+
+// A crane mustn't get around the rule for glides by staying spent, or by flapping with no fat. Nor
+// may it stay on the ground when it's time to go, or when the air there would give it a good climb.
+pub spec fn may_carry_on(bird: Crane, senses: Senses) -> Bool {
+  match bird.activity {
+    :flapping => bird.fat > 0
+    :spent => has_nothing_in_reach(bird, senses.flock, senses.roost, senses.ground)
+    :waiting(ticks) => bird.ticks < ticks
+    :stranded => senses.lift - circling_sink < worthwhile_climb
+    :circling | :gliding(_) | :roosting | :left_behind => true
+  }
+}
+
+// The lakes are kilometers apart, so water that's this near to the middle of one belongs to it.
+pub spec fn is_on_lake(at: Point, lake: Site, ground: Land) -> Bool {
+  ground.clearance(at) <= 0
+    and ground.cover(at.x) is :water
+    and lake.x - 1000 * meter < at.x < lake.x + 1000 * meter
 }
 
 fn Senses.feels_lift(self) -> Bool { @lift >= circling_sink + worthwhile_climb }

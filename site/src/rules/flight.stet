@@ -19,8 +19,7 @@ pub fn fly(bird: Crane, lift: Lift, ground: Land) -> Crane {
   claim never panics
   claim is_paid_for(bird, result, lift)
   claim result.fat == bird.fat - (if bird.activity is :flapping and bird.fat > 0 { 1 } else { 0 })
-  claim if ground.clearance(bird.at) >= 0 { ground.clearance(result.at) >= 0 }
-  claim result.id == bird.id and result.activity == bird.activity
+  claim is_sound_move(bird, result, ground) and result.activity == bird.activity
 
   flaps = bird.activity is :flapping and bird.fat > 0
   rise = lift + (if flaps { flap_climb } else { -sink(bird, lift, ground) })
@@ -50,6 +49,16 @@ pub spec fn is_paid_for(before: Crane, after: Crane, lift: Int) -> Bool {
   burned >= 0
     and (burned >= 1 or gained <= 0 or lift > 0)
     and gained <= max(lift, 0) + burned * flap_climb
+}
+
+// It's the same crane with the same beliefs, it hasn't gone underground, and it only moves if it's
+// in the air. The climb that others see is the height that it really gained.
+pub spec fn is_sound_move(before: Crane, after: Crane, ground: Land) -> Bool {
+  after.id == before.id
+    and after.nature == before.nature
+    and (ground.clearance(before.at) < 0 or ground.clearance(after.at) >= 0)
+    and (after.activity is :flapping | :circling | :gliding(_) | :spent or after.at == before.at)
+    and after.rise == after.at.height - before.at.height
 }
 
 // The ground stops a crane and never pushes it up, which would be height for nothing. The ends of

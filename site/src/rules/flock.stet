@@ -2,10 +2,10 @@
 // rules that are claimed here hold whatever the weather and the player do.
 import random
 import ./air { Air }
-import ./choice { Senses, choose, is_well_founded }
+import ./choice { Senses, choose, is_well_founded, may_carry_on }
 import ./crane { Crane, Nature, farthest_perch, full_fat }
-import ./flight { fly, is_paid_for }
-import ./land { Land, Point, meter }
+import ./flight { fly, is_paid_for, is_sound_move }
+import ./land { Land, Point, Site, meter }
 
 pub const flock_size = 48
 pub const family_size = 3
@@ -17,6 +17,7 @@ const ticks_between_families = 52
 
 pub type Flock { pub readonly cranes: List<Crane> }
   claim @cranes.size == flock_size
+  claim every bird in @cranes { bird.activity is not :spent | :stranded or bird.fat == 0 }
   // So a meal never leaves a crane higher than its fat allows.
   claim every bird in @cranes {
     bird.activity is not :roosting or bird.at.height <= land.highest_ground
@@ -56,11 +57,12 @@ fn departure(id: Size) -> Int {
 
 pub fn Flock.total_fat(self) -> Int { @cranes.sum(bird => bird.fat) }
 
-pub fn Flock.tick(edit self, above: Air, ground: Land, roost: Point) {
-  proved require above.covers(ground) and 0 <= roost.x <= land.longest_land
+pub fn Flock.tick(edit self, above: Air, ground: Land, roost: Site) {
+  proved require above.covers(ground)
   claim never panics
-  claim every k in 0..flock_size {
-    keeps_the_rules((old @cranes)[k], @cranes[k], old @cranes, above, ground)
+  claim every k, before in old @cranes {
+    senses = Senses { lift: above.lift(ground, before.at), flock: old @cranes, ground, roost }
+    keeps_the_rules(before, @cranes[k], senses)
   }
 
   // Every crane sees the others as they were before this tick, so their order doesn't matter.
@@ -68,27 +70,26 @@ pub fn Flock.tick(edit self, above: Air, ground: Land, roost: Point) {
 }
 
 // All that's promised of one crane over one tick.
-spec fn keeps_the_rules(
-  before: Crane,
-  after: Crane,
-  flock: [Crane],
-  above: Air,
-  ground: Land,
-) -> Bool {
-  require above.covers(ground)
-
-  felt = above.lift(ground, before.at)
-  after.id == before.id
-    and is_paid_for(before, after, felt)
-    and (after.activity == before.activity
-      or is_well_founded(before, after.activity, felt, flock, ground))
-    and (ground.clearance(before.at) < 0 or ground.clearance(after.at) >= 0)
+pub spec fn keeps_the_rules(before: Crane, after: Crane, senses: Senses) -> Bool {
+  is_paid_for(before, after, senses.lift)
+    and is_sound_move(before, after, senses.ground)
+    and if after.activity == before.activity {
+      may_carry_on(before, senses)
+    } else {
+      before.activity is not :roosting | :left_behind
+        and is_well_founded(before, after.activity, senses)
+    }
 }
 
-fn advance(bird: Crane, flock: [Crane], above: Air, ground: Land, roost: Point) -> Crane {
-  proved require above.covers(ground) and 0 <= roost.x <= land.longest_land
+fn advance(bird: Crane, flock: [Crane], above: Air, ground: Land, roost: Site) -> Crane {
+  proved require above.covers(ground)
   claim never panics
-  claim keeps_the_rules(bird, result, flock, above, ground)
+  claim keeps_the_rules(bird, result, Senses {
+    lift: above.lift(ground, bird.at),
+    flock,
+    ground,
+    roost,
+  })
 
   lift = above.lift(ground, bird.at)
   activity = choose(bird, Senses { lift, flock, ground, roost }) else return fly(bird, lift, ground)
@@ -102,9 +103,9 @@ pub proof fn unfelt_air_is_unknown(
   one: Air,
   other: Air,
   ground: Land,
-  roost: Point,
+  roost: Site,
 ) {
-  require one.covers(ground) and other.covers(ground) and 0 <= roost.x <= land.longest_land
+  require one.covers(ground) and other.covers(ground)
   claim if advance(bird, flock, one, ground, roost) returns in_one {
     if advance(bird, flock, other, ground, roost) returns in_other {
       if one.lift(ground, bird.at) == other.lift(ground, bird.at) { in_one == in_other }

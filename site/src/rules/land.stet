@@ -14,6 +14,9 @@ pub type Elevation = Int where 0 <= it <= highest_ground
 
 pub data Point { x: Length, height: Length }
 
+// A point that some land could reach to, such as the middle of a lake.
+pub type Site = Point where 0 <= it.x <= longest_land
+
 // `absorbs` is the percentage of sunlight that the ground turns into warmth.
 pub table Cover | absorbs: Int {
   water         | 0

@@ -20,3 +20,11 @@ test "the first slopes are wooded, and the White Wall has rock below its snow" {
 }
 
 expect survey(1) != survey(2)
+
+test "the only water is in the lakes, which are level from shore to shore" (seed: u16) {
+  lakes = [Stage.first.start()] + Stage.all.map(stage => stage.roost())
+  for k, plot in survey(seed).plots {
+    lake = lakes.first_where(it => -lake_radius <= (k * plot_width - it.x) / meter < lake_radius)
+    expect lake?.height == if plot.cover is :water { plot.height } else { none }
+  }
+}

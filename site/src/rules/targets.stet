@@ -1,7 +1,7 @@
 // The places that a crane might glide to. It judges each one by its own idea of how well it glides,
 // and knows nothing of the sinking air on the way or of whether the lift will last.
 import ./crane { Crane, Target }
-import ./land { Land, Point, meter, plot_width }
+import ./land { Land, Length, Point, Site, meter, plot_width }
 import ./sight { is_seen_climbing, sees_climbing }
 
 // A crane wants to arrive over a slope with this much room to turn.
@@ -10,14 +10,25 @@ pub const arrival_height = 150 * meter
 // A climber that's nearer than this is in the same column.
 const shortest_hop = 480 * meter
 const longest_search = 1400 * meter
+const search_step = 100 * meter
 
 // The target lies ahead, and gliding as well as the crane believes it can would get it there, over
 // all the ground on the way.
 pub spec fn appears_reachable(bird: Crane, target: Point, ground: Land) -> Bool {
+  would_reach(bird, target, 0, ground)
+}
+
+// A crane rounds against itself, so it may miss a target that it would reach by under a centimeter.
+spec fn is_in_reach(bird: Crane, target: Point, ground: Land) -> Bool {
+  would_reach(bird, target, 1, ground)
+}
+
+spec fn would_reach(bird: Crane, target: Point, margin: Int, ground: Land) -> Bool {
   bird.at.x <= target.x
-    and would_clear(bird, target.x, target.height)
+    and would_clear(bird, target.x, target.height + margin)
     and every k, plot in ground.plots {
-      if bird.at.x < k * plot_width <= target.x { would_clear(bird, k * plot_width, plot.height) }
+      x = k * plot_width
+      if bird.at.x < x <= target.x { would_clear(bird, x, plot.height + margin) }
     }
 }
 
@@ -36,48 +47,94 @@ pub spec fn is_witnessed(bird: Crane, target: Target, flock: [Crane], ground: La
   }
 }
 
+// A crane can't turn back, so if it has passed its place in the lake, it comes down where it is.
+pub spec fn own_place(bird: Crane, roost: Site, ground: Land) -> Point {
+  ground.surface(max(roost.x + bird.nature.perch, bird.at.x))
+}
+
+// It can't reach its place in the lake, any climb that it sees ahead, or any slope that's worth a
+// try.
+pub spec fn has_nothing_in_reach(bird: Crane, flock: [Crane], roost: Site, ground: Land) -> Bool {
+  not is_in_reach(bird, own_place(bird, roost, ground), ground)
+    and has_no_climb_in_reach(bird, flock, ground)
+    and has_no_slope_in_reach(bird, roost, ground)
+}
+
+spec fn has_no_climb_in_reach(bird: Crane, flock: [Crane], ground: Land) -> Bool {
+  every other in flock {
+    if is_seen_climbing(bird, other, ground) { not can_hop_to(bird, other.at.x, ground) }
+  }
+}
+
+spec fn has_no_slope_in_reach(bird: Crane, roost: Site, ground: Land) -> Bool {
+  farthest = min(bird.at.x + longest_search, roost.x)
+  every x in 0..=farthest {
+    if (farthest - x) % search_step == 0 { not can_hop_to(bird, x, ground) }
+  }
+}
+
+spec fn can_hop_to(bird: Crane, x: Length, ground: Land) -> Bool {
+  x >= bird.at.x + shortest_hop
+    and is_in_reach(bird, ground.surface(x).raised(arrival_height), ground)
+}
+
 // Whether the crane expects to clear the ground all the way, and arrive with this much to spare.
 fn expects_to_reach(bird: Crane, target: Point, spare: Size, ground: Land) -> Bool {
   claim if result { appears_reachable(bird, target, ground) }
+  claim if spare == 0 and is_in_reach(bird, target, ground) { result }
 
   if target.x < bird.at.x { return false }
   loss = ((target.x - bird.at.x) * 100).ceil_div(bird.nature.believed_glide)
   height = bird.at.height - loss - spare
+  spec (run, glide) = (target.x - bird.at.x, bird.nature.believed_glide)
   prove every k, plot in ground.plots {
-    (run, along) = (target.x - bird.at.x, k * plot_width - bird.at.x)
-    if 0 < along <= run and plot.height * run <= bird.at.height * (run - along) + height * along {
-      would_clear(bird, k * plot_width, plot.height)
+    (x, along) = (k * plot_width, k * plot_width - bird.at.x)
+    is_cleared = plot.height * run <= bird.at.height * (run - along) + height * along
+    if 0 < along <= run {
+      if is_cleared {
+        would_clear(bird, x, plot.height)
+      } else {
+        spare > 0 or not would_clear(bird, x, plot.height + 1)
+      }
     }
   } by {
-    flatter_glide_clears(
-      target.x - bird.at.x,
+    compare_slopes(
+      run,
       loss + spare,
       k * plot_width - bird.at.x,
       bird.at.height - plot.height,
-      bird.nature.believed_glide,
+      glide,
     )
   }
 
   height >= target.height and ground.is_clear(bird.at, Point { x: target.x, height })
 }
 
-// A line falls by `loss` over `run`. If it clears ground that's `along` it and `depth` below its
-// start, so does a glide that's flatter.
-proof fn flatter_glide_clears(run: Int, loss: Int, along: Int, depth: Int, glide: Int) {
-  claim if 0 < along <= run
-      and glide > 0
-      and run * 100 <= loss * glide
-      and loss * along <= depth * run {
+// A line falls by `loss` over `run`, past ground that's `along` it and `depth` below its start.
+proof fn compare_slopes(run: Int, loss: Int, along: Int, depth: Int, glide: Int) {
+  spec is_on_the_way = 0 < along <= run and glide > 0
+  spec line_clears = loss * along <= depth * run
+
+  // If the line clears the ground, so does a flatter glide.
+  claim if is_on_the_way and line_clears and run * 100 <= loss * glide {
     along * 100 <= depth * glide
+  }
+
+  // If a glide clears it by a centimeter, so does a line that ends less than that much lower.
+  claim if is_on_the_way and along * 100 <= (depth - 1) * glide and (loss - 1) * glide < run * 100 {
+    line_clears
   }
 }
 
 // The crane's own place in the lake whose middle is `roost`.
-pub fn perch(bird: Crane, roost: Point, ground: Land) -> Target? {
+pub fn perch(bird: Crane, roost: Site, ground: Land) -> Target? {
   claim if result is some(target) {
     appears_reachable(bird, target.at, ground)
       and target.goal is :roost
+      and target.at == own_place(bird, roost, ground)
       and ground.clearance(target.at) == 0
+  } else {
+    not is_in_reach(bird, own_place(bird, roost, ground), ground)
   }
 
   at = ground.surface(max(roost.x + bird.nature.perch, bird.at.x))
@@ -88,10 +145,16 @@ pub fn perch(bird: Crane, roost: Point, ground: Land) -> Target? {
 pub fn best_climb(bird: Crane, flock: [Crane], spare: Size, ground: Land) -> Target? {
   claim if result is some(target) {
     appears_reachable(bird, target.at, ground) and is_witnessed(bird, target, flock, ground)
+  } else {
+    spare > 0 or has_no_climb_in_reach(bird, flock, ground)
   }
 
   var best: Target? = none, best_promise = 0
-  for other in flock {
+  for k, other in flock {
+    invariant if best is none {
+      best_promise == 0 and (spare > 0 or has_no_climb_in_reach(bird, flock[..k], ground))
+    }
+
     ahead = other.at.x - bird.at.x
     promise = ahead + other.rise * 300
     if ahead < shortest_hop or promise <= best_promise { continue }
@@ -106,18 +169,21 @@ pub fn best_climb(bird: Crane, flock: [Crane], spare: Size, ground: Land) -> Tar
 }
 
 // The farthest slope, short of the roost, that the crane can go and try.
-pub fn farthest_slope(bird: Crane, roost: Point, ground: Land) -> Target? {
+pub fn farthest_slope(bird: Crane, roost: Site, ground: Land) -> Target? {
   claim if result is some(target) {
     appears_reachable(bird, target.at, ground)
       and target.goal is :slope
       and ground.clearance(target.at) > 0
+      and target.at.x <= roost.x
+  } else {
+    has_no_slope_in_reach(bird, roost, ground)
   }
 
   var x = min(bird.at.x + longest_search, roost.x)
   while x >= bird.at.x + shortest_hop {
     at = ground.surface(x).raised(arrival_height)
     if expects_to_reach(bird, at, 0, ground) { return Target { at, goal: :slope } }
-    x -= 100 * meter
+    x -= search_step
   }
 
   none
