@@ -79,7 +79,7 @@ fn full_reach(warmth: Warmth) -> Int {
 // either side of a column, and behind a ridge.
 pub fn Air.lift(self, ground: Land, at: Point) -> Lift {
   proved require @covers(ground) and 0 <= at.x <= land.longest_land
-  claim result <= 0 or at.height + result <= highest_air
+  claim is_possible_lift(result, at)
   claim never panics
   claim terminates
 
@@ -88,6 +88,10 @@ pub fn Air.lift(self, ground: Land, at: Point) -> Lift {
   rising = @updraft(ground, at)
   exposure = max(sheltering_lift - rising, 0)
   rising - (before + beyond) / 7 - lee_sink(ground, at) * exposure / sheltering_lift
+}
+
+pub spec fn is_possible_lift(lift: Int, at: Point) -> Bool {
+  lift <= 0 or at.height + lift <= highest_air
 }
 
 // The wind follows the ground down. It's felt less the higher one is.

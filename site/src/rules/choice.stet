@@ -1,8 +1,10 @@
 // How a crane decides what to do next. It's given the lift that it feels, the land and the other
 // birds, and never the air itself.
+import ./air { Lift }
 import ./crane { Activity, Crane, Target, ticks_per_turn }
 import ./flight { circling_sink, worthwhile_climb }
 import ./land { Land, Point, Site, meter }
+import ./sight { climbers_in_sight }
 import ./targets { appears_reachable, has_nothing_in_reach, is_witnessed, own_place }
 
 // A crane that gets this near the ground has misjudged its glide.
@@ -14,10 +16,12 @@ const ticks_to_leave = 28
 const shortest_flapping = 20
 
 // What a crane has to go on. `lift` is what it feels, and `roost` is the middle of tonight's lake.
-pub data Senses { lift: Int, flock: [Crane], ground: read Land, roost: Site }
+pub data Senses { lift: Lift, flock: [Crane], ground: read Land, roost: Site }
 
 // The activity that the crane begins now, or none if it carries on.
 pub fn choose(bird: Crane, senses: Senses) -> Activity? {
+  claim never panics
+  claim terminates
   claim if result is some(activity) {
     is_well_founded(bird, activity, senses)
   } else {
@@ -81,6 +85,14 @@ pub spec fn is_on_lake(at: Point, lake: Site, ground: Land) -> Bool {
   ground.clearance(at) <= 0
     and ground.cover(at.x) is :water
     and lake.x - 1000 * meter < at.x < lake.x + 1000 * meter
+}
+
+// Take away every bird that this crane doesn't see climbing, and it chooses just the same.
+pub proof fn unseen_cranes_are_unknown(bird: Crane, senses: Senses) {
+  spec seen = climbers_in_sight(bird, senses.flock, senses.ground)
+  claim choose(bird, senses) == choose(bird, Senses { ..senses, flock: seen })
+
+  prove climbers_in_sight(bird, seen, senses.ground) == seen
 }
 
 fn Senses.feels_lift(self) -> Bool { @lift >= circling_sink + worthwhile_climb }

@@ -1,7 +1,7 @@
 // Moves a crane through one tick. Nothing else changes a crane's height or burns its fat, so the
 // price of climbing is kept here. Speeds are in centimeters for each tick.
 import math { tau }
-import ./air { Lift, highest_air }
+import ./air { Lift, is_possible_lift }
 import ./crane { Crane, Heading, flap_climb, ticks_per_turn, true_glide }
 import ./land { Land, Point, meter }
 
@@ -15,7 +15,7 @@ const sink_change = 25
 
 // `lift` is how far the air rises where the crane is.
 pub fn fly(bird: Crane, lift: Lift, ground: Land) -> Crane {
-  proved require lift <= 0 or bird.at.height + lift <= highest_air
+  proved require is_possible_lift(lift, bird.at)
   claim never panics
   claim is_paid_for(bird, result, lift)
   claim result.fat == bird.fat - (if bird.activity is :flapping and bird.fat > 0 { 1 } else { 0 })

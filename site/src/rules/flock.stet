@@ -1,11 +1,12 @@
 // All the cranes together. Other modules can only change a Flock through these methods, so the
 // rules that are claimed here hold whatever the weather and the player do.
 import random
-import ./air { Air }
+import ./air { Air, is_possible_lift }
 import ./choice { Senses, choose, is_well_founded, may_carry_on }
 import ./crane { Crane, Nature, farthest_perch, full_fat }
 import ./flight { fly, is_paid_for, is_sound_move }
 import ./land { Land, Point, Site, meter }
+import ./sight { climbers_in_sight }
 
 pub const flock_size = 48
 pub const family_size = 3
@@ -62,11 +63,15 @@ pub fn Flock.tick(edit self, above: Air, ground: Land, roost: Site) {
   claim never panics
   claim every k, before in old @cranes {
     senses = Senses { lift: above.lift(ground, before.at), flock: old @cranes, ground, roost }
-    keeps_the_rules(before, @cranes[k], senses)
+    keeps_the_rules(before, @cranes[k], senses) and acts_on_its_senses(before, @cranes[k], senses)
   }
 
   // Every crane sees the others as they were before this tick, so their order doesn't matter.
-  @cranes = @cranes.map(bird => advance(bird, @cranes, above, ground, roost))
+  @cranes = @cranes.map(bird => {
+    senses = Senses { lift: above.lift(ground, bird.at), flock: @cranes, ground, roost }
+    proof choice.unseen_cranes_are_unknown(bird, senses)
+    advance(bird, senses)
+  })
 }
 
 // All that's promised of one crane over one tick.
@@ -81,36 +86,44 @@ pub spec fn keeps_the_rules(before: Crane, after: Crane, senses: Senses) -> Bool
     }
 }
 
-fn advance(bird: Crane, flock: [Crane], above: Air, ground: Land, roost: Site) -> Crane {
-  proved require above.covers(ground)
-  claim never panics
-  claim keeps_the_rules(bird, result, Senses {
-    lift: above.lift(ground, bird.at),
-    flock,
-    ground,
-    roost,
-  })
+// It does exactly what it would if it were told only of the lift where it is, and of the climbers
+// that it sees.
+spec fn acts_on_its_senses(before: Crane, after: Crane, senses: Senses) -> Bool {
+  require is_possible_lift(senses.lift, before.at)
 
-  lift = above.lift(ground, bird.at)
-  activity = choose(bird, Senses { lift, flock, ground, roost }) else return fly(bird, lift, ground)
-  fly(Crane { ..bird, activity, ticks: 0, idle_ticks: 0 }, lift, ground)
+  after == advance(before, Senses {
+    ..senses,
+    flock: climbers_in_sight(before, senses.flock, senses.ground),
+  })
+}
+
+fn advance(bird: Crane, senses: Senses) -> Crane {
+  proved require is_possible_lift(senses.lift, bird.at)
+  claim never panics
+  claim terminates
+  claim keeps_the_rules(bird, result, senses)
+
+  activity = choose(bird, senses) else return fly(bird, senses.lift, senses.ground)
+  fly(Crane { ..bird, activity, ticks: 0, idle_ticks: 0 }, senses.lift, senses.ground)
 }
 
 // However two skies differ, a crane that feels the same lift in both does exactly the same thing.
-pub proof fn unfelt_air_is_unknown(
-  bird: Crane,
-  flock: [Crane],
+pub fn unfelt_air_is_unknown(
+  birds: Flock,
+  id: Size,
   one: Air,
   other: Air,
   ground: Land,
   roost: Site,
-) {
-  require one.covers(ground) and other.covers(ground)
-  claim if advance(bird, flock, one, ground, roost) returns in_one {
-    if advance(bird, flock, other, ground, roost) returns in_other {
-      if one.lift(ground, bird.at) == other.lift(ground, bird.at) { in_one == in_other }
-    }
-  }
+) -> Bool {
+  proved require id < flock_size and one.covers(ground) and other.covers(ground)
+  claim result
+
+  var in_one = copy birds, in_other = copy birds
+  in_one.tick(one, ground, roost)
+  in_other.tick(other, ground, roost)
+  at = birds.cranes[id].at
+  one.lift(ground, at) != other.lift(ground, at) or in_one.cranes[id] == in_other.cranes[id]
 }
 
 // At dawn, the cranes that reached the lake have fed and will fly on. The rest stay where they are.

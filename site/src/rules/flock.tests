@@ -62,11 +62,15 @@ test "dawn feeds the cranes at the lake, and leaves the others behind" {
   expect woken(Crane { ..bird, activity: :stranded }) == Crane { ..bird, activity: :left_behind }
 }
 
+fn advance_alone(bird: Crane, above: Air, ground: Land, lake: Site) -> Crane {
+  advance(bird, Senses { lift: above.lift(ground, bird.at), flock: [], ground, roost: lake })
+}
+
 test "warming the ground under a stranded crane lifts it off for nothing, even from snow" {
   ground = plain(each(land.Cover.rock, land.Cover.snow))
   above = warmed(ground, [2000])
   var bird = Crane { id: 0, at: point(2000, 0), activity: :stranded, fat: 0 }
-  for _ in 0..300 { bird = advance(bird, [], above, ground, roost) }
+  for _ in 0..300 { bird = advance_alone(bird, above, ground, roost) }
   expect bird.at.height > 300 * meter and bird.fat == 0
 }
 
@@ -83,7 +87,7 @@ test "sunlight lifts a stranded crane 100 m from anywhere on dry land, or gets i
     hatched = hatch(x % flock_size, start, ground, seed)
     var bird = Crane { ..hatched, at: start, activity: :stranded, fat: 0 }, ticks = 0
     while bird.at.height <= start.height + 100 * meter and bird.activity is not :roosting {
-      bird = advance(bird, [], above, ground, stage.roost())
+      bird = advance_alone(bird, above, ground, stage.roost())
       ticks += 1
       expect bird.activity is not :stranded and ticks < 400
     }

@@ -32,3 +32,7 @@ pub fn sees_climbing(watcher: Crane, other: Crane, ground: Land) -> Bool {
     and across * across + up * up <= sight_range * sight_range
     and ground.is_clear(watcher.at, other.at)
 }
+
+pub spec fn climbers_in_sight(watcher: Crane, flock: [Crane], ground: Land) -> [Crane] {
+  flock.filter(other => is_seen_climbing(watcher, other, ground))
+}

@@ -2,7 +2,7 @@
 // and knows nothing of the sinking air on the way or of whether the lift will last.
 import ./crane { Crane, Target }
 import ./land { Land, Length, Point, Site, meter, plot_width }
-import ./sight { is_seen_climbing, sees_climbing }
+import ./sight { climbers_in_sight, is_seen_climbing, sees_climbing }
 
 // A crane wants to arrive over a slope with this much room to turn.
 pub const arrival_height = 150 * meter
@@ -82,6 +82,7 @@ spec fn can_hop_to(bird: Crane, x: Length, ground: Land) -> Bool {
 fn expects_to_reach(bird: Crane, target: Point, spare: Size, ground: Land) -> Bool {
   claim if result { appears_reachable(bird, target, ground) }
   claim if spare == 0 and is_in_reach(bird, target, ground) { result }
+  claim never panics
 
   if target.x < bird.at.x { return false }
   loss = ((target.x - bird.at.x) * 100).ceil_div(bird.nature.believed_glide)
@@ -149,8 +150,12 @@ pub fn best_climb(bird: Crane, flock: [Crane], spare: Size, ground: Land) -> Tar
     spare > 0 or has_no_climb_in_reach(bird, flock, ground)
   }
 
+  claim result == favorite(bird, climbers_in_sight(bird, flock, ground), spare, ground).0
+
   var best: Target? = none, best_promise = 0
   for k, other in flock {
+    invariant (best, best_promise)
+      == favorite(bird, climbers_in_sight(bird, flock[..k], ground), spare, ground)
     invariant if best is none {
       best_promise == 0 and (spare > 0 or has_no_climb_in_reach(bird, flock[..k], ground))
     }
@@ -166,6 +171,20 @@ pub fn best_climb(bird: Crane, flock: [Crane], spare: Size, ground: Land) -> Tar
   }
 
   best
+}
+
+// The same choice and its promise, for a crane that's only told of the climbers that it sees.
+spec fn favorite(bird: Crane, climbers: [Crane], spare: Size, ground: Land) -> (Target?, Int) {
+  other = climbers.last() else return (none, 0)
+  earlier = favorite(bird, climbers[..climbers.size - 1], spare, ground)
+  ahead = other.at.x - bird.at.x
+  promise = ahead + other.rise * 300
+  at = ground.surface(other.at.x).raised(arrival_height)
+  if ahead >= shortest_hop and promise > earlier.1 and expects_to_reach(bird, at, spare, ground) {
+    (Target { at, goal: :climber(other.id) }, promise)
+  } else {
+    earlier
+  }
 }
 
 // The farthest slope, short of the roost, that the crane can go and try.
