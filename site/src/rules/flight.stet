@@ -20,6 +20,7 @@ pub fn fly(bird: Crane, lift: Lift, ground: Land) -> Crane {
   claim is_paid_for(bird, result, lift)
   claim result.fat == bird.fat - (if bird.activity is :flapping and bird.fat > 0 { 1 } else { 0 })
   claim is_sound_move(bird, result, ground) and result.activity == bird.activity
+  claim result.ticks == bird.ticks.saturating_add(1)
 
   flaps = bird.activity is :flapping and bird.fat > 0
   rise = lift + (if flaps { flap_climb } else { -sink(bird, lift, ground) })

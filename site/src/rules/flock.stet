@@ -15,9 +15,11 @@ pub const family_size = 3
 pub const nightly_meal = 90
 
 const ticks_between_families = 52
+pub const last_departure = departure(flock_size - 1)
 
 pub type Flock { pub readonly cranes: List<Crane> }
   claim @cranes.size == flock_size
+  claim every k, bird in @cranes { bird.id == k }
   claim every bird in @cranes { bird.activity is not :spent | :stranded or bird.fat == 0 }
   // So a meal never leaves a crane higher than its fat allows.
   claim every bird in @cranes {
@@ -27,7 +29,7 @@ pub type Flock { pub readonly cranes: List<Crane> }
 // A flock that's standing in a lake, and about to leave it.
 pub fn Flock.new(lake: Point, ground: Land, seed: Int) -> Flock {
   proved require farthest_perch <= lake.x <= land.longest_land - farthest_perch
-  claim every bird in result.cranes { ground.clearance(bird.at) == 0 }
+  claim every bird in result.cranes { ground.clearance(bird.at) == 0 and is_ready_to_leave(bird) }
 
   Flock { cranes: List.filled_by(flock_size, id => hatch(id, lake, ground, seed)) }
 }
@@ -36,7 +38,7 @@ fn hatch(id: Size, lake: Point, ground: Land, seed: Int) -> Crane {
   proved require id < flock_size
   proved require farthest_perch <= lake.x <= land.longest_land - farthest_perch
   claim never panics
-  claim ground.clearance(result.at) == 0
+  claim result.id == id and ground.clearance(result.at) == 0 and is_ready_to_leave(result)
 
   var rng = random.stream(seed, id)
   nature = Nature {
@@ -56,30 +58,50 @@ fn departure(id: Size) -> Int {
   id / family_size * ticks_between_families + id % family_size * 7
 }
 
+pub spec fn is_ready_to_leave(bird: Crane) -> Bool {
+  bird.activity is :waiting(ticks) and 0 <= ticks <= last_departure and bird.ticks == 0
+}
+
 pub fn Flock.total_fat(self) -> Int { @cranes.sum(bird => bird.fat) }
 
 pub fn Flock.tick(edit self, above: Air, ground: Land, roost: Site) {
   proved require above.covers(ground)
   claim never panics
-  claim every k, before in old @cranes {
-    senses = Senses { lift: above.lift(ground, before.at), flock: old @cranes, ground, roost }
-    keeps_the_rules(before, @cranes[k], senses) and acts_on_its_senses(before, @cranes[k], senses)
-  }
+  claim flies_by_the_rules(old self, self, above, ground, roost)
 
   // Every crane sees the others as they were before this tick, so their order doesn't matter.
   @cranes = @cranes.map(bird => {
     senses = Senses { lift: above.lift(ground, bird.at), flock: @cranes, ground, roost }
-    proof choice.unseen_cranes_are_unknown(bird, senses)
+    proof advances_on_its_senses(bird, senses)
     advance(bird, senses)
   })
 }
 
-// All that's promised of one crane over one tick.
-pub spec fn keeps_the_rules(before: Crane, after: Crane, senses: Senses) -> Bool {
+// All that's promised of the flock over one tick.
+pub spec fn flies_by_the_rules(
+  was: Flock,
+  now: Flock,
+  above: Air,
+  ground: Land,
+  roost: Site,
+) -> Bool {
+  require above.covers(ground)
+
+  every k, before in was.cranes {
+    senses = Senses { lift: above.lift(ground, before.at), flock: was.cranes, ground, roost }
+    after = now.cranes[k]
+    keeps_the_rules(before, after, senses) and acts_on_its_senses(before, after, senses)
+  }
+}
+
+spec fn keeps_the_rules(before: Crane, after: Crane, senses: Senses) -> Bool {
+  opaque
+
   is_paid_for(before, after, senses.lift)
     and is_sound_move(before, after, senses.ground)
     and if after.activity == before.activity {
       may_carry_on(before, senses)
+        and (before.activity is not :waiting(_) or after.ticks == before.ticks + 1)
     } else {
       before.activity is not :roosting | :left_behind
         and is_well_founded(before, after.activity, senses)
@@ -89,6 +111,8 @@ pub spec fn keeps_the_rules(before: Crane, after: Crane, senses: Senses) -> Bool
 // It does exactly what it would if it were told only of the lift where it is, and of the climbers
 // that it sees.
 spec fn acts_on_its_senses(before: Crane, after: Crane, senses: Senses) -> Bool {
+  opaque
+
   require is_possible_lift(senses.lift, before.at)
 
   after == advance(before, Senses {
@@ -105,6 +129,13 @@ fn advance(bird: Crane, senses: Senses) -> Crane {
 
   activity = choose(bird, senses) else return fly(bird, senses.lift, senses.ground)
   fly(Crane { ..bird, activity, ticks: 0, idle_ticks: 0 }, senses.lift, senses.ground)
+}
+
+proof fn advances_on_its_senses(bird: Crane, senses: Senses) {
+  require is_possible_lift(senses.lift, bird.at)
+  claim acts_on_its_senses(bird, advance(bird, senses), senses)
+
+  choice.unseen_cranes_are_unknown(bird, senses)
 }
 
 // However two skies differ, a crane that feels the same lift in both does exactly the same thing.
@@ -131,8 +162,9 @@ pub fn Flock.wake(edit self) {
   claim every k in 0..flock_size {
     (before, after) = ((old @cranes)[k], @cranes[k])
     after.at == before.at
+      and after.nature == before.nature
       and if before.activity is :roosting {
-        after.activity is :waiting(_) and after.fat == min(before.fat + nightly_meal, full_fat)
+        is_ready_to_leave(after) and after.fat == min(before.fat + nightly_meal, full_fat)
       } else {
         after.activity is :left_behind and after.fat == before.fat
       }

@@ -1,10 +1,11 @@
 // One autumn's journey. The flock flies a stage each day, and roosts at a lake each night.
 import ./air { Air, Patch }
-import ./flock { Flock }
+import ./choice { is_on_lake }
+import ./crane { Crane, full_fat }
+import ./flock { Flock, flies_by_the_rules, last_departure, nightly_meal }
 import ./land { Land }
 import ./route { Stage }
 import ./weather
-import ./crane
 
 pub const ticks_per_second = 15
 
@@ -26,7 +27,52 @@ pub type Migration {
 }
   claim @above.covers(@ground)
   claim @clock < day_ticks
-  claim 0 <= @burned <= (Int(@stage) + 1) * flock.flock_size * crane.full_fat - @birds.total_fat()
+  claim 0 <= @burned <= (Int(@stage) + 1) * flock.flock_size * full_fat - @birds.total_fat()
+  claim every bird in @birds.cranes { is_in_its_place(bird, @stage, @clock, @ground) }
+  claim every method { identical(self, old self) or is_fair_tick(old self, self) }
+
+spec fn is_in_its_place(bird: Crane, stage: Stage, clock: Size, ground: Land) -> Bool {
+  clearance = ground.clearance(bird.at)
+  match bird.activity {
+    :waiting(ticks) => clearance == 0 and clock <= bird.ticks <= ticks <= last_departure
+    :flapping | :circling | :gliding(_) | :spent => clearance >= 0
+    :roosting => clearance == 0 and is_on_lake(bird.at, stage.roost(), ground)
+    :stranded => clearance == 0 and not is_on_lake(bird.at, stage.roost(), ground)
+    // No crane is ever left hanging in the air, or left with fat that it could have flown on.
+    :left_behind => clearance == 0 and bird.fat == 0
+  }
+}
+
+// The land stays as it is, and either the cranes fly by their rules or the next day dawns.
+spec fn is_fair_tick(was: Migration, now: Migration) -> Bool {
+  identical(now.ground, was.ground)
+    and if now.stage == was.stage {
+      flies_by_the_rules(was.birds, now.birds, now.above, now.ground, now.stage.roost())
+        and now.burned == was.burned + was.birds.total_fat() - now.birds.total_fat()
+    } else {
+      is_fair_dawn(was, now)
+    }
+}
+
+// Dawn only comes after midnight, with every crane down. It feeds just those that are on the lake.
+spec fn is_fair_dawn(was: Migration, now: Migration) -> Bool {
+  Int(now.stage) == Int(was.stage) + 1
+    and was.clock >= midnight
+    and now.clock == 0
+    and every k, before in was.birds.cranes {
+      after = now.birds.cranes[k]
+      has_arrived =
+        before.activity is not :left_behind and is_on_lake(before.at, was.stage.roost(), was.ground)
+      was.ground.clearance(before.at) == 0
+        and after.at == before.at
+        and after.nature == before.nature
+        and if has_arrived {
+          after.activity is :waiting(_) and after.fat == min(before.fat + nightly_meal, full_fat)
+        } else {
+          after.activity is :left_behind and after.fat == before.fat
+        }
+    }
+}
 
 pub fn Migration.new(seed: Int) -> Migration {
   claim never panics
@@ -40,6 +86,12 @@ pub fn Migration.new(seed: Int) -> Migration {
 pub fn Migration.tick(edit self, aim: Int?) {
   claim never panics
   claim terminates
+  claim is_fair_tick(old self, self)
+
+  // Time only stands still at night, for a crane that's in the air or once the journey is over.
+  claim @stage != old @stage
+    or @clock > old @clock
+    or (@clock == old @clock and @clock >= midnight and (@census().flying > 0 or @is_over()))
 
   @above.tick()
   for patch in @gaps() { @above.warm(@ground, patch) }
@@ -71,6 +123,12 @@ fn Migration.clock_speed(self) -> Size {
 pub fn Migration.is_day_done(self) -> Bool { @clock >= midnight and @census().flying == 0 }
 
 pub fn Migration.is_over(self) -> Bool {
+  // Every crane is down, and none has anywhere left to go.
+  claim result
+    == (@clock >= midnight and every bird in @birds.cranes {
+      bird.activity is :stranded | :left_behind or (bird.activity is :roosting and @stage is :fifth)
+    })
+
   @is_day_done() and (@stage.next() is none or @census().roosting == 0)
 }
 
@@ -95,6 +153,12 @@ pub data Census {
 pub fn Migration.census(self) -> Census {
   claim result.waiting + result.flying + result.roosting + result.stranded + result.left_behind
     == flock.flock_size
+  claim result.waiting == @birds.cranes.count(bird => bird.activity is :waiting(_))
+  claim result.flying == @birds.cranes.count(bird => bird.is_airborne())
+  claim result.roosting == @birds.cranes.count(bird => bird.activity is :roosting)
+  claim result.stranded == @birds.cranes.count(bird => bird.activity is :stranded)
+  claim result.left_behind == @birds.cranes.count(bird => bird.activity is :left_behind)
+  claim never panics
 
   var count = Census {}, fat = 0
   for k, bird in @birds.cranes {

@@ -47,6 +47,30 @@ test "wherever the sun is held, the journey ends and no crane cheats" {
   expect journey.is_over()
 }
 
+// The player holds the sun this far along the stage, in steps of 25 m, or else lets it go.
+data Move { steps: u8?, seconds: u8 }
+
+test "any journey ends within a quarter of an hour, and stays ended" (
+  seed: u32,
+  moves: List<Move>,
+) {
+  set_time_limit(10m)
+  aims = moves.flat_map(move => List.filled(Int(move.seconds) + 1, move.steps)) + [none]
+  var journey = Migration(seed), tick = 0
+  while not journey.is_over() {
+    aim = aims[tick / ticks_per_second % aims.size]
+    journey.tick(aim.map(steps => journey.stage.start().x + (Int(steps) * 25 - 800) * meter))
+    tick += 1
+    expect tick < 15 * 60 * ticks_per_second
+  }
+
+  outcome = journey.census()
+  for _ in 0..300 {
+    journey.tick(none)
+    expect journey.is_over() and journey.census() == outcome
+  }
+}
+
 test "the player's sunlight warms the ground by day, and not after sunset" {
   var journey = Migration(1)
   x = Stage.first.start().x - 900 * meter
@@ -64,6 +88,21 @@ test "the second day starts with the whole flock waiting at the first day's lake
   while journey.stage is :first { journey.tick(none) }
   expect journey.census().waiting == flock.flock_size and journey.clock == 0
   expect journey.birds.cranes.all(bird => bird.at.height == Stage.first.roost().height)
+}
+
+test "the night waits for cranes that are still in the air, and loses none of them" {
+  var journey = Migration(1), ticks_waited = 0
+  while journey.census().waiting > 0 { journey.tick(none) }
+  journey.clock = midnight
+  while journey.census().flying > 0 {
+    expect journey.clock == midnight and not journey.is_day_done()
+    journey.tick(none)
+    ticks_waited += 1
+  }
+
+  expect ticks_waited > day_ticks - midnight
+  while journey.stage is :first { journey.tick(none) }
+  expect journey.census().waiting == flock.flock_size
 }
 
 test "the fat that's reported as burned is what the flock has lost" {
