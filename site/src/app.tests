@@ -267,6 +267,57 @@ test "the wheel moves the camera, and a button brings it back" {
   expect not tab.is_visible("See the whole ridge")
 }
 
+// Whether the cranes in the middle of the window are drawn where they should be. That leaves out
+// any that a neighbor's dark wing could cover.
+fn Visit.shows_same_cranes(self) -> Bool {
+  scene = @twin.scene()
+  places = scene.poses
+    .filter(pose => scene.poses.count(other => (other.at - pose.at).length() < 65) == 1)
+    .map(pose => pose.at + vec2(0, 23) * pose.standing)
+    .filter(place => (scene.window.uv(place) - 0.5).length() < 0.35)
+  places.size >= 3 and places.all(place => is_white(@color(place)))
+}
+
+test "two fingers zoom about their middle, and drag the picture along" {
+  set_time_limit(10m)
+  var page = visit_unseen()
+  page.tab.finger_down(css("canvas"), 300.0, 330.0)
+  page.tab.finger_down(css("canvas"), 400.0, 330.0, finger: 2)
+  page.tab.finger_move(css("canvas"), 510.0, 300.0, finger: 2)
+  page.tab.finger_move(css("canvas"), 310.0, 300.0)
+
+  // They're twice as far apart, and their middle has gone from (350, 330) to (410, 300).
+  page.twin.drag_camera(vec2(410, 300) / window_size, vec2(60, -30) / window_size, 2)
+  page.draw()
+  expect page.tab.is_visible("See the whole ridge") and page.shows_same_cranes()
+
+  // If either finger held the sun, the cranes would soon part from the twin's.
+  page.run(100)
+  expect page.shows_same_fat()
+}
+
+test "one finger holds the sun, until it's lifted, interrupted or joined by another" {
+  set_time_limit(10m)
+  var page = visit_unseen()
+  (x, y) = page.pixel_of(page.surface(6400))
+  air = page.surface(6400) + vec2(-150, 700)
+  page.tab.finger_down(css("canvas"), x - 300.0, y)
+  page.tab.finger_move(css("canvas"), x, y)
+  page.run(2)
+  page.draw()
+  expect page.color(air).r > page.color(air + vec2(600, 0)).r + 40
+  expect not page.tab.is_visible("See the whole ridge")
+
+  each(
+    page.tab.finger_up(),
+    page.tab.cancel_touch(),
+    page.tab.finger_down(css("canvas"), x, y + 100.0, finger: 2),
+  )
+  page.run(4)
+  page.draw()
+  expect page.color(air).r < page.color(air + vec2(600, 0)).r + 20
+}
+
 test "stranded cranes are pointed out, and the journey ends with a count and begins again" {
   set_time_limit(15m)
   var page = visit_unseen()
