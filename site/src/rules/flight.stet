@@ -52,13 +52,14 @@ pub spec fn is_paid_for(before: Crane, after: Crane, lift: Int) -> Bool {
     and gained <= max(lift, 0) + burned * flap_climb
 }
 
-// It's the same crane with the same beliefs, it hasn't gone underground, and it only moves if it's
-// in the air. The climb that others see is the height that it really gained.
+// It's the same crane with the same beliefs, it hasn't gone underground, and it only moves or
+// burns fat if it's in the air. The climb that others see is the height that it really gained.
 pub spec fn is_sound_move(before: Crane, after: Crane, ground: Land) -> Bool {
   after.id == before.id
     and after.nature == before.nature
     and (ground.clearance(before.at) < 0 or ground.clearance(after.at) >= 0)
-    and (after.activity is :flapping | :circling | :gliding(_) | :spent or after.at == before.at)
+    and (after.activity is :flapping | :circling | :gliding(_) | :spent
+      or (after.at == before.at and after.fat == before.fat))
     and after.rise == after.at.height - before.at.height
 }
 

@@ -62,12 +62,19 @@ pub spec fn is_ready_to_leave(bird: Crane) -> Bool {
   bird.activity is :waiting(ticks) and 0 <= ticks <= last_departure and bird.ticks == 0
 }
 
-pub fn Flock.total_fat(self) -> Int { @cranes.sum(bird => bird.fat) }
+pub fn Flock.total_fat(self) -> Int {
+  claim 0 <= result <= flock_size * full_fat
+  claim never panics
+
+  @cranes.sum(bird => bird.fat)
+}
 
 pub fn Flock.tick(edit self, above: Air, ground: Land, roost: Site) {
   proved require above.covers(ground)
   claim never panics
+  claim terminates
   claim flies_by_the_rules(old self, self, above, ground, roost)
+  claim @total_fat() <= old @total_fat()
 
   // Every crane sees the others as they were before this tick, so their order doesn't matter.
   @cranes = @cranes.map(bird => {
@@ -85,6 +92,8 @@ pub spec fn flies_by_the_rules(
   ground: Land,
   roost: Site,
 ) -> Bool {
+  opaque
+
   require above.covers(ground)
 
   every k, before in was.cranes {
@@ -159,6 +168,7 @@ pub fn unfelt_air_is_unknown(
 
 // At dawn, the cranes that reached the lake have fed and will fly on. The rest stay where they are.
 pub fn Flock.wake(edit self) {
+  claim never panics
   claim every k in 0..flock_size {
     (before, after) = ((old @cranes)[k], @cranes[k])
     after.at == before.at

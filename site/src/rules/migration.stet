@@ -101,6 +101,17 @@ pub fn Migration.tick(edit self, aim: Int?) {
   @birds.tick(@above, @ground, @stage.roost())
   @burned += fat_before - @birds.total_fat()
 
+  // A crane that's still waiting has kept up with the clock, and one that's down hasn't moved.
+  prove every bird in @birds.cranes { is_in_its_place(bird, @stage, @clock + 1, @ground) }
+  prove every k, after in @birds.cranes {
+    before = (old @birds).cranes[k]
+    after.is_airborne()
+      or (after.at == before.at
+        and after.fat == before.fat
+        and after.nature == before.nature
+        and (after.activity is :left_behind) == (before.activity is :left_behind))
+  }
+
   @clock += @clock_speed()
   if @clock >= day_ticks and @stage.next() is some(next) {
     (@stage, @clock) = (next, 0)
@@ -111,6 +122,13 @@ pub fn Migration.tick(edit self, aim: Int?) {
 // The evening passes quickly once there's nobody left to help, and the night waits for the last
 // crane to come down.
 fn Migration.clock_speed(self) -> Size {
+  claim result <= 4
+  claim every bird in @birds.cranes {
+    if bird.is_airborne() or bird.activity is :waiting(_) {
+      result == if @clock < midnight { 1 } else { 0 }
+    }
+  }
+
   count = @census()
   if @clock >= midnight {
     return if count.flying > 0 or @is_over() { 0 } else { 2 }
