@@ -75,9 +75,13 @@ pub spec fn may_carry_on(bird: Crane, senses: Senses) -> Bool {
     :flapping => bird.fat > 0
     :spent => has_nothing_in_reach(bird, senses.flock, senses.roost, senses.ground)
     :waiting(ticks) => bird.ticks < ticks
-    :stranded => senses.lift - circling_sink < worthwhile_climb
+    :stranded => not can_take_off(bird, senses.lift)
     :circling | :gliding(_) | :roosting | :left_behind => true
   }
+}
+
+pub spec fn can_take_off(bird: Crane, lift: Int) -> Bool {
+  bird.activity is :stranded and lift - circling_sink >= worthwhile_climb
 }
 
 // The lakes are kilometers apart, so water that's this near to the middle of one belongs to it.

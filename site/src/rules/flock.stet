@@ -2,7 +2,7 @@
 // rules that are claimed here hold whatever the weather and the player do.
 import random
 import ./air { Air, is_possible_lift }
-import ./choice { Senses, choose, is_well_founded, may_carry_on }
+import ./choice { Senses, can_take_off, choose, is_well_founded, may_carry_on }
 import ./crane { Crane, Nature, farthest_perch, full_fat }
 import ./flight { fly, is_paid_for, is_sound_move }
 import ./land { Land, Point, Site, meter }
@@ -108,6 +108,7 @@ spec fn keeps_the_rules(before: Crane, after: Crane, senses: Senses) -> Bool {
 
   is_paid_for(before, after, senses.lift)
     and is_sound_move(before, after, senses.ground)
+    and (not can_take_off(before, senses.lift) or after.at.height > before.at.height)
     and if after.activity == before.activity {
       may_carry_on(before, senses)
         and (before.activity is not :waiting(_) or after.ticks == before.ticks + 1)
