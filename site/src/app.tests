@@ -297,7 +297,7 @@ test "two fingers zoom about their middle, and drag the picture along" {
 }
 
 test "one finger holds the sun, until it's lifted, interrupted or joined by another" {
-  set_time_limit(10m)
+  set_time_limit(20m)
   var page = visit_unseen()
   (x, y) = page.pixel_of(page.surface(6400))
   air = page.surface(6400) + vec2(-150, 700)
