@@ -134,12 +134,11 @@ test "any crane that's stranded on the real slopes can be lifted off them" {
   }
 }
 
-// Each of these seeds strands a crane on snow behind a ridge, where the wind sinks.
-test "every crane that comes down before evening can be lifted off again" {
-  set_time_limit(120s)
-  var journey = Migration(each(4, 14, 26)), tried = Set<Int>()
+// Plays a journey, tries a rescue of each crane that's stranded before evening, and counts them.
+fn rescues_in(seed: Int, aim: fn(Migration) -> Int?) -> Int {
+  var journey = Migration(seed), tried = Set<Int>()
   while not journey.is_over() {
-    journey.tick(none)
+    journey.tick(aim(journey))
     for bird in journey.birds.cranes {
       if bird.activity is not :stranded or tried.has(bird.id) { continue }
       if journey.clock > sunset - twilight_ticks - 8 * ticks_per_second { continue }
@@ -148,5 +147,24 @@ test "every crane that comes down before evening can be lifted off again" {
     }
   }
 
-  expect tried.size > 10
+  tried.size
+}
+
+// Each of these seeds strands a crane on snow behind a ridge, where the wind sinks.
+test "every crane that comes down before evening can be lifted off again" {
+  set_time_limit(120s)
+  expect rescues_in(each(4, 14, 26), _ => none) > 10
+}
+
+// A circling crane edges toward the stronger lift, so this player draws the last one backward.
+fn trailing_aim(journey: Migration) -> Int? {
+  journey.birds.cranes
+    .filter(bird => bird.activity is :circling)
+    .map(bird => bird.at.x - 200 * meter)
+    .min()
+}
+
+test "a crane that's drawn back over the morning's lake, and comes down there, can be lifted too" {
+  set_time_limit(120s)
+  expect rescues_in(each(63, 93), trailing_aim) > 0
 }
