@@ -74,7 +74,17 @@ test "warming the ground under a stranded crane lifts it off for nothing, even f
   expect bird.at.height > 300 * meter and bird.fat == 0
 }
 
-// Beyond the crest, a crane may leave for the lake before it has climbed that far.
+// Beyond the crest, a crane may leave for the lake before it has climbed 100 m.
+fn expect_rescue(stranded: Crane, ground: Land, stage: route.Stage) {
+  above = warmed(ground, [stranded.at.x / meter])
+  var bird = stranded, ticks = 0
+  while bird.at.height <= stranded.at.height + 100 * meter and bird.activity is not :roosting {
+    bird = advance_alone(bird, above, ground, stage.roost())
+    ticks += 1
+    expect bird.activity is not :stranded and ticks < 400
+  }
+}
+
 test "sunlight lifts a stranded crane 100 m from anywhere on dry land, or gets it home" (
   stage: route.Stage,
   seed: u16,
@@ -83,13 +93,25 @@ test "sunlight lifts a stranded crane 100 m from anywhere on dry land, or gets i
   ground = route.survey(seed)
   for x in stage.start().x / meter + seed % 70..stage.roost().x / meter by 70 {
     if ground.cover(x * meter) is :water { continue }
-    (above, start) = (warmed(ground, [x]), ground.surface(x * meter))
+    start = ground.surface(x * meter)
     hatched = hatch(x % flock_size, start, ground, seed)
-    var bird = Crane { ..hatched, at: start, activity: :stranded, fat: 0 }, ticks = 0
-    while bird.at.height <= start.height + 100 * meter and bird.activity is not :roosting {
-      bird = advance_alone(bird, above, ground, stage.roost())
-      ticks += 1
-      expect bird.activity is not :stranded and ticks < 400
-    }
+    expect_rescue(Crane { ..hatched, at: start, activity: :stranded, fat: 0 }, ground, stage)
+  }
+}
+
+test "a spent crane over the morning's lake soon stops, where sunlight can lift it" (
+  stage: route.Stage,
+  seed: u16,
+) {
+  set_time_limit(120s)
+  ground = route.survey(seed)
+  cold = Air(ground)
+  for from_shore in Int(seed) % 90..2 * route.lake_radius by 90 {
+    start = ground.surface(stage.start().x + (from_shore - route.lake_radius) * meter)
+    hatched = hatch(from_shore % flock_size, start, ground, seed)
+    var bird = Crane { ..hatched, at: start.raised(seed % 5000), activity: :spent, fat: 0 }
+    for _ in 0..150 { bird = advance_alone(bird, cold, ground, stage.roost()) }
+    expect bird.activity is :stranded
+    expect_rescue(bird, ground, stage)
   }
 }

@@ -37,7 +37,8 @@ spec fn is_in_its_place(bird: Crane, stage: Stage, clock: Size, ground: Land) ->
     :waiting(ticks) => clearance == 0 and clock <= bird.ticks <= ticks <= last_departure
     :flapping | :circling | :gliding(_) | :spent => clearance >= 0
     :roosting => clearance == 0 and is_on_lake(bird.at, stage.roost(), ground)
-    :stranded => clearance == 0 and not is_on_lake(bird.at, stage.roost(), ground)
+    // Water doesn't warm, so nothing could lift a crane that was stranded on it.
+    :stranded => clearance == 0 and ground.cover(bird.at.x) is not :water
     // No crane is ever left hanging in the air, or left with fat that it could have flown on.
     :left_behind => clearance == 0 and bird.fat == 0
   }
