@@ -49,7 +49,7 @@ pub spec fn is_well_founded(bird: Crane, begun: Activity, senses: Senses) -> Boo
       bird.fat == 0 and has_nothing_in_reach(bird, senses.flock, senses.roost, senses.ground)
     :stranded => (bird.fat == 0 or bird.activity is :spent)
       and senses.ground.clearance(bird.at) <= 0
-      and not is_on_lake(bird.at, senses.roost, senses.ground)
+      and senses.ground.cover(bird.at.x) is not :water
     :roosting => is_on_lake(bird.at, senses.roost, senses.ground)
     // Only dawn brings these.
     :waiting(_) | :left_behind => false
@@ -148,9 +148,11 @@ fn while_spent(bird: Crane, senses: Senses) -> Activity? {
   :gliding(try any_target(bird, senses))
 }
 
+// Water doesn't warm, so nothing could lift a crane that stopped on the wrong lake.
 fn landing(bird: Crane, senses: Senses) -> Activity? {
   if senses.ground.clearance(bird.at) > 0 { return none }
-  if is_over_roost(bird, senses) { :roosting } else { :stranded }
+  if is_over_roost(bird, senses) { return :roosting }
+  if senses.ground.cover(bird.at.x) is :water { none } else { :stranded }
 }
 
 fn is_over_roost(bird: Crane, senses: Senses) -> Bool {

@@ -22,8 +22,8 @@ pub type Heading = Int where 0 <= it < ticks_per_turn
 pub type Goal = climber(id: Size) | roost | slope
 pub data Target { at: Point, goal: Goal }
 
-// A crane is `spent` if it has nothing to glide to and no fat to flap with. It comes down, and is
-// then `stranded` until it feels lift, or is left behind at dawn.
+// A crane is `spent` if it has nothing to glide to and no fat to flap with. It comes down, and
+// on dry land is then `stranded` until it feels lift, or is left behind at dawn.
 pub type Activity =
   | waiting(ticks: Int)
   | flapping

@@ -3,7 +3,7 @@
 import math { tau }
 import ./air { Lift, is_possible_lift }
 import ./crane { Crane, Heading, flap_climb, ticks_per_turn, true_glide }
-import ./land { Land, Point, meter }
+import ./land { Land, Point, meter, plot_width }
 
 // A circling crane flies slowly through the air, so it sinks less than it would in a glide.
 pub const circling_sink = 130
@@ -24,7 +24,8 @@ pub fn fly(bird: Crane, lift: Lift, ground: Land) -> Crane {
 
   flaps = bird.activity is :flapping and bird.fat > 0
   rise = lift + (if flaps { flap_climb } else { -sink(bird, lift, ground) })
-  wanted = Point { x: bird.at.x + run(bird, lift, ground), height: bird.at.height + rise }
+  wanted = skimming(bird, ground)
+    else Point { x: bird.at.x + run(bird, lift, ground), height: bird.at.height + rise }
   at = if bird.is_airborne() { stopped_by(ground, bird.at, wanted) } else { bird.at }
   Crane {
     ..bird,
@@ -61,6 +62,15 @@ pub spec fn is_sound_move(before: Crane, after: Crane, ground: Land) -> Bool {
     and (after.activity is :flapping | :circling | :gliding(_) | :spent
       or (after.at == before.at and after.fat == before.fat))
     and after.rise == after.at.height - before.at.height
+}
+
+// A spent crane that touches water skims on to the shore. It goes no farther than the next plot in
+// a tick, or it could overshoot into the bank and be stopped short of it.
+fn skimming(bird: Crane, ground: Land) -> Point? {
+  if bird.activity is not :spent or ground.clearance(bird.at) > 0 { return none }
+  if ground.cover(bird.at.x) is not :water { return none }
+  next_plot = (bird.at.x / plot_width + 1) * plot_width
+  Point { ..bird.at, x: min(bird.at.x + bird.nature.pace / 2, next_plot) }
 }
 
 // The ground stops a crane and never pushes it up, which would be height for nothing. The ends of
