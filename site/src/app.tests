@@ -318,6 +318,26 @@ test "one finger holds the sun, until it's lifted, interrupted or joined by anot
   expect page.color(air).r < page.color(air + vec2(600, 0)).r + 20
 }
 
+test "the finger that's left from a pinch doesn't hold the sun" {
+  set_time_limit(10m)
+  var page = visit_unseen()
+  (x, y) = page.pixel_of(page.surface(3000))
+  page.tab.finger_down(css("canvas"), x - 20.0, y)
+  page.tab.finger_down(css("canvas"), x + 100.0, y, finger: 2)
+  page.tab.finger_up(finger: 2)
+  page.tab.finger_move(css("canvas"), x, y)
+  page.run(100)
+  expect page.shows_same_fat()
+}
+
+// A browser may open its menu for that button, and then never report that it was let go.
+test "the right button doesn't hold the sun" {
+  set_time_limit(10m)
+  tab = visit_unseen().tab
+  tab.right_click(css("canvas"))
+  expect tab.is_visible("Press and hold a slope ahead of the cranes to warm it.")
+}
+
 test "stranded cranes are pointed out, and the journey ends with a count and begins again" {
   set_time_limit(15m)
   var page = visit_unseen()
