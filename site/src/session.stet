@@ -3,6 +3,7 @@ import browser
 import shading { Vec2, saturate, vec2 }
 import extra/gestures
 import widgets/toasts
+import ./grip { Grip }
 import ./scene/painter { Painter }
 import ./words
 import ./world { World }
@@ -21,7 +22,7 @@ var world = World.opening()
 
 // Where in the window the sun was last held.
 var hand = vec2(0.5, 0.5)
-var pointers = gestures.Pointers()
+var grip = Grip()
 var has_shone = false
 
 pub live stage = @world.journey.stage
@@ -85,10 +86,9 @@ pub fn stop_shining() { @world.shine_at(none) }
 
 // ## The pointer
 
-// One finger holds the sun, and two move the camera.
 pub fn press(event: PointerEvent) {
-  @pointers.press(event)
-  if @pointers.count() == 1 {
+  @grip.press(event)
+  if @grip.holds_sun(event.id) {
     shine(across_window(event.x, event.y, event))
   } else {
     stop_shining()
@@ -96,15 +96,12 @@ pub fn press(event: PointerEvent) {
 }
 
 pub fn move(event: PointerEvent) {
-  if @pointers.move(event) is some(motion) and motion.pointer_count > 1 {
-    drag_camera(motion, event)
-  }
-
-  if @pointers.count() == 1 { shine(across_window(event.x, event.y, event)) }
+  if @grip.move(event) is some(motion) { drag_camera(motion, event) }
+  if @grip.holds_sun(event.id) { shine(across_window(event.x, event.y, event)) }
 }
 
 pub fn release(event: PointerEvent) {
-  @pointers.cancel(event)
+  @grip.release(event)
   stop_shining()
 }
 
