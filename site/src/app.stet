@@ -51,6 +51,8 @@ view Page() {
       on.pointermove={session.move(event)}
       on.pointerup={session.release(event)}
       on.pointercancel={session.release(event)}
+      // A menu could swallow the release of the button that's holding the sun.
+      on.contextmenu={event.prevent_default()}
       on.wheel.prevent={session.turn_wheel(event)}
     ></canvas>
     if @has_gpu == false {

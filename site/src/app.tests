@@ -330,7 +330,6 @@ test "the finger that's left from a pinch doesn't hold the sun" {
   expect page.shows_same_fat()
 }
 
-// A browser may open its menu for that button, and then never report that it was let go.
 test "the right button doesn't hold the sun" {
   set_time_limit(10m)
   tab = visit_unseen().tab

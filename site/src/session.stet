@@ -87,6 +87,9 @@ pub fn stop_shining() { @world.shine_at(none) }
 // ## The pointer
 
 pub fn press(event: PointerEvent) {
+  // A browser may open its menu for another button, and then never report that it was let go.
+  if event.button != 0 { return }
+
   @grip.press(event)
   if @grip.holds_sun(event.id) {
     shine(across_window(event.x, event.y, event))
@@ -101,8 +104,8 @@ pub fn move(event: PointerEvent) {
 }
 
 pub fn release(event: PointerEvent) {
+  if @grip.holds_sun(event.id) { stop_shining() }
   @grip.release(event)
-  stop_shining()
 }
 
 pub fn turn_wheel(event: PointerEvent) {
