@@ -296,6 +296,31 @@ test "two fingers zoom about their middle, and drag the picture along" {
   expect page.shows_same_fat()
 }
 
+// Each key is pressed a different number of times from its opposite, so none can be left out.
+test "the keys zoom, and move the camera every way that two fingers can" {
+  set_time_limit(10m)
+  var page = visit_unseen()
+  presses: List<(Str, Int, Vec2, F32)> = [
+    ("+", 4, vec2(0, 0), 1.25),
+    ("-", 1, vec2(0, 0), 0.8),
+    ("shift+left", 3, vec2(0.1, 0), 1),
+    ("shift+right", 1, vec2(-0.1, 0), 1),
+    ("shift+down", 2, vec2(0, -0.1), 1),
+    ("shift+up", 1, vec2(0, 0.1), 1),
+  ]
+
+  for (key, times, shift, zoom) in presses {
+    for _ in 0..times {
+      page.tab.press(key)
+      page.twin.drag_camera(vec2(0.5, 0.5), shift, zoom)
+    }
+  }
+
+  page.draw()
+  expect page.tab.is_visible("See the whole ridge") and page.shows_same_cranes()
+  expect page.tab.is_visible("Press and hold a slope ahead of the cranes to warm it.")
+}
+
 test "one finger holds the sun, until it's lifted, interrupted or joined by another" {
   set_time_limit(20m)
   var page = visit_unseen()
