@@ -301,8 +301,8 @@ test "the keys zoom, and move the camera every way that two fingers can" {
   set_time_limit(10m)
   var page = visit_unseen()
   presses: List<(Str, Int, Vec2, F32)> = [
-    ("+", 4, vec2(0, 0), 1.25),
-    ("-", 1, vec2(0, 0), 0.8),
+    ("z", 4, vec2(0, 0), 1.25),
+    ("x", 1, vec2(0, 0), 0.8),
     ("shift+left", 3, vec2(0.1, 0), 1),
     ("shift+right", 1, vec2(-0.1, 0), 1),
     ("shift+down", 2, vec2(0, -0.1), 1),

@@ -25,6 +25,14 @@ test "zooming keeps the place under the pointer where it is, and dragging carrie
   expect (after.lens(1.6).place(anchor + 0.1) - before.lens(1.6).place(anchor)).length() < 0.1
 }
 
+test "however narrow the window, it can be dragged to either lake" (stage: Stage, width: u8) {
+  aspect = F32(width) / 100 + 0.3
+  (lake, shift) = each((stage.start(), vec2(0.1, 0)), (stage.roost(), vec2(-0.1, 0)))
+  var shot = overview(stage, aspect, 0)
+  for _ in 0..50 { shot = shot.moved(vec2(0.5, 0.5), shift, 1, stage, aspect) }
+  expect shows(shot, aspect, in_meters(lake))
+}
+
 test "the camera can't be dragged away from the stage" (stage: Stage, x: i8, y: i8, zoom: u8) {
   shot = overview(stage, 1.6, 0)
     .moved(vec2(0.5, 0.5), vec2(F32(x), F32(y)), F32(zoom) / 20 + 0.01, stage, 1.6)

@@ -5,12 +5,32 @@ import widgets/shortcuts { Command }
 import widgets/tooltips
 import ./session
 
-type Request = sun_left | sun_right | sun_off | follow | overview | pause | hurry | help
+type Request =
+  | sun_left
+  | sun_right
+  | sun_off
+  | zoom_in
+  | zoom_out
+  | look_left
+  | look_right
+  | look_up
+  | look_down
+  | follow
+  | overview
+  | pause
+  | hurry
+  | help
 
 const commands: List<Command<Request>> = [
   Command { id: :sun_left, label: "Shine farther left", keys: "left" },
   Command { id: :sun_right, label: "Shine farther right", keys: "right" },
   Command { id: :sun_off, label: "Stop shining", keys: "up" },
+  Command { id: :zoom_in, label: "Look closer", keys: "z" },
+  Command { id: :zoom_out, label: "Look from farther off", keys: "x" },
+  Command { id: :look_left, label: "Look left", keys: "shift+left" },
+  Command { id: :look_right, label: "Look right", keys: "shift+right" },
+  Command { id: :look_up, label: "Look up", keys: "shift+up" },
+  Command { id: :look_down, label: "Look down", keys: "shift+down" },
   Command { id: :follow, label: "Follow a crane", keys: "f" },
   Command { id: :overview, label: "See the whole ridge", keys: "r" },
   Command { id: :pause, label: "Pause", keys: "p" },
@@ -30,6 +50,12 @@ fn grant(request: Request) {
     :sun_left => session.nudge_sun(-1)
     :sun_right => session.nudge_sun(1)
     :sun_off => session.stop_shining()
+    :zoom_in => session.zoom_camera(1.25)
+    :zoom_out => session.zoom_camera(0.8)
+    :look_left => session.nudge_camera(-1, 0)
+    :look_right => session.nudge_camera(1, 0)
+    :look_up => session.nudge_camera(0, -1)
+    :look_down => session.nudge_camera(0, 1)
     :follow => session.follow_next()
     :overview => session.watch_stage()
     :pause => session.toggle_pace(:paused)

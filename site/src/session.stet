@@ -8,8 +8,9 @@ import ./scene/painter { Painter }
 import ./words
 import ./world { World }
 
-// An arrow key moves the sun by this share of the window's width.
+// An arrow key moves the sun, or the camera, by this share of the window.
 const sun_stride: F32 = 0.04
+const camera_stride: F32 = 0.1
 
 pub table Pace | speed: F32 {
   paused       | 0
@@ -49,6 +50,12 @@ pub fn toggle_pace(chosen: Pace) {
 pub fn follow_next() { @world.follow_next() }
 
 pub fn watch_stage() { @world.watch_stage() }
+
+pub fn zoom_camera(zoom: F32) { @world.drag_camera(vec2(0.5, 0.5), Vec2.zero(), zoom) }
+
+pub fn nudge_camera(right: F32, down: F32) {
+  @world.drag_camera(vec2(0.5, 0.5), vec2(-right, -down) * camera_stride, 1)
+}
 
 task report_nightfall {
   run while @is_day_done and not @is_over
