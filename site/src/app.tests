@@ -1,5 +1,5 @@
 import shading { Vec2, vec2 }
-import test_tabs { BrowserTab, TestColor, css, open_blank_tab, open_tab, wait }
+import test_tabs { BrowserTab, TestColor, css, open_blank_tab, open_tab, role, wait }
 import ./rules/land { meter }
 import ./scene/forest
 import ./scene/lens { in_meters }
@@ -221,6 +221,14 @@ test "the help opens and closes" {
   expect tab.is_visible("A staircase of warm air") and tab.is_visible("Shine farther left")
   tab.click("Back to the cranes")
   expect not tab.is_visible("A staircase of warm air")
+}
+
+test "the help opens at its beginning, in a window that's too short for all of it" {
+  tab = open_tab("/")
+  tab.resize(each(390, 740), each(340, 600))
+  tab.press("?")
+  expect tab.bounding_box(role(:heading, "A staircase of warm air")).y
+    > tab.bounding_box(role(:dialog)).y
 }
 
 test "losing the GPU loses nothing of the migration" {
