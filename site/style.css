@@ -36,6 +36,7 @@ hgroup p { margin: 0; color: inherit; }
 .ending p { margin: 0.5rem 0 1.25rem; font: italic 1.15rem var(--font-heading); }
 .notice { position: fixed; inset: 40% 0 auto; text-align: center; }
 .toast, dialog { background: #141d40; border-color: #34406e; }
+dialog h2:focus { outline: none; }
 .toasts { --toasts-inset: 5.5rem 1rem auto auto; }
 
 @media (max-width: 640px) {

@@ -92,7 +92,8 @@ view Button(request: Request, icon: icons.Drawing, ...button) {
 pub view Help() {
   if @shows_help {
     <dialog.Dialog aria-label="About Borrowed Lift" on.close={@shows_help = false}>
-      <h2>"A staircase of warm air"</h2>
+      // The focus would otherwise go to the button, and scroll a short window to the end.
+      <h2 tabindex="-1" autofocus>"A staircase of warm air"</h2>
       <p>
         "The cranes have five ridges to cross, one each day. Hold your patch of sunlight on a slope for a few seconds, and air will rise from it for a while."
       </p>
@@ -100,7 +101,7 @@ pub view Help() {
         "Nobody can see that air. A crane has to feel it, or see another crane circling up in it. It sets off when it thinks it's high enough, and if it's wrong it has to flap, which burns fat."
       </p>
       <p>
-        "A pale coil is a climb, a thread is a glide, red dashes are fat, and gold dots lead to the bird that a crane has just seen. A crane with none left comes down, and is left behind unless you lift it."
+        "A pale coil is a climb, a thread is a glide, red dashes are fat, and gold dots lead to the bird that a crane has just seen. A crane with no fat left comes down, and is left behind unless you lift it."
       </p>
       <p>"Use the wheel or two fingers to look closer."</p>
       <shortcuts.Sheet commands={commands}/>
