@@ -5,7 +5,7 @@ import ./crane { Activity, Crane, Target, ticks_per_turn }
 import ./flight { circling_sink, worthwhile_climb }
 import ./land { Land, Point, Site, meter }
 import ./sight { climbers_in_sight }
-import ./targets { appears_reachable, has_nothing_in_reach, is_witnessed, own_place }
+import ./targets { appears_reachable, has_nothing_in_reach, is_a_hop, is_witnessed, own_place }
 
 // A crane that gets this near the ground has misjudged its glide.
 const lowest_glide = 50 * meter
@@ -64,7 +64,7 @@ spec fn is_fair_target(bird: Crane, target: Target, senses: Senses) -> Bool {
     and match target.goal {
       :climber(_) => is_witnessed(bird, target, senses.flock, senses.ground)
       :roost => target.at == own_place(bird, senses.roost, senses.ground)
-      :slope => target.at.x <= senses.roost.x
+      :slope => is_a_hop(bird, target.at, senses.ground) and target.at.x <= senses.roost.x
     }
 }
 
@@ -76,8 +76,17 @@ pub spec fn may_carry_on(bird: Crane, senses: Senses) -> Bool {
     :spent => has_nothing_in_reach(bird, senses.flock, senses.roost, senses.ground)
     :waiting(ticks) => bird.ticks < ticks
     :stranded => not can_take_off(bird, senses.lift)
-    :circling | :gliding(_) | :roosting | :left_behind => true
+    :gliding(target) => may_glide_on(bird, target, senses.ground)
+    :circling | :roosting | :left_behind => true
   }
+}
+
+// A hop ends at its target, and a crane that has misjudged gives up its glide while it has fat to
+// flap with.
+spec fn may_glide_on(bird: Crane, target: Target, ground: Land) -> Bool {
+  clearance = ground.clearance(bird.at)
+  if target.goal is :roost { return clearance > 0 or bird.fat == 0 }
+  bird.at.x < target.at.x and (clearance >= lowest_glide or bird.fat == 0)
 }
 
 pub spec fn can_take_off(bird: Crane, lift: Int) -> Bool {

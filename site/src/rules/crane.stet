@@ -57,6 +57,9 @@ pub data Nature {
   perch: Perch = 0,
 }
 
+// A crane that believed it could glide any distance would find every height sufficient.
+pub spec fn Nature.is_sensible(self) -> Bool { @believed_glide * 3 <= true_glide * 4 }
+
 // A crane is within the world, and no higher than the air and the fat that it has burned could have
 // taken it.
 pub data Crane {

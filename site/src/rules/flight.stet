@@ -17,7 +17,7 @@ const sink_change = 25
 pub fn fly(bird: Crane, lift: Lift, ground: Land) -> Crane {
   proved require is_possible_lift(lift, bird.at)
   claim never panics
-  claim is_paid_for(bird, result, lift)
+  claim is_paid_for(bird, result, lift) and glides_for_height(bird, result, lift)
   claim result.fat == bird.fat - (if bird.activity is :flapping and bird.fat > 0 { 1 } else { 0 })
   claim is_sound_move(bird, result, ground) and result.activity == bird.activity
   claim result.ticks == bird.ticks.saturating_add(1)
@@ -51,6 +51,14 @@ pub spec fn is_paid_for(before: Crane, after: Crane, lift: Int) -> Bool {
   burned >= 0
     and (burned >= 1 or gained <= 0 or lift > 0)
     and gained <= max(lift, 0) + burned * flap_climb
+}
+
+// Whatever a crane believes, it glides no farther than the height that it loses through the air
+// will carry it, to within a centimeter of that height.
+pub spec fn glides_for_height(before: Crane, after: Crane, lift: Int) -> Bool {
+  flown = after.at.x - before.at.x
+  sunk = before.at.height + lift - after.at.height
+  after.activity is not :gliding(_) or flown == 0 or 0 < flown * 100 < (sunk + 1) * true_glide
 }
 
 // It's the same crane with the same beliefs, it hasn't gone underground, and it only moves or

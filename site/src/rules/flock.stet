@@ -4,7 +4,7 @@ import random
 import ./air { Air, is_possible_lift }
 import ./choice { Senses, can_take_off, choose, is_well_founded, may_carry_on }
 import ./crane { Crane, Nature, farthest_perch, full_fat }
-import ./flight { fly, is_paid_for, is_sound_move }
+import ./flight { fly, glides_for_height, is_paid_for, is_sound_move }
 import ./land { Land, Point, Site, meter }
 import ./sight { climbers_in_sight }
 
@@ -30,6 +30,7 @@ pub type Flock { pub readonly cranes: List<Crane> }
 pub fn Flock.new(lake: Point, ground: Land, seed: Int) -> Flock {
   proved require farthest_perch <= lake.x <= land.longest_land - farthest_perch
   claim every bird in result.cranes { ground.clearance(bird.at) == 0 and is_ready_to_leave(bird) }
+  claim every bird in result.cranes { bird.nature.is_sensible() }
 
   Flock { cranes: List.filled_by(flock_size, id => hatch(id, lake, ground, seed)) }
 }
@@ -39,6 +40,7 @@ fn hatch(id: Size, lake: Point, ground: Land, seed: Int) -> Crane {
   proved require farthest_perch <= lake.x <= land.longest_land - farthest_perch
   claim never panics
   claim result.id == id and ground.clearance(result.at) == 0 and is_ready_to_leave(result)
+  claim result.nature.is_sensible()
 
   var rng = random.stream(seed, id)
   nature = Nature {
@@ -107,6 +109,7 @@ spec fn keeps_the_rules(before: Crane, after: Crane, senses: Senses) -> Bool {
   opaque
 
   is_paid_for(before, after, senses.lift)
+    and glides_for_height(before, after, senses.lift)
     and is_sound_move(before, after, senses.ground)
     and (not can_take_off(before, senses.lift) or after.at.height > before.at.height)
     and if after.activity == before.activity {

@@ -78,6 +78,7 @@ spec fn is_fair_dawn(was: Migration, now: Migration) -> Bool {
 pub fn Migration.new(seed: Int) -> Migration {
   claim never panics
   claim terminates
+  claim every bird in result.birds.cranes { bird.nature.is_sensible() }
 
   ground = route.survey(seed)
   Migration { seed, above: Air(ground), birds: Flock(Stage.first.start(), ground, seed), ground }

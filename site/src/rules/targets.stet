@@ -36,14 +36,19 @@ spec fn would_clear(bird: Crane, x: Int, height: Int) -> Bool {
   (x - bird.at.x) * 100 <= (bird.at.height - height) * bird.nature.believed_glide
 }
 
-// The target is just above the ground, right under a member of the flock that's seen to be
-// climbing.
+// The target is a real journey away, and just above the ground. Any crane could reach one that was
+// under its own feet.
+pub spec fn is_a_hop(bird: Crane, target: Point, ground: Land) -> Bool {
+  target.x >= bird.at.x + shortest_hop and ground.clearance(target) == arrival_height
+}
+
+// The target is a hop away, right under a member of the flock that's seen to be climbing.
 pub spec fn is_witnessed(bird: Crane, target: Target, flock: [Crane], ground: Land) -> Bool {
   any other in flock {
     is_seen_climbing(bird, other, ground)
       and target.goal == :climber(other.id)
       and target.at.x == other.at.x
-      and ground.clearance(target.at) == arrival_height
+      and is_a_hop(bird, target.at, ground)
   }
 }
 
@@ -192,7 +197,7 @@ pub fn farthest_slope(bird: Crane, roost: Site, ground: Land) -> Target? {
   claim if result is some(target) {
     appears_reachable(bird, target.at, ground)
       and target.goal is :slope
-      and ground.clearance(target.at) > 0
+      and is_a_hop(bird, target.at, ground)
       and target.at.x <= roost.x
   } else {
     has_no_slope_in_reach(bird, roost, ground)
