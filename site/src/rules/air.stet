@@ -50,6 +50,12 @@ pub fn Air.warm(edit self, ground: Land, patch: Patch) {
   claim @covers(ground)
   claim never panics
 
+  // Only dry land in the patch is changed.
+  claim every k, column in @columns {
+    is_lit = patch.strength > 0 and (k * plot_width - patch.x).abs() <= patch_radius + plot_width
+    column == (old @columns)[k] or (is_lit and ground.plots[k].cover is not :water)
+  }
+
   if patch.x < -patch_radius or patch.x > ground.length() + patch_radius { return }
   for plot in ground.plot_at(patch.x - patch_radius)..=ground.plot_at(patch.x + patch_radius) {
     off_center = (plot * plot_width - patch.x) * 100 / patch_radius
@@ -64,6 +70,10 @@ pub fn Air.warm(edit self, ground: Land, patch: Patch) {
 }
 
 pub fn Air.tick(edit self) {
+  claim every k, column in @columns {
+    column.warmth < (old @columns)[k].warmth or column.warmth == 0
+  }
+
   for edit column in @columns {
     column.warmth = max(column.warmth - column.warmth / 700 - 70, 0)
     column.reach = min(column.reach + column_growth, full_reach(column.warmth))
@@ -82,6 +92,11 @@ pub fn Air.lift(self, ground: Land, at: Point) -> Lift {
   claim is_possible_lift(result, at)
   claim never panics
   claim terminates
+
+  // Air only rises below the top of some warm plot's column.
+  claim result <= 0 or any k, column in @columns {
+    column.warmth > least_warmth and at.height < ground.plots[k].height + column.reach
+  }
 
   before = @updraft(ground, Point { ..at, x: at.x - patch_radius })
   beyond = @updraft(ground, Point { ..at, x: at.x + patch_radius })

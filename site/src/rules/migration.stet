@@ -60,6 +60,7 @@ spec fn is_fair_dawn(was: Migration, now: Migration) -> Bool {
   Int(now.stage) == Int(was.stage) + 1
     and was.clock >= midnight
     and now.clock == 0
+    and now.burned == was.burned
     and every k, before in was.birds.cranes {
       after = now.birds.cranes[k]
       has_arrived =
