@@ -50,7 +50,7 @@ test "wherever the sun is held, the journey ends and no crane cheats" {
 // The player holds the sun this far along the stage, in steps of 25 m, or else lets it go.
 data Move { steps: u8?, seconds: u8 }
 
-test "any journey ends within a quarter of an hour, and stays ended" (
+test "any journey ends within a quarter of an hour with no lake overshot, and stays ended" (
   seed: u32,
   moves: List<Move>,
 ) {
@@ -62,6 +62,10 @@ test "any journey ends within a quarter of an hour, and stays ended" (
     journey.tick(aim.map(steps => journey.stage.start().x + (Int(steps) * 25 - 800) * meter))
     tick += 1
     expect tick < 15 * 60 * ticks_per_second
+
+    // A crane can't turn back, so one that overshot its lake would be lost.
+    far_shore = journey.stage.roost().x + route.lake_radius * meter
+    expect journey.birds.cranes.all(bird => bird.at.x < far_shore)
   }
 
   outcome = journey.census()
@@ -110,6 +114,14 @@ test "the fat that's reported as burned is what the flock has lost" {
   at_dawn = journey.birds.cranes.sum(bird => bird.fat)
   while not journey.is_day_done() { journey.tick(none) }
   expect journey.burned == at_dawn - journey.birds.cranes.sum(bird => bird.fat) > 0
+}
+
+test "the mean fat leaves out the cranes that were left behind" {
+  set_time_limit(120s)
+  journey = played(1, _ => none)
+  rest = journey.birds.cranes.filter(bird => bird.activity is not :left_behind)
+  expect rest.size < 40
+  expect journey.census().mean_fat == rest.sum(bird => bird.fat) / rest.size > 0
 }
 
 // Whether sunlight that's held on a crane gets it 100 m higher in this time, or else to the lake.
