@@ -1,5 +1,5 @@
 import ./crane { Crane }
-import ./land { meter }
+import ./land { Point, meter }
 
 // A simple player, who keeps three stairs warm in turn, and stays below the snow.
 fn helpful_aim(journey: Migration) -> Int {
@@ -179,4 +179,40 @@ fn trailing_aim(journey: Migration) -> Int? {
 test "a crane that's drawn back over the morning's lake, and comes down there, can be lifted too" {
   set_time_limit(120s)
   expect rescues_in(each(63, 93), trailing_aim) > 0
+}
+
+// Plays on from one tick to the next, and remembers where each crane last moved along the route.
+type Watch { journey: Migration, last_moved: List<Point> }
+
+fn Watch.new(seed: Int) -> Watch {
+  journey = Migration(seed)
+  Watch { last_moved: journey.birds.cranes.map(bird => bird.at), journey }
+}
+
+fn Watch.tick(edit self, aim: Int?) {
+  @journey.tick(aim)
+  for id, bird in @journey.birds.cranes {
+    if bird.at.x != @last_moved[id].x { @last_moved[id] = bird.at }
+    if @journey.ground.cover(bird.at.x) is :water {
+      expect @last_moved[id].height - bird.at.height <= 20 * meter
+    }
+  }
+}
+
+fn under_first_in_air(journey: Migration) -> Int? {
+  journey.birds.cranes.first_where(bird => bird.is_airborne())?.at.x
+}
+
+test "with no sun on seed 2, Young Yana comes down to the third lake and doesn't drop" {
+  set_time_limit(120s)
+  var watch = Watch(2)
+  while watch.journey.stage is not :third or not watch.journey.is_day_done() { watch.tick(none) }
+  expect watch.journey.birds.cranes[47].activity is :roosting
+}
+
+test "with the sun under the first crane on seed 7, Father Yana comes down and doesn't drop" {
+  set_time_limit(120s)
+  var watch = Watch(7)
+  while not watch.journey.is_day_done() { watch.tick(under_first_in_air(watch.journey)) }
+  expect watch.journey.birds.cranes[46].activity is :roosting
 }
