@@ -94,10 +94,12 @@ pub spec fn can_take_off(bird: Crane, lift: Int) -> Bool {
 }
 
 // The lakes are kilometers apart, so water that's this near to the middle of one belongs to it.
+pub spec fn is_over_lake(at: Point, lake: Site, ground: Land) -> Bool {
+  ground.cover(at.x) is :water and lake.x - 1000 * meter < at.x < lake.x + 1000 * meter
+}
+
 pub spec fn is_on_lake(at: Point, lake: Site, ground: Land) -> Bool {
-  ground.clearance(at) <= 0
-    and ground.cover(at.x) is :water
-    and lake.x - 1000 * meter < at.x < lake.x + 1000 * meter
+  ground.clearance(at) <= 0 and is_over_lake(at, lake, ground)
 }
 
 // Take away every bird that this crane doesn't see climbing, and it chooses just the same.

@@ -2,7 +2,7 @@
 // rules that are claimed here hold whatever the weather and the player do.
 import random
 import ./air { Air, is_possible_lift }
-import ./choice { Senses, can_take_off, choose, is_well_founded, may_carry_on }
+import ./choice { Senses, can_take_off, choose, is_over_lake, is_well_founded, may_carry_on }
 import ./crane { Crane, Nature, farthest_perch, full_fat }
 import ./flight { fly, glides_for_height, is_paid_for, is_sound_move }
 import ./land { Land, Point, Site, meter }
@@ -111,6 +111,7 @@ spec fn keeps_the_rules(before: Crane, after: Crane, senses: Senses) -> Bool {
   is_paid_for(before, after, senses.lift)
     and glides_for_height(before, after, senses.lift)
     and is_sound_move(before, after, senses.ground)
+    and never_stalls(before, after, senses)
     and (not can_take_off(before, senses.lift) or after.at.height > before.at.height)
     and if after.activity == before.activity {
       may_carry_on(before, senses)
@@ -119,6 +120,20 @@ spec fn keeps_the_rules(before: Crane, after: Crane, senses: Senses) -> Bool {
       before.activity is not :roosting | :left_behind
         and is_well_founded(before, after.activity, senses)
     }
+}
+
+// A glider that's more than 20 m above tonight's lake flies on at its full pace, unless it meets
+// the ground or the end of the land.
+spec fn never_stalls(before: Crane, after: Crane, senses: Senses) -> Bool {
+  (ground, ahead) = (senses.ground, before.at.x + before.nature.pace)
+  if after.activity is :gliding(_)
+      and is_over_lake(before.at, senses.roost, ground)
+      and ground.clearance(before.at) > 20 * meter {
+    after.at.x == ahead
+      or ground.clearance(after.at) == 0
+      or ahead > ground.length()
+      or after.at.height < ground.ground(ahead)
+  }
 }
 
 // It does exactly what it would if it were told only of the lift where it is, and of the climbers

@@ -47,31 +47,49 @@ test "wherever the sun is held, the journey ends and no crane cheats" {
   expect journey.is_over()
 }
 
+// A journey in which no crane, whatever it's doing, may drop over 20 m straight down into a lake.
+type Watch { journey: Migration, last_moved: List<Point> }
+
+fn Watch.new(seed: Int) -> Watch {
+  journey = Migration(seed)
+  Watch { last_moved: journey.birds.cranes.map(bird => bird.at), journey }
+}
+
+fn Watch.tick(edit self, aim: Int?) {
+  @journey.tick(aim)
+  for id, bird in @journey.birds.cranes {
+    if bird.at.x != @last_moved[id].x { @last_moved[id] = bird.at }
+    if @journey.ground.cover(bird.at.x) is :water {
+      expect @last_moved[id].height - bird.at.height <= 20 * meter
+    }
+  }
+}
+
 // The player holds the sun this far along the stage, in steps of 25 m, or else lets it go.
 data Move { steps: u8?, seconds: u8 }
 
-test "any journey ends within a quarter of an hour with no lake overshot, and stays ended" (
+test "any journey ends for good in a quarter of an hour, with no lake overshot or dropped into" (
   seed: u32,
   moves: List<Move>,
 ) {
   set_time_limit(10m)
   aims = moves.flat_map(move => List.filled(Int(move.seconds) + 1, move.steps)) + [none]
-  var journey = Migration(seed), tick = 0
-  while not journey.is_over() {
+  var watch = Watch(seed), tick = 0
+  while not watch.journey.is_over() {
     aim = aims[tick / ticks_per_second % aims.size]
-    journey.tick(aim.map(steps => journey.stage.start().x + (Int(steps) * 25 - 800) * meter))
+    watch.tick(aim.map(steps => watch.journey.stage.start().x + (Int(steps) * 25 - 800) * meter))
     tick += 1
     expect tick < 15 * 60 * ticks_per_second
 
     // A crane can't turn back, so one that overshot its lake would be lost.
-    far_shore = journey.stage.roost().x + route.lake_radius * meter
-    expect journey.birds.cranes.all(bird => bird.at.x < far_shore)
+    far_shore = watch.journey.stage.roost().x + route.lake_radius * meter
+    expect watch.journey.birds.cranes.all(bird => bird.at.x < far_shore)
   }
 
-  outcome = journey.census()
+  outcome = watch.journey.census()
   for _ in 0..300 {
-    journey.tick(none)
-    expect journey.is_over() and journey.census() == outcome
+    watch.tick(none)
+    expect watch.journey.is_over() and watch.journey.census() == outcome
   }
 }
 
@@ -179,24 +197,6 @@ fn trailing_aim(journey: Migration) -> Int? {
 test "a crane that's drawn back over the morning's lake, and comes down there, can be lifted too" {
   set_time_limit(120s)
   expect rescues_in(each(63, 93), trailing_aim) > 0
-}
-
-// Plays on from one tick to the next, and remembers where each crane last moved along the route.
-type Watch { journey: Migration, last_moved: List<Point> }
-
-fn Watch.new(seed: Int) -> Watch {
-  journey = Migration(seed)
-  Watch { last_moved: journey.birds.cranes.map(bird => bird.at), journey }
-}
-
-fn Watch.tick(edit self, aim: Int?) {
-  @journey.tick(aim)
-  for id, bird in @journey.birds.cranes {
-    if bird.at.x != @last_moved[id].x { @last_moved[id] = bird.at }
-    if @journey.ground.cover(bird.at.x) is :water {
-      expect @last_moved[id].height - bird.at.height <= 20 * meter
-    }
-  }
 }
 
 fn under_first_in_air(journey: Migration) -> Int? {
