@@ -36,15 +36,42 @@ pub fn Stage.next(self) -> Stage? { Stage.all.get(Int(self) + 1) }
 pub fn snow_line(x: F32) -> F32 { 2480 + x * 0.09 }
 pub fn tree_line(x: F32) -> F32 { snow_line(x) - 620 }
 
+// The land is as long as the route, and its water is just the route's lakes.
+pub spec fn has_its_lakes(ground: Land) -> Bool {
+  ground.length() == length * meter and are_wet_in_lakes(ground.plots)
+}
+
+spec fn are_wet_in_lakes(plots: [Plot]) -> Bool {
+  every k, plot in plots { (plot.cover is :water) == is_in_a_lake(k * plot_width) }
+}
+
+fn is_in_a_lake(x: Int) -> Bool {
+  (x - Stage.first.start().x + lake_radius * meter).floor_mod(stage_length * meter)
+    < 2 * lake_radius * meter
+}
+
 pub fn survey(seed: Int) -> Land {
   claim never panics
+  claim has_its_lakes(result)
 
   corners = outline(seed)
   var plots = List<Plot>()
   for k in 1..corners.size {
+    invariant are_wet_in_lakes(plots) and plots.size * plot_width <= length * meter
+    invariant k == 1 or plots.size * plot_width >= corners[k - 1].x * meter
+
     (left, right) = (corners[k - 1], corners[k])
     while plots.size * plot_width < right.x * meter {
-      plots.push(plot_between(left, right, F32(plots.size * plot_width / meter), seed))
+      invariant are_wet_in_lakes(plots) and plots.size * plot_width <= length * meter
+
+      x = plots.size * plot_width
+      plots.push(
+        if is_in_a_lake(x) {
+          Plot { height: left.height * meter, cover: :water }
+        } else {
+          slope_between(left, right, F32(x / meter), seed)
+        }
+      )
     }
   }
 
@@ -52,11 +79,13 @@ pub fn survey(seed: Int) -> Land {
 }
 
 // A summit, the bottom of a saddle or the shore of a lake, in meters.
-data Corner { x: Int, height: Int, is_shore: Bool = false }
+data Corner { x: Int, height: Int }
   where 0 <= x <= length and 0 <= height <= land.highest_ground / meter
 
 // Each stage climbs to its crest over two lower summits.
 fn outline(seed: Int) -> List<Corner> {
+  claim result.size > 1 and result[result.size - 1].x == length
+
   var rng = random.new(seed)
   var corners: List<Corner> = [Corner { x: 0, height: 1750 }, Corner { x: 1100, height: 2150 }]
   corners.extend(shores(Stage.first.start()))
@@ -80,13 +109,10 @@ fn shores(lake: Point) -> List<Corner> {
   [-lake_radius, lake_radius].map(side => Corner {
     x: lake.x / meter + side,
     height: lake.height / meter,
-    is_shore: true,
   })
 }
 
-fn plot_between(left: Corner, right: Corner, x: F32, seed: Int) -> Plot {
-  if left.is_shore and right.is_shore { return Plot { height: left.height * meter, cover: :water } }
-
+fn slope_between(left: Corner, right: Corner, x: F32, seed: Int) -> Plot {
   // A slope steepens as it rises, which makes sharp summits and round valleys.
   (low, high) = if left.height < right.height { (left, right) } else { (right, left) }
   up = (x - F32(low.x)) / F32(high.x - low.x)
