@@ -55,6 +55,7 @@ pub fn doing(bird: Crane) -> Text {
     :circling if bird.idle_ticks > 20 => "The lift is fading. Watching for another bird to climb."
     :circling => "Feels the air rising, and is circling in it."
     :gliding(target) => gliding(target.goal)
+    :spiraling(_) => "Has height to spare, and is spiraling down to the lake."
     :spent => "Out of fat, and coming down."
     :stranded => "Stranded. Only warm air can lift it now."
     :roosting => "Safe at the lake."

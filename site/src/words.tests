@@ -1,3 +1,5 @@
+import ./rules/land
+
 expect day(:fourth) == "Day 4 of 5 · The White Wall, 5,000 m"
 
 expect nightfall(:first, Census { roosting: 48 }) == "48 cranes reached Mirror Tarn."
@@ -28,3 +30,9 @@ expect outcome(Census { roosting: 17, stranded: 1, left_behind: 30 })
   == "17 of 48 cranes reached the marsh"
 
 expect cost(12_340) == "The crossing cost them 12.3 kg of fat."
+
+test "a followed crane says that it's spiraling down" {
+  at = land.Point { x: 0, height: 0 }
+  expect doing(Crane { id: 0, at, activity: :spiraling(at) })
+    == "Has height to spare, and is spiraling down to the lake."
+}

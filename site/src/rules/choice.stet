@@ -1,7 +1,7 @@
 // How a crane decides what to do next. It's given the lift that it feels, the land and the other
 // birds, and never the air itself.
 import ./air { Lift }
-import ./crane { Activity, Crane, Target, ticks_per_turn }
+import ./crane { Activity, Crane, Target, farthest_perch, ticks_per_turn }
 import ./flight { circling_sink, worthwhile_climb }
 import ./land { Land, Point, Site, meter }
 import ./sight { climbers_in_sight }
@@ -9,6 +9,9 @@ import ./targets { appears_reachable, has_nothing_in_reach, is_a_hop, is_witness
 
 // A crane that gets this near the ground has misjudged its glide.
 const lowest_glide = 50 * meter
+
+// A crane that comes to its place any higher than this spirals down.
+const longest_drop = 20 * meter
 
 // A crane doesn't turn back into the column that it's leaving, or stop flapping as soon as it
 // starts.
@@ -28,11 +31,22 @@ pub fn choose(bird: Crane, senses: Senses) -> Activity? {
     may_carry_on(bird, senses)
   }
 
+  // A glide to the lake can be too high from its start, if the crane is already over its place.
+  begun = next_activity(bird, senses)
+  if (begun else bird.activity) is :gliding(target) and arrives_too_high(bird, target, senses) {
+    return :spiraling(spiral_place(target, senses))
+  }
+
+  begun
+}
+
+fn next_activity(bird: Crane, senses: Senses) -> Activity? {
   match bird.activity {
     :waiting(ticks) => if bird.ticks >= ticks { last_resort(bird, senses) } else { none }
     :flapping => while_flapping(bird, senses)
     :circling => while_circling(bird, senses)
     :gliding(target) => while_gliding(bird, target, senses)
+    :spiraling(_) => while_spiraling(bird, senses)
     :spent => while_spent(bird, senses)
     :stranded => if senses.feels_lift() { :circling } else { none }
     :roosting | :left_behind => none
@@ -44,6 +58,8 @@ pub spec fn is_well_founded(bird: Crane, begun: Activity, senses: Senses) -> Boo
   match begun {
     :circling => senses.lift > 0
     :gliding(target) => is_fair_target(bird, target, senses)
+    :spiraling(place) => is_in_a_spiral(bird.at, place, senses.roost, senses.ground)
+      and senses.ground.clearance(bird.at) > 20 * meter
     :flapping => bird.fat > 0
     :spent =>
       bird.fat == 0 and has_nothing_in_reach(bird, senses.flock, senses.roost, senses.ground)
@@ -77,6 +93,7 @@ pub spec fn may_carry_on(bird: Crane, senses: Senses) -> Bool {
     :waiting(ticks) => bird.ticks < ticks
     :stranded => not can_take_off(bird, senses.lift)
     :gliding(target) => may_glide_on(bird, target, senses.ground)
+    :spiraling(_) => not is_on_lake(bird.at, senses.roost, senses.ground)
     :circling | :roosting | :left_behind => true
   }
 }
@@ -100,6 +117,11 @@ pub spec fn is_over_lake(at: Point, lake: Site, ground: Land) -> Bool {
 
 pub spec fn is_on_lake(at: Point, lake: Site, ground: Land) -> Bool {
   ground.clearance(at) <= 0 and is_over_lake(at, lake, ground)
+}
+
+// The crane is over the lake, and its spiral is around a place where cranes stand.
+pub spec fn is_in_a_spiral(at: Point, place: Point, lake: Site, ground: Land) -> Bool {
+  is_over_lake(at, lake, ground) and (place.x - lake.x).abs() <= farthest_perch
 }
 
 // Take away every bird that this crane doesn't see climbing, and it chooses just the same.
@@ -151,6 +173,29 @@ fn while_landing(bird: Crane, senses: Senses) -> Activity? {
   is_short = senses.ground.clearance(bird.at) <= 0
     or senses.ground.ground(bird.at.x + lowest_glide) > bird.at.height
   if is_short { last_resort(bird, senses) } else { none }
+}
+
+// Whether the next tick would bring the crane to its place, with too far still to drop.
+fn arrives_too_high(bird: Crane, target: Target, senses: Senses) -> Bool {
+  target.goal is :roost
+    and target.at.x - bird.at.x <= bird.nature.pace
+    and is_over_roost(bird, senses)
+    and senses.ground.clearance(bird.at) > longest_drop
+}
+
+// A crane that has overshot every perch moves its spiral in from the shore.
+fn spiral_place(target: Target, senses: Senses) -> Point {
+  senses.ground.surface(
+    target.at.x.clamp(senses.roost.x - farthest_perch, senses.roost.x + farthest_perch)
+  )
+}
+
+fn while_spiraling(bird: Crane, senses: Senses) -> Activity? {
+  if senses.ground.clearance(bird.at) <= 0 and is_over_roost(bird, senses) {
+    :roosting
+  } else {
+    none
+  }
 }
 
 fn while_spent(bird: Crane, senses: Senses) -> Activity? {

@@ -100,3 +100,12 @@ test "a glide that touches the ground with no fat ends there, whatever seems in 
   bird = Crane { id: 0, at: point(1000, 500), activity: glide_to(2400, :slope), fat: 0 }
   expect choice_of(bird, ground: plain_with_wall(1000, 500)) == :stranded
 }
+
+test "a crane spirals if it comes to its place over 20 m up, or finds itself there" {
+  (lake, spiral) = (plain(:water), Activity.spiraling(point(9000, 0)))
+  arriving = Crane { id: 0, at: point(8988, 21), activity: glide_to(9000, :roost, height: 0) }
+  expect choice_of(arriving, lift: each(0, 900), ground: lake) == spiral
+  expect choice_of(Crane { ..arriving, at: point(9000, 20) }, ground: lake) is none
+  expect choice_of(Crane { ..arriving, at: point(8987, 400) }, ground: lake) is none
+  expect choice_of(climber(0, 9000, 21), ground: lake) == spiral
+}

@@ -22,13 +22,15 @@ pub type Heading = Int where 0 <= it < ticks_per_turn
 pub type Goal = climber(id: Size) | roost | slope
 pub data Target { at: Point, goal: Goal }
 
-// A crane is `spent` if it has nothing to glide to and no fat to flap with. It comes down, and
-// on dry land is then `stranded` until it feels lift, or is left behind at dawn.
+// A crane that reaches its place in the lake too high comes down by `spiraling` around it. One is
+// `spent` if it has nothing to glide to and no fat to flap with. It comes down, and on dry land is
+// then `stranded` until it feels lift, or is left behind at dawn.
 pub type Activity =
   | waiting(ticks: Int)
   | flapping
   | circling
   | gliding(Target)
+  | spiraling(place: Point)
   | spent
   | stranded
   | roosting
@@ -78,4 +80,6 @@ pub data Crane {
   rise: Rise = 0,
 } where 0 <= at.x <= longest_land and 0 <= at.height <= highest_flight - fat * flap_climb
 
-pub fn Crane.is_airborne(self) -> Bool { @activity is :flapping | :circling | :gliding(_) | :spent }
+pub fn Crane.is_airborne(self) -> Bool {
+  @activity is :flapping | :circling | :gliding(_) | :spiraling(_) | :spent
+}

@@ -13,6 +13,13 @@ const brisk_climb = 220
 // A landing crane steepens or flattens its descent by this much in a tick.
 const sink_change = 25
 
+// A spiral is tight enough to fit between the farthest perch and the shore. It's slow enough that
+// its gentlest descent is still no flatter than a glide, and its steepest loses 198 m in a turn.
+const widest_spiral = 55 * meter
+const spiral_pace = 800
+const gentlest_descent = 150
+const steepest_descent = 450
+
 // `lift` is how far the air rises where the crane is.
 pub fn fly(bird: Crane, lift: Lift, ground: Land) -> Crane {
   proved require is_possible_lift(lift, bird.at)
@@ -20,6 +27,7 @@ pub fn fly(bird: Crane, lift: Lift, ground: Land) -> Crane {
   claim is_paid_for(bird, result, lift) and glides_for_height(bird, result, lift)
   claim result.fat == bird.fat - (if bird.activity is :flapping and bird.fat > 0 { 1 } else { 0 })
   claim is_sound_move(bird, result, ground) and result.activity == bird.activity
+  claim spirals_down(bird, result, ground)
   claim result.ticks == bird.ticks.saturating_add(1)
 
   flaps = bird.activity is :flapping and bird.fat > 0
@@ -31,7 +39,7 @@ pub fn fly(bird: Crane, lift: Lift, ground: Land) -> Crane {
     ..bird,
     at,
     fat: if flaps { bird.fat - 1 } else { bird.fat },
-    heading: next_heading(bird),
+    heading: next_heading(bird, bird.at.height - at.height),
     ticks: bird.ticks.saturating_add(1),
     idle_ticks: if rise < worthwhile_climb {
       bird.idle_ticks.saturating_add(1)
@@ -58,7 +66,24 @@ pub spec fn is_paid_for(before: Crane, after: Crane, lift: Int) -> Bool {
 pub spec fn glides_for_height(before: Crane, after: Crane, lift: Int) -> Bool {
   flown = after.at.x - before.at.x
   sunk = before.at.height + lift - after.at.height
-  after.activity is not :gliding(_) or flown == 0 or 0 < flown * 100 < (sunk + 1) * true_glide
+  match after.activity {
+    :gliding(_) => flown == 0 or 0 < flown * 100 < (sunk + 1) * true_glide
+    :spiraling(_) => flown == 0 or flown.abs() * 100 < (sunk + 1) * true_glide
+    else => true
+  }
+}
+
+// Whatever the air does, a spiraling crane loses 1.5 m or touches down, and it never strays farther
+// than 55 m from its place. It loses at most 200 m in a turn, which its heading can only show if it
+// has lost less than that.
+pub spec fn spirals_down(before: Crane, after: Crane, ground: Land) -> Bool {
+  :spiraling(place) = after.activity else return true
+  lost = before.at.height - after.at.height
+  turned = (after.heading - before.heading).floor_mod(ticks_per_turn)
+  (lost >= 150 or (lost >= 0 and ground.clearance(after.at) <= 0))
+    and min(before.at.x, place.x - 55 * meter) <= after.at.x
+    and after.at.x <= max(before.at.x, place.x + 55 * meter)
+    and (lost * ticks_per_turn <= turned * 200 * meter or lost > 190 * meter)
 }
 
 // It's the same crane with the same beliefs, it hasn't gone underground, and it only moves or
@@ -67,7 +92,7 @@ pub spec fn is_sound_move(before: Crane, after: Crane, ground: Land) -> Bool {
   after.id == before.id
     and after.nature == before.nature
     and (ground.clearance(before.at) < 0 or ground.clearance(after.at) >= 0)
-    and (after.activity is :flapping | :circling | :gliding(_) | :spent
+    and (after.activity is :flapping | :circling | :gliding(_) | :spiraling(_) | :spent
       or (after.at == before.at and after.fat == before.fat))
     and after.rise == after.at.height - before.at.height
 }
@@ -97,6 +122,7 @@ fn sink(bird: Crane, lift: Lift, ground: Land) -> Int {
     :circling => circling_sink
     :gliding(target) if target.goal is :roost =>
       max(gliding, landing_sink(bird, target.at, lift, ground))
+    :spiraling(place) => spiraling_sink(bird, place, lift)
     else => gliding
   }
 }
@@ -111,12 +137,19 @@ fn landing_sink(bird: Crane, perch: Point, lift: Int, ground: Land) -> Int {
   min((bird.at.height - perch.height) / ticks_left, last_sink + sink_change)
 }
 
+// A spiraling crane spills whatever the air gives it, and eases its descent as it nears the water.
+fn spiraling_sink(bird: Crane, place: Point, lift: Lift) -> Int {
+  descent = min((bird.at.height - place.height) / 10, steepest_descent)
+  max(max(descent, gentlest_descent) + lift, gentlest_descent)
+}
+
 fn run(bird: Crane, lift: Lift, ground: Land) -> Int {
   match bird.activity {
     :circling => circling_run(bird, lift)
     :flapping => flapping_run(bird, ground)
     :gliding(target) if target.goal is :roost =>
       (target.at.x - bird.at.x).clamp(0, bird.nature.pace)
+    :spiraling(place) => spiraling_run(bird, place)
     :spent => bird.nature.pace / 2
     else => bird.nature.pace
   }
@@ -135,6 +168,16 @@ fn circling_run(bird: Crane, lift: Lift) -> Int {
   (forward * bird.nature.pace + outward * lift * 3 / 2) / 1000
 }
 
+fn spiraling_run(bird: Crane, place: Point) -> Int {
+  (_, along) = circle[(bird.heading + 1) % ticks_per_turn]
+  (place.x + along * spiral_radius(bird, place) / 1000 - bird.at.x).clamp(-spiral_pace, spiral_pace)
+}
+
+// A spiral closes in just above the water, so that the crane touches down at its place.
+pub fn spiral_radius(bird: Crane, place: Point) -> Int {
+  ((bird.at.height - place.height - 6 * meter) * 2).clamp(0, widest_spiral)
+}
+
 // A flapping crane slows down for steep ground, so that it has time to climb over it.
 fn flapping_run(bird: Crane, ground: Land) -> Int {
   var speed = bird.nature.pace * 3 / 4
@@ -146,6 +189,11 @@ fn flapping_run(bird: Crane, ground: Land) -> Int {
   speed
 }
 
-fn next_heading(bird: Crane) -> Heading {
-  if bird.activity is :circling { (bird.heading + 1) % ticks_per_turn } else { 0 }
+// Where sinking air takes a spiraling crane down too fast, it turns faster too.
+fn next_heading(bird: Crane, lost: Int) -> Heading {
+  match bird.activity {
+    :circling => (bird.heading + 1) % ticks_per_turn
+    :spiraling(_) => (bird.heading + lost.ceil_div(steepest_descent)) % ticks_per_turn
+    else => 0
+  }
 }

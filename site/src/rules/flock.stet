@@ -4,7 +4,7 @@ import random
 import ./air { Air, is_possible_lift }
 import ./choice { Senses, can_take_off, choose, is_over_lake, is_well_founded, may_carry_on }
 import ./crane { Crane, Nature, farthest_perch, full_fat }
-import ./flight { fly, glides_for_height, is_paid_for, is_sound_move }
+import ./flight { fly, glides_for_height, is_paid_for, is_sound_move, spirals_down }
 import ./land { Land, Point, Site, meter }
 import ./sight { climbers_in_sight }
 
@@ -112,6 +112,8 @@ spec fn keeps_the_rules(before: Crane, after: Crane, senses: Senses) -> Bool {
     and glides_for_height(before, after, senses.lift)
     and is_sound_move(before, after, senses.ground)
     and never_stalls(before, after, senses)
+    and spirals_down(before, after, senses.ground)
+    and keeps_to_its_spiral(before, after)
     and (not can_take_off(before, senses.lift) or after.at.height > before.at.height)
     and if after.activity == before.activity {
       may_carry_on(before, senses)
@@ -133,6 +135,16 @@ spec fn never_stalls(before: Crane, after: Crane, senses: Senses) -> Bool {
       or ground.clearance(after.at) == 0
       or ahead > ground.length()
       or after.at.height < ground.ground(ahead)
+  }
+}
+
+// A spiral burns no fat, and only roosting ends it.
+spec fn keeps_to_its_spiral(before: Crane, after: Crane) -> Bool {
+  if before.activity is :spiraling(_) or after.activity is :spiraling(_) {
+    after.fat == before.fat
+      and (before.activity is not :spiraling(_)
+        or after.activity == before.activity
+        or after.activity is :roosting)
   }
 }
 

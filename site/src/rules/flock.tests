@@ -115,3 +115,55 @@ test "a spent crane over the morning's lake soon stops, where sunlight can lift 
     expect_rescue(bird, ground, stage)
   }
 }
+
+// Sends a crane to a place `offset` from the middle of the lake, which it reaches `height` too
+// high. Returns how many turns it takes to come down, and the crane that has roosted.
+fn spiraled(
+  offset: Int,
+  height: Int,
+  ground: Land,
+  lake: Site,
+  lift: fn(Point) -> air.Lift,
+) -> (Int, Crane) {
+  place = ground.surface(lake.x + offset)
+  activity = crane.Activity.gliding(crane.Target { at: place, goal: :roost })
+  var bird = Crane { id: 0, at: place.raised(height), activity, fat: 7 }
+  var last_moved = bird.at, turn_began = bird.at, turns = 0
+  loop {
+    next = advance(bird, Senses { lift: lift(bird.at), flock: [], ground, roost: lake })
+    expect next.fat == 7 and ground.cover(next.at.x) is :water
+    if next.activity is :roosting { return (turns, next) }
+
+    expect next.activity is :spiraling(_) and next.rise < 0 and not sight.is_climbing(next)
+    if next.at.x != bird.at.x { last_moved = next.at }
+    expect last_moved.height - next.at.height <= 20 * meter
+    expect turn_began.height - next.at.height <= 200 * meter
+    if next.heading < bird.heading { (turn_began, turns) = (next.at, turns + 1) }
+    bird = next
+  }
+}
+
+test "a crane that's 460 m too high takes over two turns to its place, with sun on the shore" {
+  (ground, lake) = (route.survey(1), route.Stage.all[each(0..5)].roost())
+  side = each(-1, 1)
+  above = warmed(ground, [lake.x / meter + side * each(360, 460, 560)])
+  (turns, bird) =
+    spiraled(side * 260 * meter, 460 * meter, ground, lake, at => above.lift(ground, at))
+  expect turns >= 2 and ground.clearance(bird.at) == 0
+  expect (bird.at.x - lake.x - side * 260 * meter).abs() < 5 * meter
+}
+
+type OverLake = Int where -route.lake_radius * meter <= it < route.lake_radius * meter
+type TooHigh = Int where 20 * meter < it <= 3000 * meter
+type Draft = Int where -10 * meter <= it <= 920
+
+test "from anywhere over the lake, in any air, a spiral ends on the water near a perch" (
+  offset: OverLake,
+  height: TooHigh,
+  lift: Draft,
+) {
+  (ground, lake) = (route.survey(1), route.Stage.fourth.roost())
+  (_, bird) = spiraled(offset, height, ground, lake, _ => lift)
+  expect (bird.at.x - lake.x - offset).abs() <= 60 * meter + 55 * meter
+  if lift >= -meter and offset.abs() <= farthest_perch { expect bird.at.x == lake.x + offset }
+}

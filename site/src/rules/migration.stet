@@ -1,6 +1,6 @@
 // One autumn's journey. The flock flies a stage each day, and roosts at a lake each night.
 import ./air { Air, Patch }
-import ./choice { is_on_lake }
+import ./choice { is_in_a_spiral, is_on_lake }
 import ./crane { Crane, full_fat }
 import ./flock { Flock, flies_by_the_rules, last_departure, nightly_meal }
 import ./land { Land }
@@ -26,6 +26,7 @@ pub type Migration {
   pub readonly burned: Int = 0,
 }
   claim @above.covers(@ground)
+  claim route.has_its_lakes(@ground)
   claim @clock < day_ticks
   claim 0 <= @burned <= (Int(@stage) + 1) * flock.flock_size * full_fat - @birds.total_fat()
   claim every bird in @birds.cranes { is_in_its_place(bird, @stage, @clock, @ground) }
@@ -36,12 +37,19 @@ spec fn is_in_its_place(bird: Crane, stage: Stage, clock: Size, ground: Land) ->
   match bird.activity {
     :waiting(ticks) => clearance == 0 and clock <= bird.ticks <= ticks <= last_departure
     :flapping | :circling | :gliding(_) | :spent => clearance >= 0
+    :spiraling(_) => clearance >= 0 and spirals_over_the_lake(bird, stage, ground)
     :roosting => clearance == 0 and is_on_lake(bird.at, stage.roost(), ground)
     // Water doesn't warm, so nothing could lift a crane that was stranded on it.
     :stranded => clearance == 0 and ground.cover(bird.at.x) is not :water
     // No crane is ever left hanging in the air, or left with fat that it could have flown on.
     :left_behind => clearance == 0 and bird.fat == 0
   }
+}
+
+spec fn spirals_over_the_lake(bird: Crane, stage: Stage, ground: Land) -> Bool {
+  opaque
+
+  if bird.activity is :spiraling(place) { is_in_a_spiral(bird.at, place, stage.roost(), ground) }
 }
 
 // The land stays as it is, and either the cranes fly by their rules or the next day dawns.
@@ -76,6 +84,25 @@ spec fn is_fair_dawn(was: Migration, now: Migration) -> Bool {
     }
 }
 
+// A spiral is narrower than the water beyond the farthest perch.
+proof fn spirals_stay_over_the_lake(
+  was: Flock,
+  now: Flock,
+  above: Air,
+  ground: Land,
+  stage: Stage,
+) {
+  require above.covers(ground) and route.has_its_lakes(ground)
+  require flies_by_the_rules(was, now, above, ground, stage.roost())
+  require every bird in was.cranes { spirals_over_the_lake(bird, stage, ground) }
+  claim every bird in now.cranes { spirals_over_the_lake(bird, stage, ground) }
+
+  prove every k, bird in now.cranes { spirals_over_the_lake(bird, stage, ground) } by {
+    route.lake_is_unbroken(ground, stage, was.cranes[k].at.x)
+    route.lake_is_unbroken(ground, stage, now.cranes[k].at.x)
+  }
+}
+
 pub fn Migration.new(seed: Int) -> Migration {
   claim never panics
   claim terminates
@@ -103,6 +130,7 @@ pub fn Migration.tick(edit self, aim: Int?) {
   fat_before = @birds.total_fat()
   @birds.tick(@above, @ground, @stage.roost())
   @burned += fat_before - @birds.total_fat()
+  proof spirals_stay_over_the_lake(old @birds, @birds, @above, @ground, @stage)
 
   // A crane that's still waiting has kept up with the clock, and one that's down hasn't moved.
   prove every bird in @birds.cranes { is_in_its_place(bird, @stage, @clock + 1, @ground) }
@@ -188,7 +216,7 @@ pub fn Migration.census(self) -> Census {
 
     match bird.activity {
       :waiting(_) => count.waiting += 1
-      :flapping | :circling | :gliding(_) | :spent => count.flying += 1
+      :flapping | :circling | :gliding(_) | :spiraling(_) | :spent => count.flying += 1
       :roosting => count.roosting += 1
       :stranded => count.stranded += 1
       :left_behind => count.left_behind += 1

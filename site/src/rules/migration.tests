@@ -203,16 +203,29 @@ fn under_first_in_air(journey: Migration) -> Int? {
   journey.birds.cranes.first_where(bird => bird.is_airborne())?.at.x
 }
 
-test "with no sun on seed 2, Young Yana comes down to the third lake and doesn't drop" {
-  set_time_limit(120s)
-  var watch = Watch(2)
-  while watch.journey.stage is not :third or not watch.journey.is_day_done() { watch.tick(none) }
-  expect watch.journey.birds.cranes[47].activity is :roosting
+// Plays to the end of a day, on which this crane has to spiral down and roost with all of its fat.
+fn expect_spiral(seed: Int, day: Stage, id: Size, aim: fn(Migration) -> Int?) {
+  var watch = Watch(seed), fat_at_top: Int? = none
+  while watch.journey.stage != day or not watch.journey.is_day_done() {
+    before = copy watch.journey.birds.cranes
+    watch.tick(aim(watch.journey))
+    if watch.journey.stage != day or before[id].activity is not :spiraling(_) { continue }
+    fat_at_top = fat_at_top else before[id].fat
+    for bird in watch.journey.birds.cranes {
+      expect not (bird.activity is :gliding(target) and target.goal == :climber(id))
+    }
+  }
+
+  bird = watch.journey.birds.cranes[id]
+  expect bird.activity is :roosting and fat_at_top == bird.fat
 }
 
-test "with the sun under the first crane on seed 7, Father Yana comes down and doesn't drop" {
+test "with no sun on seed 2, Young Yana spirals down to the third lake" {
   set_time_limit(120s)
-  var watch = Watch(7)
-  while not watch.journey.is_day_done() { watch.tick(under_first_in_air(watch.journey)) }
-  expect watch.journey.birds.cranes[46].activity is :roosting
+  expect_spiral(2, :third, 47, _ => none)
+}
+
+test "with the sun under the first crane on seed 7, Father Yana spirals down to the first lake" {
+  set_time_limit(120s)
+  expect_spiral(7, :first, 46, under_first_in_air)
 }

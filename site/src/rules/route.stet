@@ -38,11 +38,28 @@ pub fn tree_line(x: F32) -> F32 { snow_line(x) - 620 }
 
 // The land is as long as the route, and its water is just the route's lakes.
 pub spec fn has_its_lakes(ground: Land) -> Bool {
+  opaque
+
   ground.length() == length * meter and are_wet_in_lakes(ground.plots)
 }
 
+// Within a kilometer of a stage's end, there's water from one shore to the other and nowhere else.
+pub proof fn lake_is_unbroken(ground: Land, stage: Stage, x: Int) {
+  require has_its_lakes(ground)
+
+  spec offset = x - stage.roost().x
+  claim if offset.abs() < 1000 * meter {
+    (ground.cover(x) is :water) == (-lake_radius * meter <= offset < lake_radius * meter)
+  }
+}
+
 spec fn are_wet_in_lakes(plots: [Plot]) -> Bool {
-  every k, plot in plots { (plot.cover is :water) == is_in_a_lake(k * plot_width) }
+  every k, plot in plots {
+    along = k * plot_width - margin * meter
+    (plot.cover is :water) == any lake in 0..=Stage.all.size {
+      -lake_radius * meter <= along - lake * stage_length * meter < lake_radius * meter
+    }
+  }
 }
 
 fn is_in_a_lake(x: Int) -> Bool {

@@ -18,5 +18,10 @@ test "only another bird that's circling upward is a clue" {
   other = climber(1, 4000, 500)
   expect not sees_climbing(watcher, Crane { ..other, activity: :flapping }, plain())
   expect not sees_climbing(watcher, Crane { ..other, rise: 0 }, plain())
+  expect not sees_climbing(
+    watcher,
+    Crane { ..other, activity: :spiraling(point(4000, 0)) },
+    plain(),
+  )
   expect not sees_climbing(other, other, plain())
 }

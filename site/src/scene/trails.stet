@@ -38,7 +38,7 @@ fn ink(bird: Crane) -> (Rgb, F32)? {
   boldness: F32 = if bird.id % 6 == 0 { 1 } else { 0.24 }
   match bird.activity {
     :circling => (coil, mix(0.12, 0.85, saturate(F32(bird.rise) / 320)) * boldness)
-    :gliding(_) | :spent => (thread, 0.16 + 0.36 * boldness)
+    :gliding(_) | :spiraling(_) | :spent => (thread, 0.16 + 0.36 * boldness)
     :flapping => if bird.fat % 3 == 0 { (ember, 0.62) } else { none }
     :waiting(_) | :stranded | :roosting | :left_behind => none
   }

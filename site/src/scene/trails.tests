@@ -21,3 +21,9 @@ test "a mark is kept until it has faded, and the GPU's copy keeps up" {
   all.update_copies(edit copies)
   expect copies.keys() == [1]
 }
+
+test "a spiral leaves a glide's thread, since a coil would mean lift" {
+  bird = climber(0, 0, 0)
+  gliding = Crane { ..bird, activity: :gliding(crane.Target { at: bird.at, goal: :roost }) }
+  expect ink(Crane { ..bird, activity: :spiraling(bird.at) }) == ink(gliding)
+}
