@@ -167,3 +167,27 @@ test "from anywhere over the lake, in any air, a spiral ends on the water near a
   expect (bird.at.x - lake.x - offset).abs() <= 60 * meter + 55 * meter
   if lift >= -meter and offset.abs() <= farthest_perch { expect bird.at.x == lake.x + offset }
 }
+
+// Ground that falls as a glide does, from 1,000 m to a cliff at x = 1,600 m.
+fn falling_away() -> Land {
+  var ground = plain()
+  for plot in 0..80 {
+    ground.plots[plot].height = 1000 * meter - plot * land.plot_width * 2 / 11
+  }
+
+  ground
+}
+
+test "a crane with no fat, three seconds into a glide that's 40 m up, circles in lift" {
+  ground = falling_away()
+  senses = Senses { lift: 0, flock: [], ground, roost }
+  activity = crane.Activity.gliding(crane.Target { at: point(2400, 150), goal: :slope })
+  at = ground.surface(1000 * meter).raised(40 * meter)
+  var bird = Crane { id: 0, at, activity, fat: 0, nature: Nature { pace: 1100 } }
+  for _ in 0..45 {
+    bird = advance(bird, senses)
+    expect bird.activity is :gliding(_) and 39 * meter < ground.clearance(bird.at) < 41 * meter
+  }
+
+  expect advance(bird, Senses { ..senses, lift: 4 * meter }).activity == :circling
+}
