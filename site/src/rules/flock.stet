@@ -111,6 +111,7 @@ spec fn keeps_the_rules(before: Crane, after: Crane, senses: Senses) -> Bool {
   is_paid_for(before, after, senses.lift)
     and glides_for_height(before, after, senses.lift)
     and is_sound_move(before, after, senses.ground)
+    and takes_to_lift(before, after, senses.lift)
     and never_stalls(before, after, senses)
     and spirals_down(before, after, senses.ground)
     and keeps_to_its_spiral(before, after)
@@ -122,6 +123,19 @@ spec fn keeps_the_rules(before: Crane, after: Crane, senses: Senses) -> Bool {
       before.activity is not :roosting | :left_behind
         and is_well_founded(before, after.activity, senses)
     }
+}
+
+// However low it is, a crane that has glided toward a climb or a slope for two seconds circles in
+// air that rises 2.4 m a tick. Short of its target, those seconds only start again if it gives up a
+// slope for something better.
+spec fn takes_to_lift(before: Crane, after: Crane, lift: Int) -> Bool {
+  :gliding(target) = before.activity else return true
+  if target.goal is :roost { return true }
+  if before.ticks >= 30 and lift >= 240 { return after.activity is :circling }
+  if after.activity is :gliding(next) and before.at.x < target.at.x {
+    after.ticks == before.ticks.saturating_add(1)
+      or (target.goal is :slope and next.goal is not :slope)
+  }
 }
 
 // A glider that's more than 20 m above tonight's lake flies on at its full pace, unless it meets
