@@ -157,7 +157,12 @@ fn while_circling(bird: Crane, senses: Senses) -> Activity? {
 fn while_gliding(bird: Crane, target: Target, senses: Senses) -> Activity? {
   if target.goal is :roost { return while_landing(bird, senses) }
   if senses.feels_lift() and bird.ticks > ticks_to_leave { return :circling }
-  if senses.ground.clearance(bird.at) < lowest_glide { return last_resort(bird, senses) }
+  if senses.ground.clearance(bird.at) < lowest_glide {
+    // Every target lies ahead, so a crane that can't flap holds its glide while any is in reach.
+    resort = last_resort(bird, senses)
+    if resort is not :gliding(_) { return resort }
+  }
+
   if bird.at.x >= target.at.x {
     return if senses.feels_lift() { :circling } else { moving_on(bird, senses) }
   }

@@ -84,10 +84,16 @@ test "a crane heads for the roost when it can, and only roosts in that lake" {
 
 test "a crane with no fat doesn't give up on a target that's in reach, however low it is" {
   ridge = plain_with_wall(1000, 500)
-  activity = each(Activity.spent, Activity.flapping, glide_to(1500, :climber(1)))
+  activity = each(Activity.spent, Activity.flapping, glide_to(1000, :climber(1)))
   skimming = Crane { id: 0, at: point(1000, 510), activity, fat: 0 }
   expect choice_of(skimming, ground: ridge) == glide_to(2400, :slope)
   expect choice_of(skimming, [climber(1, 2100, 800)], ground: ridge) == glide_to(2100, :climber(1))
+}
+
+test "a low glider with no fat holds its glide, even if only another target is in reach" {
+  ridge = plain_with_wall(1000, 500)
+  activity = glide_to(each(1500, 5000), :climber(1))
+  expect choice_of(Crane { id: 0, at: point(1000, 510), activity, fat: 0 }, ground: ridge) is none
 }
 
 test "a spent crane lands in the lake, and doesn't drift over it" {
