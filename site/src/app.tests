@@ -223,6 +223,18 @@ test "the help opens and closes" {
   expect not tab.is_visible("A staircase of warm air")
 }
 
+test "nobody leaves the lake while the help is open" {
+  set_time_limit(10m)
+  tab = visit_unseen().tab
+  tab.click("How it works")
+  wait(3s)
+  expect tab.texts(css(".tally dd")).first() == "9"
+
+  tab.click("Back to the cranes")
+  wait(3s)
+  expect tab.texts(css(".tally dd")).first() == "7"
+}
+
 test "the help opens at its beginning, in a window that's too short for all of it" {
   tab = open_tab("/")
   tab.resize(each(390, 740), each(340, 600))
