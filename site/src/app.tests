@@ -1,5 +1,5 @@
 import shading { Vec2, vec2 }
-import test_tabs { BrowserTab, TestColor, css, open_blank_tab, open_tab, role, wait }
+import test_tabs { BrowserTab, TestColor, becomes_true, css, open_blank_tab, open_tab, role, wait }
 import ./rules/land { meter }
 import ./scene/forest
 import ./scene/lens { in_meters }
@@ -233,6 +233,56 @@ test "nobody leaves the lake while the help is open" {
   tab.click("Back to the cranes")
   wait(3s)
   expect tab.texts(css(".tally dd")).first() == "7"
+}
+
+fn Visit.shows_same_tally(self) -> Bool {
+  count = @twin.journey.census()
+  @tab.texts(css(".tally dd"))
+    == ["{count.waiting}", "{count.flying}", "{count.roosting}", "{count.mean_fat} g"]
+}
+
+fn read_help(tab: BrowserTab, time: Duration, by_keys: Bool = false) {
+  if by_keys { tab.press("?") } else { tab.click("How it works") }
+  wait(time)
+  if by_keys { tab.press("escape") } else { tab.click("Back to the cranes") }
+}
+
+// The twin knows nothing of the help, so the page only matches it if no time passed there.
+test "at every pace, the help takes no time from the journey, which goes on at that pace" {
+  set_time_limit(10m)
+  var page = visit_unseen()
+  for (key, speed) in [("h", F32(4)), ("p", 0), ("p", 1)] {
+    page.tab.press(key)
+    page.speed = speed
+    for by_keys in [false, true] {
+      read_help(page.tab, 6s, by_keys)
+      page.run(12)
+      expect page.shows_same_tally()
+    }
+  }
+}
+
+// Hurries the opening journey to its end.
+fn visit_ending() -> Visit {
+  var page = visit_unseen()
+  page.hurry()
+  while not page.twin.journey.is_over() { page.run(2) }
+  page
+}
+
+test "the help takes no time from the 25 s wait for the next autumn, or from the fade after it" {
+  set_time_limit(15m)
+  tab = visit_ending().tab
+  wait(20s)
+  read_help(tab, 30s)
+  wait(3s)
+  expect tab.is_visible("Next autumn") and tab.count(css("canvas.faded")) == 0
+  expect becomes_true(2.5s, () => tab.count(css("canvas.faded")) == 1)
+
+  read_help(tab, 5s)
+  expect tab.is_visible("Next autumn")
+  wait(1.5s)
+  expect tab.is_visible("Day 1 of 5 · Larch Ridge, 2,650 m") and not tab.is_visible("Next autumn")
 }
 
 test "the help opens at its beginning, in a window that's too short for all of it" {
