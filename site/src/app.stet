@@ -43,7 +43,7 @@ task play {
 view Page() {
   <main class="dark" on.keydown={controls.press(event)}>
     <canvas
-      class.faded={session.start_next_autumn.running}
+      class.faded={session.start_next_autumn.running and not session.shows_help}
       role="img"
       aria-label="Cranes crossing a mountain range. Press and hold a slope to warm it, and they'll climb in the air that rises."
       on.mount={@screen = element}

@@ -39,7 +39,6 @@ const commands: List<Command<Request>> = [
 ]
 
 var listener = shortcuts.Listener()
-var shows_help = false
 
 pub fn press(key: KeyEvent) {
   if @listener.press(key, commands) is some(request) { grant(request) }
@@ -60,7 +59,7 @@ fn grant(request: Request) {
     :overview => session.watch_stage()
     :pause => session.toggle_pace(:paused)
     :hurry => session.toggle_pace(:hurried)
-    :help => @shows_help = true
+    :help => session.open_help()
   }
 }
 
@@ -90,8 +89,8 @@ view Button(request: Request, icon: icons.Drawing, ...button) {
 }
 
 pub view Help() {
-  if @shows_help {
-    <dialog.Dialog aria-label="About Borrowed Lift" on.close={@shows_help = false}>
+  if session.shows_help {
+    <dialog.Dialog aria-label="About Borrowed Lift" on.close={session.close_help()}>
       // The focus would otherwise go to the button, and scroll a short window to the end.
       <h2 tabindex="-1" autofocus>"A staircase of warm air"</h2>
       <p>
@@ -106,7 +105,7 @@ pub view Help() {
       <p>"Use the wheel or two fingers to look closer."</p>
       <shortcuts.Sheet commands={commands}/>
       <footer>
-        <button class="primary" on.click={@shows_help = false}>"Back to the cranes"</button>
+        <button class="primary" on.click={session.close_help()}>"Back to the cranes"</button>
       </footer>
     </dialog.Dialog>
   }

@@ -18,8 +18,14 @@ pub table Pace | speed: F32 {
   hurried      | 4
 }
 
+// How long a journey's result shows, and the steps in which that's counted off.
+const ending_time = 25s
+const ending_step = 250ms
+
 pub var pace = Pace.steady
+pub var shows_help = false
 var world = World.opening()
+var time_at_the_end = 0s
 
 // Where in the window the sun was last held.
 var hand = vec2(0.5, 0.5)
@@ -33,12 +39,13 @@ pub live followed = @world.followed()
 pub live shows_stage = @world.watching is :stage
 pub live burned = @world.journey.burned
 pub live is_over = @world.journey.is_over()
+live speed: F32 = if @shows_help { 0 } else { @pace.speed }
 live is_day_done = @world.journey.is_day_done()
 
 // `seconds` is the time since the last frame.
 pub fn show_frame(edit artist: Painter, canvas: HTMLCanvasElement, seconds: F32) {
   @world.resize(F32(max(canvas.width, 1)) / F32(max(canvas.height, 1)))
-  @world.step(seconds * @pace.speed)
+  @world.step(seconds * @speed)
   @world.move_camera(seconds)
   artist.paint(@world.scene(), canvas)
 }
@@ -46,6 +53,10 @@ pub fn show_frame(edit artist: Painter, canvas: HTMLCanvasElement, seconds: F32)
 pub fn toggle_pace(chosen: Pace) {
   @pace = if @pace == chosen { :steady } else { chosen }
 }
+
+pub fn open_help() { @shows_help = true }
+
+pub fn close_help() { @shows_help = false }
 
 pub fn follow_next() { @world.follow_next() }
 
@@ -64,18 +75,27 @@ task report_nightfall {
 }
 
 task linger_at_the_end {
-  run while @is_over and @pace != :paused
+  run while @is_over and @speed > 0
 
-  await sleep(25s)
+  while @time_at_the_end < ending_time {
+    await sleep(ending_step)
+    @time_at_the_end += ending_step
+  }
+
   start_next_autumn()
 }
 
-// The wait gives the picture time to fade out.
+// The wait gives the picture time to fade out. The help brings it back until that's closed.
 pub action start_next_autumn() {
   skip if running
 
   await sleep(1s)
-  @world = World(Random.below(1_000_000))
+  while @shows_help {
+    await until not @shows_help
+    await sleep(1s)
+  }
+
+  (@world, @time_at_the_end) = (World(Random.below(1_000_000)), 0s)
 }
 
 // ## The sun
