@@ -1,3 +1,7 @@
+import ./rules/route
+import ./scene/lens { in_centimeters }
+import ./scene/slopes
+
 fn shows(shot: Shot, aspect: F32, place: Vec2) -> Bool {
   uv = shot.lens(aspect).uv(place)
   0.05 < uv.x < 0.95 and 0.05 < uv.y < 0.95
@@ -39,4 +43,22 @@ test "the camera can't be dragged away from the stage" (stage: Stage, x: i8, y: 
   expect in_meters(stage.start()).x <= shot.center.x <= in_meters(stage.roost()).x
   expect F32(min(stage.from, stage.to)) < shot.center.y <= F32(stage.crest + 600)
   expect 900 <= shot.height <= 3625
+}
+
+// This reads the skyline as the shader does, every 40 m from one edge of the window to the other.
+fn is_level_only_at_lakes(window: Lens) -> Bool {
+  ground = route.survey(1)
+  heights = slopes.heights_of(ground)
+  left = window.place(vec2(0, 0)).x
+  for step in 0..(window.size.x / 40).to_int_clamped() {
+    x = left + F32(step) * 40
+    is_level = [x + 20, x + 40].all(on => slopes.along(heights, on) == slopes.along(heights, x))
+    if is_level and ground.cover(in_centimeters(x + 20)) is not :water { return false }
+  }
+
+  true
+}
+
+test "at 1600 by 400, the range reaches both edges on every day" {
+  expect is_level_only_at_lakes(overview(Stage.all[each(0..5)], 4, 0).lens(4))
 }
