@@ -62,3 +62,16 @@ fn is_level_only_at_lakes(window: Lens) -> Bool {
 test "at 1600 by 400, the range reaches both edges on every day" {
   expect is_level_only_at_lakes(overview(Stage.all[each(0..5)], 4, 0).lens(4))
 }
+
+// Every picture is drawn through a lens, however its shot was chosen.
+test "no shot shows a shelf beyond the land, in a window of any shape" (
+  x: i16,
+  height: u16,
+  pixels: (u16, u16),
+) {
+  aspect = (F32(pixels.0) + 1) / (F32(pixels.1) + 1)
+  window = Shot { center: vec2(F32(x), 3000), height: F32(height) + 1 }.lens(aspect)
+  expect window.place(vec2(0, 0)).x > -1 and window.place(vec2(1, 1)).x < route.length
+  expect is_level_only_at_lakes(window)
+  expect (window.size.x / window.size.y / aspect - 1).abs() < 0.001
+}
