@@ -1,5 +1,6 @@
 // Chooses what's in the window. Left alone, it shows the day's whole stage.
 import shading { Vec2, clamp, exp, mix, vec2 }
+import ./rules/land
 import ./rules/route { Stage, stage_length }
 import ./scene/lens { Lens, in_meters }
 
@@ -7,6 +8,9 @@ import ./scene/lens { Lens, in_meters }
 const stage_size = vec2(5800, 3250)
 const nearest_height: F32 = 900
 const farthest_height: F32 = 5000
+
+// The skyline is drawn level from here on, as it is before 0.
+const end_of_range: F32 = route.length - 2 * land.plot_width / land.meter
 
 // What the camera is looking at, and how many meters fit from the top of the window to the bottom.
 pub data Shot { center: Vec2, height: F32 }
@@ -36,7 +40,8 @@ pub fn Shot.moved(self, anchor: Vec2, shift: Vec2, zoom: F32, stage: Stage, aspe
     height: clamp(@height / zoom, nearest_height, overview(stage, aspect, 0).height),
   }
 
-  center = @center + @lens(aspect).place(anchor - shift) - zoomed.lens(aspect).place(anchor)
+  window = zoomed.lens(aspect)
+  center = window.center + @lens(aspect).place(anchor - shift) - window.place(anchor)
 
   half_width = min(zoomed.height * aspect, stage_size.x) / 2
   margin = (stage_size.x - stage_length) / 2 - half_width
@@ -56,6 +61,9 @@ pub fn Shot.ease_toward(edit self, wanted: Shot, seconds: F32) {
   }
 }
 
+// A wide window is shifted, or at last narrowed, so that it shows nothing beyond the range.
 pub fn Shot.lens(self, aspect: F32) -> Lens {
-  Lens { center: @center, size: vec2(aspect, 1) * @height }
+  size = vec2(aspect, 1) * min(@height, end_of_range / aspect)
+  x = max(min(@center.x, end_of_range - size.x / 2), size.x / 2)
+  Lens { center: vec2(x, @center.y), size }
 }

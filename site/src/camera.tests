@@ -59,8 +59,14 @@ fn is_level_only_at_lakes(window: Lens) -> Bool {
   true
 }
 
-test "at 1600 by 400, the range reaches both edges on every day" {
+test "at 1600 by 400, the range is level only at its lakes, on every day" {
   expect is_level_only_at_lakes(overview(Stage.all[each(0..5)], 4, 0).lens(4))
+}
+
+test "at 1600 by 400, the first and last days have the range in view at both edges" {
+  window = overview(each(Stage.first, Stage.fifth), 4, 0).lens(4)
+  x = in_centimeters(window.place(vec2(each(0, 1), 0)).x)
+  expect 0 < window.uv(in_meters(route.survey(1).surface(x))).y < 1
 }
 
 // Every picture is drawn through a lens, however its shot was chosen.
@@ -74,4 +80,13 @@ test "no shot shows a shelf beyond the land, in a window of any shape" (
   expect window.place(vec2(0, 0)).x > -1 and window.place(vec2(1, 1)).x < route.length
   expect is_level_only_at_lakes(window)
   expect (window.size.x / window.size.y / aspect - 1).abs() < 0.001
+}
+
+test "a wide window that's shifted onto the land still shows the stage, and zooms in place" (
+  stage: Stage,
+) {
+  (before, anchor) = (overview(stage, 4, 0), vec2(if stage is :fifth { 0.6 } else { 0.4 }, 0.5))
+  expect [stage.start(), stage.roost()].all(lake => shows(before, 4, in_meters(lake)))
+  after = before.moved(anchor, vec2(0, 0), 3.5, stage, 4)
+  expect (after.lens(4).place(anchor) - before.lens(4).place(anchor)).length() < 0.1
 }
