@@ -1,5 +1,7 @@
 import shading { Vec2, vec2 }
-import test_tabs { BrowserTab, TestColor, becomes_true, css, open_blank_tab, open_tab, role, wait }
+import test_tabs {
+  BoundingBox, BrowserTab, TestColor, becomes_true, css, open_blank_tab, open_tab, role, wait,
+}
 import ./rules/land { meter }
 import ./scene/forest
 import ./scene/lens { in_meters }
@@ -14,7 +16,7 @@ const frame = 250ms
 
 // A page, and a world of the test's own that's put through the same steps. That one says where
 // things ought to be in the picture.
-type Visit { tab: BrowserTab, twin: World, speed: F32 = 1 }
+type Visit { tab: BrowserTab, twin: World, speed: F32 = 1, size: Vec2 = window_size }
 
 // Drawing is slow without a real GPU, so nothing is drawn until a test asks.
 fn visit_unseen() -> Visit {
@@ -47,6 +49,12 @@ fn Visit.hurry(edit self) {
   @speed = 4
 }
 
+fn Visit.resize(edit self, width: Int, height: Int) {
+  @tab.resize(width, height)
+  @size = vec2(F32(width), F32(height))
+  @twin.resize(@size.x / @size.y)
+}
+
 fn Visit.draw(edit self) {
   @tab.set_gpu_drawing(true)
   @run(1)
@@ -54,7 +62,7 @@ fn Visit.draw(edit self) {
 }
 
 fn Visit.pixel_of(self, place: Vec2) -> (F64, F64) {
-  pixel = @twin.scene().window.uv(place) * window_size
+  pixel = @twin.scene().window.uv(place) * @size
   (F64(pixel.x), F64(pixel.y))
 }
 
@@ -454,4 +462,26 @@ test "stranded cranes are pointed out, and the journey ends with a count and beg
   wait(30s)
   expect page.tab.is_visible("Day 1 of 5 · Larch Ridge, 2,650 m")
     and not page.tab.is_visible("Next autumn")
+}
+
+// The box around a place that a standing crane, or its ring, would fill.
+fn Visit.box_around(self, place: Vec2) -> BoundingBox {
+  ((left, top), (right, bottom)) =
+    (@pixel_of(place + vec2(-95, 120)), @pixel_of(place + vec2(95, 0)))
+  BoundingBox { x: left, y: top, width: right - left, height: bottom - top }
+}
+
+test "the ending covers no crane, and none of the last ridge's skyline" {
+  set_time_limit(15m)
+  var page = visit_ending()
+  for (width, height) in [(960, 600), (390, 780)] {
+    page.resize(width, height)
+    page.run(2)
+    ending = page.tab.bounding_box(css(".ending"))
+    start = page.twin.journey.stage.start().x / meter
+    skyline = List.filled_by(240, plot => page.surface(start + plot * 20))
+    for place in skyline + page.twin.scene().poses.map(pose => pose.at) {
+      expect not ending.overlaps(page.box_around(place))
+    }
+  }
 }
