@@ -2,7 +2,9 @@ import shading { Vec2, vec2 }
 import test_tabs {
   BoundingBox, BrowserTab, TestColor, becomes_true, css, open_blank_tab, open_tab, role, wait,
 }
+import ./camera
 import ./rules/land { meter }
+import ./rules/route { Stage }
 import ./scene/forest
 import ./scene/lens { in_meters }
 import ./scene/trails { Mark }
@@ -471,7 +473,7 @@ fn Visit.box_around(self, place: Vec2) -> BoundingBox {
   BoundingBox { x: left, y: top, width: right - left, height: bottom - top }
 }
 
-test "the ending covers no crane, and none of the last ridge's skyline" {
+test "the ending covers no crane, and no day's skyline, in a window of any usual size" {
   set_time_limit(15m)
   var page = visit_ending()
   for (width, height) in [(960, 600), (390, 780)] {
@@ -483,5 +485,26 @@ test "the ending covers no crane, and none of the last ridge's skyline" {
     for place in skyline + page.twin.scene().poses.map(pose => pose.at) {
       expect not ending.overlaps(page.box_around(place))
     }
+  }
+
+  for width in [320, 390, 568, 641, 780, 899, 900, 1280, 1600] {
+    for height in [320, 400, 539, 540, 599, 600, 799, 800, 1080] {
+      if width >= 568 or height >= 540 { expect_ending_in_the_sky(page.tab, width, height) }
+    }
+  }
+}
+
+// A journey can end on any day, with a crane on that day's crest.
+fn expect_ending_in_the_sky(tab: BrowserTab, width: Int, height: Int) {
+  tab.resize(width, height)
+  ending = tab.bounding_box(css(".ending"))
+  expect tab.bounding_boxes(css("hgroup, .tally")).all(words => not words.overlaps(ending))
+  expect ending.x >= 0 and ending.y >= 0 and ending.x + ending.width <= F64(width)
+
+  aspect = F32(width) / F32(height)
+  for stage in Stage.all {
+    window = camera.overview(stage, aspect, 0).lens(aspect)
+    crane_top = window.uv(vec2(0, F32(stage.crest + 120))).y * F32(height)
+    expect ending.y + ending.height < F64(crane_top)
   }
 }
