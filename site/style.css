@@ -30,10 +30,11 @@ hgroup p { margin: 0; color: inherit; }
 .toolbar button[aria-pressed="true"] { color: #101830; background: #f3d9a4; }
 .portrait h2 { margin: 0; font: 400 1.3rem var(--font-heading); color: #f3d9a4; }
 .portrait p { margin: 0; }
-.ending { position: fixed; inset: 29% 1rem auto; text-shadow: 0 1px 8px #0a1230; text-align: center; color: #fdf6ea; }
+/* No crest, or crane on it, reaches the top 35% of a window, or the top 39% of a tall one. */
+.ending { position: fixed; inset: auto 1rem 65%; text-shadow: 0 1px 8px #0a1230; text-align: center; color: #fdf6ea; }
 .ending h2 { margin: 0; font: 400 2.2rem/1.2 var(--font-heading); }
 .ending button { text-shadow: none; }
-.ending p { margin: 0.5rem 0 1.25rem; font: italic 1.15rem var(--font-heading); }
+.ending p { margin: 0.25rem 0 0.75rem; font: italic 1.15rem var(--font-heading); }
 .notice { position: fixed; inset: 40% 0 auto; text-align: center; }
 .toast, dialog { background: #141d40; border-color: #34406e; }
 dialog h2:focus { outline: none; }
@@ -45,4 +46,19 @@ dialog h2:focus { outline: none; }
   .tally { gap: 0.7rem; }
   .tally dt { font-size: 0.6rem; letter-spacing: 0; }
   .tally dd, .advice { font-size: 1rem; }
+}
+
+@media (max-aspect-ratio: 5/4) {
+  .ending { bottom: 61%; }
+}
+
+@media (max-height: 599px), (max-width: 899px) and (max-height: 719px) {
+  .ending { display: flex; flex-wrap: wrap; gap: 0.5rem 1.5rem; justify-content: center; align-items: center; }
+  .ending h2 { font-size: 1.15rem; }
+  .ending p { margin: 0; font-size: 0.9rem; }
+}
+
+/* Here the tally would wrap, and take up all of the sky. */
+@media (max-width: 899px) and (max-height: 539px) {
+  main:has(.ending) .tally { display: none; }
 }

@@ -488,7 +488,7 @@ test "the ending covers no crane, and no day's skyline, in a window of any usual
   }
 
   for width in [320, 390, 568, 641, 780, 899, 900, 1280, 1600] {
-    for height in [320, 400, 539, 540, 599, 600, 799, 800, 1080] {
+    for height in [320, 400, 539, 540, 599, 600, 719, 720, 1080] {
       if width >= 568 or height >= 540 { expect_ending_in_the_sky(page.tab, width, height) }
     }
   }
@@ -498,7 +498,7 @@ test "the ending covers no crane, and no day's skyline, in a window of any usual
 fn expect_ending_in_the_sky(tab: BrowserTab, width: Int, height: Int) {
   tab.resize(width, height)
   ending = tab.bounding_box(css(".ending"))
-  expect tab.bounding_boxes(css("hgroup, .tally")).all(words => not words.overlaps(ending))
+  expect tab.bounding_boxes(css("header > *")).all(words => not words.overlaps(ending))
   expect ending.x >= 0 and ending.y >= 0 and ending.x + ending.width <= F64(width)
 
   aspect = F32(width) / F32(height)

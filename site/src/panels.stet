@@ -39,8 +39,7 @@ pub view Portrait(bird: Crane) {
 // This isn't a dialog, since the world goes on to the next autumn by itself if nobody answers.
 pub view Ending() {
   <section class="ending" role="status">
-    <h2>{words.outcome(session.census)}</h2>
-    <p>{words.cost(session.burned)}</p>
+    <div><h2>{words.outcome(session.census)}</h2><p>{words.cost(session.burned)}</p></div>
     <button class="primary" on.click={session.start_next_autumn()}>"Next autumn"</button>
   </section>
 }
