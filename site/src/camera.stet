@@ -53,6 +53,15 @@ pub fn Shot.moved(self, anchor: Vec2, shift: Vec2, zoom: F32, stage: Stage, aspe
   Shot { ..zoomed, center: center.max(low).min(high) }
 }
 
+// Drags a place toward the middle of the window. The camera only leaves the stage for one that it
+// couldn't otherwise show, such as a crane that was drawn back behind the morning's lake.
+pub fn Shot.showing(self, place: Vec2, stage: Stage, aspect: F32) -> Shot {
+  middle = vec2(0.5, 0.5)
+  dragged = @moved(middle, middle - @lens(aspect).uv(place), 1, stage, aspect)
+  reach = dragged.lens(aspect).size * 0.4
+  Shot { ..dragged, center: dragged.center.max(place - reach).min(place + reach) }
+}
+
 pub fn Shot.ease_toward(edit self, wanted: Shot, seconds: F32) {
   share = 1 - exp(-seconds)
   self = Shot {

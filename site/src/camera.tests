@@ -90,3 +90,19 @@ test "a wide window that's shifted onto the land still shows the stage, and zoom
   after = before.moved(anchor, vec2(0, 0), 3.5, stage, 4)
   expect (after.lens(4).place(anchor) - before.lens(4).place(anchor)).length() < 0.1
 }
+
+test "any ground on the stage, or up to 2 km off it, can be brought into view" (
+  stage: Stage,
+  along: u8,
+  width: u8,
+  zoom: u8,
+) {
+  aspect = F32(width) / 60 + 0.3
+  place = in_meters(route.survey(1).surface(stage.start().x + (Int(along) * 34 - 2000) * 100))
+  before =
+    overview(stage, aspect, 0).moved(vec2(0, 0), vec2(0, 0), F32(zoom) / 50 + 1, stage, aspect)
+  after = before.showing(place, stage, aspect)
+  expect after.height == before.height
+  uv = after.lens(aspect).uv(place)
+  expect 0.02 < uv.x < 0.98 and 0.02 < uv.y < 0.98
+}

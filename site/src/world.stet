@@ -2,6 +2,7 @@
 // only the picture needs.
 import shading { Vec2, vec2 }
 import ./camera { Shot }
+import ./markers { Marker }
 import ./rules/air { Patch }
 import ./rules/crane { Crane }
 import ./rules/land
@@ -118,6 +119,18 @@ pub fn World.watch_stage(edit self) { @watching = :stage }
 pub fn World.drag_camera(edit self, anchor: Vec2, shift: Vec2, zoom: F32) {
   if @journey.is_day_done() { return }
   @shot = @shot.moved(anchor, shift, zoom, @journey.stage, @aspect)
+  @watching = :placed
+}
+
+// The stranded cranes that are out of the window, while there's sun to lift them with.
+pub fn World.markers(self) -> List<Marker> {
+  if @journey.sunshine() == 0 { return [] }
+  stranded = @journey.birds.cranes.filter(bird => bird.activity is :stranded)
+  markers.pointing_to(stranded.map(bird => @poses[bird.id].1.at), @window())
+}
+
+pub fn World.look_at(edit self, place: Vec2) {
+  @shot = @shot.showing(place, @journey.stage, @aspect)
   @watching = :placed
 }
 

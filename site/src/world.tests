@@ -37,3 +37,29 @@ test "the camera lets go of its crane at the end of the day" {
   while world.journey.stage is :first { world.step(1) }
   expect world.watching is :stage
 }
+
+test "markers count just the stranded cranes that are out of view, and each leads to one" {
+  set_time_limit(120s)
+  var world = World.opening(), edges = Set<markers.Edge>()
+  world.resize(0.5)
+  while not world.journey.is_over() {
+    world.step(2)
+    world.move_camera(2)
+    world.drag_camera(vec2(0.5, 0.5), shading.direction(world.seconds) * 2, 4)
+    hidden = world.journey.birds.cranes.filter(bird => {
+      uv = world.window().uv(Pose.of(bird).at)
+      bird.activity is :stranded and not (0 <= uv.x <= 1 and 0 <= uv.y <= 1)
+    })
+
+    is_day = world.journey.clock < migration.sunset - 1
+    expect world.markers().sum(marker => marker.count) == if is_day { hidden.size } else { 0 }
+    marker = world.markers().last() else continue
+    edges.add(marker.edge)
+    world.watch_stage()
+    world.look_at(marker.nearest)
+    world.move_camera(10)
+    expect (world.window().uv(marker.nearest) - 0.5).length() < 0.1 and world.watching is :placed
+  }
+
+  expect edges.size == 4
+}
