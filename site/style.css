@@ -7,13 +7,14 @@ canvas { position: fixed; inset: 0; width: 100%; height: 100%; touch-action: non
 canvas.faded { opacity: 0; }
 
 /* Text lies over the picture, and lets presses through to the slopes beneath it. */
+main { position: fixed; inset: 0; display: flex; flex-direction: column; }
 main > header, main > footer {
-  position: fixed; inset-inline: 0; display: flex; gap: 0.5rem 2rem; padding: 1rem 1.5rem;
+  position: relative; display: flex; gap: 0.5rem 2rem; padding: 1rem 1.5rem;
   justify-content: space-between; color: #fdf6ea; text-shadow: 0 1px 6px #0a1230;
   pointer-events: none; user-select: none;
 }
-main > header { top: 0; flex-wrap: wrap; padding-bottom: 2.5rem; background: linear-gradient(#0a1230a0, transparent); }
-main > footer { bottom: 0; align-items: end; padding-top: 2.5rem; background: linear-gradient(transparent, #0a1230b0); }
+main > header { min-height: 0; flex-wrap: wrap; padding-bottom: 2.5rem; background: linear-gradient(#0a1230a0, transparent); }
+main > footer { align-items: end; padding-top: 2.5rem; background: linear-gradient(transparent, #0a1230b0); }
 
 h1 { margin: 0; font: 400 1.7rem/1.2 var(--font-heading); letter-spacing: 0.02em; }
 hgroup p { margin: 0; color: inherit; }
@@ -28,6 +29,20 @@ hgroup p { margin: 0; color: inherit; }
 .toolbar { display: flex; gap: 0.25rem; pointer-events: auto; text-shadow: none; }
 .toolbar button { color: inherit; }
 .toolbar button[aria-pressed="true"] { color: #101830; background: #f3d9a4; }
+/* The markers line the part of the picture that's between the heading and the footer. Those at the
+   sides are up in the sky, where they hide no stranded crane. */
+.markers { position: relative; flex: 1; margin: -2rem 0.5rem; pointer-events: none; }
+.marker {
+  position: absolute; min-height: 2.75rem; gap: 0.25rem; pointer-events: auto; user-select: none;
+  color: #101830; background: #ffb08a; border: none; border-radius: 1.5rem; font-weight: 600; font-size: 1rem;
+}
+.marker:hover { background: #ffcdb3; }
+.at-left, .at-right { top: 15%; }
+.at-top, .at-bottom { left: calc(50% - 2rem); }
+.at-left { left: 0; }
+.at-right { right: 0; flex-direction: row-reverse; }
+.at-top { top: 0; }
+.at-bottom { bottom: 0; }
 .portrait h2 { margin: 0; font: 400 1.3rem var(--font-heading); color: #f3d9a4; }
 .portrait p { margin: 0; }
 /* No crest, or crane on it, reaches the top 35% of a window, or the top 39% of a tall one. */

@@ -60,6 +60,7 @@ view Page() {
     } else {
       <panels.Heading/>
       if session.is_over { <panels.Ending/> }
+      <controls.Markers/>
       <footer>
         if session.followed is some(bird) {
           <panels.Portrait bird={bird}/>

@@ -508,3 +508,54 @@ fn expect_ending_in_the_sky(tab: BrowserTab, width: Int, height: Int) {
     expect ending.y + ending.height < F64(crane_top)
   }
 }
+
+// Where across the window each stranded crane is, from 0 at its left edge to 1 at its right.
+fn Visit.stranded_across(self) -> List<F32> {
+  scene = @twin.scene()
+  @twin.journey.birds.cranes
+    .filter(bird => bird.activity is :stranded)
+    .map(bird => scene.window.uv(in_meters(bird.at)).x)
+}
+
+test "on a phone, a marker counts the stranded cranes that are out of view, and leads to them" {
+  set_time_limit(20m)
+  var page = visit_unseen()
+  page.resize(390, 780)
+  page.hurry()
+  page.run(456)
+  page.tab.click("Pause")
+  page.speed = 0
+  hidden = page.stranded_across().filter(x => x < 0)
+  label = "{hidden.size} stranded cranes to the left"
+  expect page.twin.journey.stage is :fourth and hidden.size > 2
+  expect page.tab.texts(css(".marker")) == ["{hidden.size}"] and page.tab.is_visible(label)
+  expect page.tab.bounding_box(label).x < 20.0
+
+  page.resize(960, 600)
+  page.run(1)
+  expect page.tab.count(css(".marker")) == 0
+
+  // Back on the phone, the nearest crane is dragged to the middle, and the camera stays there.
+  page.resize(390, 780)
+  page.run(1)
+  nearest = page.stranded_across().filter(x => x < 0).max() else never
+  each(page.tab.click(label), page.tab.press_in(label, "enter"))
+  page.twin.drag_camera(vec2(0.5, 0.5), vec2(0.5 - nearest, 0), 1)
+  page.run(20)
+  expect page.tab.is_visible("See the whole ridge") and not page.tab.is_visible(label)
+  expect page.tab.count(css(".at-left")) == min(page.stranded_across().count(x => x < 0), 1)
+
+  page.tab.click("Pause")
+  page.speed = 1
+  page.tab.click("See the whole ridge")
+  page.twin.watch_stage()
+  while page.twin.journey.sunshine() > 0 { page.run(1) }
+  expect page.stranded_across().any(x => x < 0) and page.tab.count(css(".marker")) == 0
+  page.resize(960, 600)
+  page.run(1)
+  expect page.tab.count(css(".marker")) == 0
+
+  // This advice is only for a player who has never shone the sun.
+  while page.twin.journey.stage is :fourth { page.run(4) }
+  expect page.tab.is_visible("Press and hold a slope ahead of the cranes to warm it.")
+}

@@ -3,7 +3,9 @@ import icons { Icon }
 import widgets/dialog
 import widgets/shortcuts { Command }
 import widgets/tooltips
+import ./markers { Edge }
 import ./session
+import ./words
 
 type Request =
   | sun_left
@@ -88,6 +90,28 @@ view Button(request: Request, icon: icons.Drawing, ...button) {
   </button>
 }
 
+pub view Markers() {
+  <div class="markers">
+    for marker in session.markers {
+      <button
+        class="marker at-{marker.edge.name}"
+        aria-label={words.stranded_beyond(marker)}
+        on.click={session.look_at(marker.nearest)}
+      >
+        <Icon name={arrow(marker.edge)}/>
+        "{marker.count}"
+      </button>
+    }
+  </div>
+}
+
+table arrow(edge: Edge) -> icons.Drawing {
+  :left   => icons.arrow_left
+  :right  => icons.arrow_right
+  :top    => icons.arrow_up
+  :bottom => icons.arrow_down
+}
+
 pub view Help() {
   if session.shows_help {
     <dialog.Dialog aria-label="About Borrowed Lift" on.close={session.close_help()}>
@@ -102,7 +126,9 @@ pub view Help() {
       <p>
         "A pale coil is a climb, a thread is a glide, red dashes are fat, and gold dots lead to the bird that a crane has just seen. A crane with no fat left comes down, and is left behind unless you lift it."
       </p>
-      <p>"Use the wheel or two fingers to look closer."</p>
+      <p>
+        "Use the wheel or two fingers to look closer. An arrow at the edge counts the stranded cranes beyond it, and takes you to the nearest."
+      </p>
       <shortcuts.Sheet commands={commands}/>
       <footer>
         <button class="primary" on.click={session.close_help()}>"Back to the cranes"</button>

@@ -36,6 +36,7 @@ pub live stage = @world.journey.stage
 pub live census = @world.journey.census()
 pub live advice = words.advice(@stage, @census, @world.journey.sunshine() > 0, @has_shone)
 pub live followed = @world.followed()
+pub live markers = @world.markers()
 pub live shows_stage = @world.watching is :stage
 pub live burned = @world.journey.burned
 pub live is_over = @world.journey.is_over()
@@ -61,6 +62,8 @@ pub fn close_help() { @shows_help = false }
 pub fn follow_next() { @world.follow_next() }
 
 pub fn watch_stage() { @world.watch_stage() }
+
+pub fn look_at(place: Vec2) { @world.look_at(place) }
 
 pub fn zoom_camera(zoom: F32) { @world.drag_camera(vec2(0.5, 0.5), Vec2.zero(), zoom) }
 

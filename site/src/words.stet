@@ -1,4 +1,5 @@
 // What the page says about the migration.
+import ./markers { Edge, Marker }
 import ./rules/crane { Crane, Goal }
 import ./rules/flock { family_size, flock_size }
 import ./rules/migration { Census }
@@ -31,6 +32,17 @@ table morning_tip(stage: Stage) -> Str {
   :third  => "A slope stays warm for a while, so you can keep several stairs going in turn."
   :fourth => "Snow throws the sunlight back. Dark rock makes the tallest stairs."
   :fifth  => "One more ridge, and it's downhill to the marsh."
+}
+
+pub fn stranded_beyond(marker: Marker) -> Text {
+  "{marker.count.with_noun("stranded crane", "stranded cranes")} {whereabouts(marker.edge)}"
+}
+
+table whereabouts(edge: Edge) -> Str {
+  :left   => "to the left"
+  :right  => "to the right"
+  :top    => "above"
+  :bottom => "below"
 }
 
 pub fn nightfall(stage: Stage, count: Census) -> Text {

@@ -1,3 +1,4 @@
+import shading
 import ./rules/land
 
 expect day(:fourth) == "Day 4 of 5 · The White Wall, 5,000 m"
@@ -35,4 +36,11 @@ test "a followed crane says that it's spiraling down" {
   at = land.Point { x: 0, height: 0 }
   expect doing(Crane { id: 0, at, activity: :spiraling(at) })
     == "Has height to spare, and is spiraling down to the lake."
+}
+
+test "a marker says how many cranes it points to, and where" {
+  marker = Marker { edge: :top, count: 1, nearest: shading.Vec2.zero() }
+  expect stranded_beyond(marker) == "1 stranded crane above"
+  expect stranded_beyond(Marker { ..marker, edge: :right, count: 9 })
+    == "9 stranded cranes to the right"
 }
