@@ -27,7 +27,7 @@ pub fn fly(bird: Crane, lift: Lift, ground: Land) -> Crane {
   claim is_paid_for(bird, result, lift) and glides_for_height(bird, result, lift)
   claim result.fat == bird.fat - (if bird.activity is :flapping and bird.fat > 0 { 1 } else { 0 })
   claim is_sound_move(bird, result, ground) and result.activity == bird.activity
-  claim spirals_down(bird, result, ground)
+  claim spirals_down(bird, result, lift, ground)
   claim result.ticks == bird.ticks.saturating_add(1)
 
   flaps = bird.activity is :flapping and bird.fat > 0
@@ -74,16 +74,16 @@ pub spec fn glides_for_height(before: Crane, after: Crane, lift: Int) -> Bool {
 }
 
 // Whatever the air does, a spiraling crane loses 1.5 m or touches down, and it never strays farther
-// than 55 m from its place. It loses at most 200 m in a turn, which its heading can only show if it
-// has lost less than that.
-pub spec fn spirals_down(before: Crane, after: Crane, ground: Land) -> Bool {
+// than 55 m from its place. It loses at most 200 m in a turn. Its heading can't show that if the
+// air takes it down a whole turn in one tick.
+pub spec fn spirals_down(before: Crane, after: Crane, lift: Int, ground: Land) -> Bool {
   :spiraling(place) = after.activity else return true
   lost = before.at.height - after.at.height
   turned = (after.heading - before.heading).floor_mod(ticks_per_turn)
   (lost >= 150 or (lost >= 0 and ground.clearance(after.at) <= 0))
     and min(before.at.x, place.x - 55 * meter) <= after.at.x
     and after.at.x <= max(before.at.x, place.x + 55 * meter)
-    and (lost * ticks_per_turn <= turned * 200 * meter or lost > 190 * meter)
+    and (lost * ticks_per_turn <= turned * 200 * meter or lift < -180 * meter)
 }
 
 // It's the same crane with the same beliefs, it hasn't gone underground, and it only moves or

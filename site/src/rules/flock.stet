@@ -113,7 +113,7 @@ spec fn keeps_the_rules(before: Crane, after: Crane, senses: Senses) -> Bool {
     and is_sound_move(before, after, senses.ground)
     and takes_to_lift(before, after, senses.lift)
     and never_stalls(before, after, senses)
-    and spirals_down(before, after, senses.ground)
+    and spirals_down(before, after, senses.lift, senses.ground)
     and keeps_to_its_spiral(before, after)
     and (not can_take_off(before, senses.lift) or after.at.height > before.at.height)
     and if after.activity == before.activity {
