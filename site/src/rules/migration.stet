@@ -84,18 +84,20 @@ spec fn is_fair_dawn(was: Migration, now: Migration) -> Bool {
     }
 }
 
-// A spiral is narrower than the water beyond the farthest perch.
-proof fn spirals_stay_over_the_lake(
+// A crane that's still waiting has kept up with the clock, and a spiral is narrower than the water
+// beyond the farthest perch.
+proof fn keep_their_places(
   was: Flock,
   now: Flock,
   above: Air,
   ground: Land,
   stage: Stage,
+  clock: Size,
 ) {
-  require above.covers(ground) and route.has_its_lakes(ground)
+  require above.covers(ground) and route.has_its_lakes(ground) and clock < day_ticks
   require flies_by_the_rules(was, now, above, ground, stage.roost())
-  require every bird in was.cranes { spirals_over_the_lake(bird, stage, ground) }
-  claim every bird in now.cranes { spirals_over_the_lake(bird, stage, ground) }
+  require every bird in was.cranes { is_in_its_place(bird, stage, clock, ground) }
+  claim every bird in now.cranes { is_in_its_place(bird, stage, clock + 1, ground) }
 
   prove every k, bird in now.cranes { spirals_over_the_lake(bird, stage, ground) } by {
     route.lake_is_unbroken(ground, stage, was.cranes[k].at.x)
@@ -130,10 +132,9 @@ pub fn Migration.tick(edit self, aim: Int?) {
   fat_before = @birds.total_fat()
   @birds.tick(@above, @ground, @stage.roost())
   @burned += fat_before - @birds.total_fat()
-  proof spirals_stay_over_the_lake(old @birds, @birds, @above, @ground, @stage)
+  proof keep_their_places(old @birds, @birds, @above, @ground, @stage, @clock)
 
-  // A crane that's still waiting has kept up with the clock, and one that's down hasn't moved.
-  prove every bird in @birds.cranes { is_in_its_place(bird, @stage, @clock + 1, @ground) }
+  // A crane that's down hasn't moved.
   prove every k, after in @birds.cranes {
     before = (old @birds).cranes[k]
     after.is_airborne()
