@@ -100,7 +100,6 @@ proof fn keep_their_places(
   claim every bird in now.cranes { is_in_its_place(bird, stage, clock + 1, ground) }
 
   prove every k, bird in now.cranes { spirals_over_the_lake(bird, stage, ground) } by {
-    route.lake_is_unbroken(ground, stage, was.cranes[k].at.x)
     route.lake_is_unbroken(ground, stage, now.cranes[k].at.x)
   }
 }

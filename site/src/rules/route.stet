@@ -75,12 +75,9 @@ pub fn survey(seed: Int) -> Land {
   var plots = List<Plot>()
   for k in 1..corners.size {
     invariant are_wet_in_lakes(plots) and plots.size * plot_width <= length * meter
-    invariant k == 1 or plots.size * plot_width >= corners[k - 1].x * meter
 
     (left, right) = (corners[k - 1], corners[k])
     while plots.size * plot_width < right.x * meter {
-      invariant are_wet_in_lakes(plots) and plots.size * plot_width <= length * meter
-
       x = plots.size * plot_width
       plots.push(
         if is_in_a_lake(x) {
