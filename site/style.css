@@ -30,7 +30,7 @@ hgroup p { margin: 0; color: inherit; }
 .toolbar button { color: inherit; }
 .toolbar button[aria-pressed="true"] { color: #101830; background: #f3d9a4; }
 /* The markers line the part of the picture that's between the heading and the footer. Those at the
-   sides are up in the sky, where they hide no stranded crane. */
+   sides are up in the sky, since the skyline is where cranes are stranded. */
 .markers { position: relative; flex: 1; margin: -2rem 0.5rem; pointer-events: none; }
 .marker {
   position: absolute; min-height: 2.75rem; gap: 0.25rem; pointer-events: auto; user-select: none;
