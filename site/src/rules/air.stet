@@ -1,5 +1,6 @@
 // Sunlight warms the ground, and warm ground sends up a column of air. A column takes some seconds
 // to grow, leans with the wind, and dies as its ground cools.
+import ./cloud { Cloud, is_shaded }
 import ./land { Land, Point, meter, plot_width }
 
 pub const full_warmth = 100_000
@@ -12,6 +13,9 @@ pub const least_warmth = 12_000
 const fastest_warming = 3600
 const fastest_lift = 920
 const column_growth = 1300
+
+// Shaded ground cools this many times as fast.
+const shade_cooling = 3
 
 const tallest_column = 1100 * meter
 const fading_depth = 300 * meter
@@ -45,19 +49,22 @@ pub fn Air.new(over: Land) -> Air { Air { columns: List.filled(over.plots.size, 
 
 pub spec fn Air.covers(self, ground: Land) -> Bool { @columns.size == ground.plots.size }
 
-pub fn Air.warm(edit self, ground: Land, patch: Patch) {
+pub fn Air.warm(edit self, ground: Land, patch: Patch, clouds: [Cloud]) {
   proved require @covers(ground)
   claim @covers(ground)
   claim never panics
 
-  // Only dry land in the patch is changed.
+  // Only dry land that's in the patch, and out of the shade, is changed.
   claim every k, column in @columns {
-    is_lit = patch.strength > 0 and (k * plot_width - patch.x).abs() <= patch_radius + plot_width
+    is_lit = patch.strength > 0
+      and (k * plot_width - patch.x).abs() <= patch_radius + plot_width
+      and not is_shaded(k * plot_width, clouds)
     column == (old @columns)[k] or (is_lit and ground.plots[k].cover is not :water)
   }
 
   if patch.x < -patch_radius or patch.x > ground.length() + patch_radius { return }
   for plot in ground.plot_at(patch.x - patch_radius)..=ground.plot_at(patch.x + patch_radius) {
+    if is_shaded(plot * plot_width, clouds) { continue }
     off_center = (plot * plot_width - patch.x) * 100 / patch_radius
     light = max(100 - off_center * off_center / 100, 0) * patch.strength / 100
     absorbed = light * ground.plots[plot].cover.absorbs / 100
@@ -69,13 +76,14 @@ pub fn Air.warm(edit self, ground: Land, patch: Patch) {
   }
 }
 
-pub fn Air.tick(edit self) {
+pub fn Air.tick(edit self, clouds: [Cloud]) {
   claim every k, column in @columns {
     column.warmth < (old @columns)[k].warmth or column.warmth == 0
   }
 
-  for edit column in @columns {
-    column.warmth = max(column.warmth - column.warmth / 700 - 70, 0)
+  for plot, edit column in @columns {
+    haste = if is_shaded(plot * plot_width, clouds) { shade_cooling } else { 1 }
+    column.warmth = max(column.warmth - (column.warmth / 700 + 70) * haste, 0)
     column.reach = min(column.reach + column_growth, full_reach(column.warmth))
   }
 }

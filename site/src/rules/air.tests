@@ -1,4 +1,4 @@
-import ./helpers { plain, point, warmed }
+import ./helpers { cloud_at, plain, point, warmed, wisp_at }
 
 test "air rises over warm ground, sinks beside it, and is still elsewhere" {
   above = warmed(plain(), [2000])
@@ -17,8 +17,8 @@ test "a column leans downwind, and has a top" {
 test "a column grows from the ground up" {
   var above = Air(plain())
   for _ in 0..30 {
-    above.warm(plain(), Patch { x: 2000 * meter, strength: 100 })
-    above.tick()
+    above.warm(plain(), Patch { x: 2000 * meter, strength: 100 }, [])
+    above.tick([])
   }
 
   expect above.lift(plain(), point(2010, 70)) > 0
@@ -27,9 +27,9 @@ test "a column grows from the ground up" {
 
 test "a column outlasts its sunlight, and then dies" {
   var above = warmed(plain(), [2000])
-  for _ in 0..150 { above.tick() }
+  for _ in 0..150 { above.tick([]) }
   expect above.lift(plain(), point(2000, 0)) > fastest_lift / 2
-  for _ in 0..500 { above.tick() }
+  for _ in 0..500 { above.tick([]) }
   expect above.lift(plain(), point(2000, 0)) == 0
 }
 
@@ -59,6 +59,46 @@ test "sunlight anywhere, even off the land, lifts no faster than the limit" (pla
 
 test "sunlight that's far off the land warms nothing" {
   var above = Air(plain())
-  above.warm(plain(), Patch { x: each(Int.min_value(), Int.max_value()), strength: 100 })
+  above.warm(plain(), Patch { x: each(Int.min_value(), Int.max_value()), strength: 100 }, [])
   expect above == Air(plain())
+}
+
+// Three seconds of a patch at 2,000 m, on cold rock.
+fn lit_through(clouds: [Cloud], strength: Percent) -> Air {
+  var above = Air(plain())
+  for _ in 0..45 {
+    above.tick(clouds)
+    above.warm(plain(), Patch { x: 2000 * meter, strength }, clouds)
+  }
+
+  above
+}
+
+test "half of a patch that's shaded stays cold, and the rest warms as under a clear sky" {
+  strength = each(100, 74)
+  (clear, is_beyond) = (lit_through([], strength), each(false, true))
+  half = lit_through([cloud_at(if is_beyond { 2350 } else { 1650 })], strength)
+  expect clear.columns[99].warmth > 70_000 and clear.columns[100].warmth > 70_000
+  for plot, column in half.columns {
+    expect column == if (plot >= 100) == is_beyond { Column {} } else { clear.columns[plot] }
+  }
+}
+
+expect lit_through([wisp_at(2000)], 100) == lit_through([], 100)
+
+// How much each plot of a fully warm plain loses in a tick.
+fn losses_under(clouds: [Cloud]) -> List<Int> {
+  var above = Air { columns: List.filled(500, Column { warmth: full_warmth }) }
+  above.tick(clouds)
+  above.columns.map(column => full_warmth - column.warmth)
+}
+
+test "700 m of ground cools three times as fast under a cloud, and no faster under two" {
+  usual = losses_under([])[0]
+  for plot, loss in losses_under([cloud_at(2010)]) {
+    expect loss == if 1660 <= plot * 20 < 2360 { 3 * usual } else { usual }
+  }
+
+  expect losses_under([cloud_at(2010), cloud_at(2010, 900)]) == losses_under([cloud_at(2010)])
+  expect losses_under([wisp_at(2010)]) == losses_under([])
 }

@@ -1,5 +1,6 @@
 // Small landscapes for the tests of the rules. Everything here is given in meters.
 import ./air { Air, Patch }
+import ./cloud { Cloud }
 import ./crane { Crane }
 import ./land { Cover, Land, Plot, Point, meter }
 
@@ -21,8 +22,8 @@ pub fn plain_with_wall(x: Int, height: Int) -> Land {
 pub fn warmed(ground: Land, places: [Int]) -> Air {
   var above = Air(ground)
   for _ in 0..120 {
-    above.tick()
-    for x in places { above.warm(ground, Patch { x: x * meter, strength: 100 }) }
+    above.tick([])
+    for x in places { above.warm(ground, Patch { x: x * meter, strength: 100 }, []) }
   }
 
   above
@@ -31,3 +32,8 @@ pub fn warmed(ground: Land, places: [Int]) -> Air {
 pub fn climber(id: Size, x: Int, height: Int, rise: Int = 400) -> Crane {
   Crane { id, at: point(x, height), activity: :circling, rise }
 }
+
+pub fn cloud_at(x: Int, height: Int = 500) -> Cloud { Cloud { at: point(x, height) } }
+
+// The thickest that a wisp can be.
+pub fn wisp_at(x: Int, height: Int = 500) -> Cloud { Cloud { at: point(x, height), density: 49 } }

@@ -124,9 +124,9 @@ pub fn Migration.tick(edit self, aim: Int?) {
     or @clock > old @clock
     or (@clock == old @clock and @clock >= midnight and (@census().flying > 0 or @is_over()))
 
-  @above.tick()
-  for patch in @gaps() { @above.warm(@ground, patch) }
-  if aim is some(x) { @above.warm(@ground, Patch { x, strength: @sunshine() }) }
+  @above.tick([])
+  for patch in @gaps() { @above.warm(@ground, patch, []) }
+  if aim is some(x) { @above.warm(@ground, Patch { x, strength: @sunshine() }, []) }
 
   fat_before = @birds.total_fat()
   @birds.tick(@above, @ground, @stage.roost())
