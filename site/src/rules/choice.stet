@@ -1,6 +1,7 @@
 // How a crane decides what to do next. It's given the lift that it feels, the land and the other
 // birds, and never the air itself.
 import ./air { Lift }
+import ./cloud { Cloud }
 import ./crane { Activity, Crane, Target, farthest_perch, ticks_per_turn }
 import ./flight { circling_sink, worthwhile_climb }
 import ./land { Land, Point, Site, meter }
@@ -19,7 +20,8 @@ const ticks_to_leave = 28
 const shortest_flapping = 20
 
 // What a crane has to go on. `lift` is what it feels, and `roost` is the middle of tonight's lake.
-pub data Senses { lift: Lift, flock: [Crane], ground: read Land, roost: Site }
+// The clouds only hide other birds.
+pub data Senses { lift: Lift, flock: [Crane], ground: read Land, roost: Site, clouds: [Cloud] }
 
 // The activity that the crane begins now, or none if it carries on.
 pub fn choose(bird: Crane, senses: Senses) -> Activity? {
@@ -61,8 +63,8 @@ pub spec fn is_well_founded(bird: Crane, begun: Activity, senses: Senses) -> Boo
     :spiraling(place) => is_in_a_spiral(bird.at, place, senses.roost, senses.ground)
       and senses.ground.clearance(bird.at) > 20 * meter
     :flapping => bird.fat > 0
-    :spent =>
-      bird.fat == 0 and has_nothing_in_reach(bird, senses.flock, senses.roost, senses.ground)
+    :spent => bird.fat == 0
+      and has_nothing_in_reach(bird, senses.flock, senses.roost, senses.ground, senses.clouds)
     :stranded => (bird.fat == 0 or bird.activity is :spent)
       and senses.ground.clearance(bird.at) <= 0
       and senses.ground.cover(bird.at.x) is not :water
@@ -78,7 +80,7 @@ spec fn is_fair_target(bird: Crane, target: Target, senses: Senses) -> Bool {
   appears_reachable(bird, target.at, senses.ground)
     and senses.ground.clearance(target.at) >= 0
     and match target.goal {
-      :climber(_) => is_witnessed(bird, target, senses.flock, senses.ground)
+      :climber(_) => is_witnessed(bird, target, senses.flock, senses.ground, senses.clouds)
       :roost => target.at == own_place(bird, senses.roost, senses.ground)
       :slope => is_a_hop(bird, target.at, senses.ground) and target.at.x <= senses.roost.x
     }
@@ -89,7 +91,7 @@ spec fn is_fair_target(bird: Crane, target: Target, senses: Senses) -> Bool {
 pub spec fn may_carry_on(bird: Crane, senses: Senses) -> Bool {
   match bird.activity {
     :flapping => bird.fat > 0
-    :spent => has_nothing_in_reach(bird, senses.flock, senses.roost, senses.ground)
+    :spent => has_nothing_in_reach(bird, senses.flock, senses.roost, senses.ground, senses.clouds)
     :waiting(ticks) => bird.ticks < ticks
     :stranded => not can_take_off(bird, senses.lift)
     :gliding(target) => may_glide_on(bird, target, senses.ground)
@@ -124,12 +126,13 @@ pub spec fn is_in_a_spiral(at: Point, place: Point, lake: Site, ground: Land) ->
   is_over_lake(at, lake, ground) and (place.x - lake.x).abs() <= farthest_perch
 }
 
-// Take away every bird that this crane doesn't see climbing, and it chooses just the same.
+// Take away the clouds, and every bird that this crane doesn't see climbing, and it chooses just
+// the same.
 pub proof fn unseen_cranes_are_unknown(bird: Crane, senses: Senses) {
-  spec seen = climbers_in_sight(bird, senses.flock, senses.ground)
-  claim choose(bird, senses) == choose(bird, Senses { ..senses, flock: seen })
+  spec seen = climbers_in_sight(bird, senses.flock, senses.ground, senses.clouds)
+  claim choose(bird, senses) == choose(bird, Senses { ..senses, flock: seen, clouds: [] })
 
-  prove climbers_in_sight(bird, seen, senses.ground) == seen
+  prove climbers_in_sight(bird, seen, senses.ground, []) == seen
 }
 
 fn Senses.feels_lift(self) -> Bool { @lift >= circling_sink + worthwhile_climb }
@@ -160,7 +163,8 @@ fn while_gliding(bird: Crane, target: Target, senses: Senses) -> Activity? {
   if senses.ground.clearance(bird.at) < lowest_glide {
     // Every target lies ahead, so a crane that can't flap holds its glide while any is in reach.
     resort = last_resort(bird, senses)
-    if resort is not :gliding(_) { return resort }
+    is_held = resort is :gliding(_) or (resort is :spent and recalls_a_climb(bird, target, senses))
+    if not is_held { return resort }
   }
 
   if bird.at.x >= target.at.x {
@@ -169,6 +173,12 @@ fn while_gliding(bird: Crane, target: Target, senses: Senses) -> Activity? {
 
   // A crane that's only searching gives that up as soon as it knows of something better.
   if target.goal is :slope { :gliding(try known_target(bird, 0, senses)) } else { none }
+}
+
+// The climb that a crane set off for still counts as in reach, though cloud may since have hidden
+// it.
+fn recalls_a_climb(bird: Crane, target: Target, senses: Senses) -> Bool {
+  target.goal is :climber(_) and targets.expects_to_reach(bird, target.at, 0, senses.ground)
 }
 
 // Coming in to land, a crane may skim the ground as long as that's falling away ahead of it.
@@ -233,7 +243,7 @@ fn last_resort(bird: Crane, senses: Senses) -> Activity {
 
 fn known_target(bird: Crane, spare: Size, senses: Senses) -> Target? {
   targets.perch(bird, senses.roost, senses.ground)
-    else targets.best_climb(bird, senses.flock, spare, senses.ground)
+    else targets.best_climb(bird, senses.flock, spare, senses.ground, senses.clouds)
 }
 
 fn any_target(bird: Crane, senses: Senses) -> Target? {

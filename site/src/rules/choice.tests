@@ -1,8 +1,14 @@
 import ./crane { Nature }
-import ./helpers { climber, plain, plain_with_wall, point }
+import ./helpers { climber, cloud_at, plain, plain_with_wall, point, wisp_at }
 
-fn choice_of(bird: Crane, flock: [Crane] = [], lift: Int = 0, ground: Land = plain()) -> Activity? {
-  choose(bird, Senses { lift, flock, ground, roost: point(9000, 0) })
+fn choice_of(
+  bird: Crane,
+  flock: [Crane] = [],
+  lift: Int = 0,
+  ground: Land = plain(),
+  clouds: [Cloud] = [],
+) -> Activity? {
+  choose(bird, Senses { lift, flock, ground, roost: point(9000, 0), clouds })
 }
 
 fn glide_to(x: Int, goal: crane.Goal, height: Int = 150) -> Activity {
@@ -114,4 +120,36 @@ test "a crane spirals if it comes to its place over 20 m up, or finds itself the
   expect choice_of(Crane { ..arriving, at: point(9000, 20) }, ground: lake) is none
   expect choice_of(Crane { ..arriving, at: point(8987, 400) }, ground: lake) is none
   expect choice_of(climber(0, 9000, 21), ground: lake) == spiral
+}
+
+test "a crane does just what it would if a climber that a cloud hides weren't there" {
+  bird = Crane { ..climber(0, 1000, 500), idle_ticks: each(0, 60) }
+  flock = [climber(1, 2000, 500)]
+  expect choice_of(bird) != glide_to(2000, :climber(1))
+  expect choice_of(bird, flock, clouds: [cloud_at(each(1000, 1500, 2000))]) == choice_of(bird)
+  for clear in [cloud_at(1500, 200), cloud_at(1500, 800), wisp_at(1500)] {
+    expect choice_of(bird, flock, clouds: [clear]) == glide_to(2000, :climber(1))
+  }
+}
+
+test "a crane that has set off toward a climb glides on when cloud comes between" {
+  bird = Crane { id: 0, at: point(1000, 500), activity: glide_to(2000, :climber(1)) }
+  expect choice_of(bird, [climber(1, 2000, 500)], clouds: [cloud_at(each(1000, 1500, 2000))])
+    is none
+}
+
+// The high ground reaches beyond every slope that the crane would try.
+test "a low glider with no fat glides on too, when cloud hides the only climb in its reach" {
+  var ground = plain()
+  for plot in 0..125 { ground.plots[plot].height = (1000 - plot * 4) * meter }
+  bird = Crane { id: 0, at: point(1000, 840), activity: glide_to(3000, :climber(1)), fat: 0 }
+  flock = [climber(1, 3000, 840)]
+  expect choice_of(Crane { ..bird, activity: :spent }, ground: ground) is none
+  expect choice_of(bird, flock, ground: ground) is none
+  expect choice_of(bird, flock, ground: ground, clouds: [cloud_at(2000, 840)]) is none
+}
+
+test "a crane with nothing to go on picks the same slope, with a cloud ahead or without" {
+  bird = Crane { ..climber(0, 1000, 350), idle_ticks: 60 }
+  expect choice_of(bird, clouds: [cloud_at(each(1000, 1500, 2100), 400)]) == glide_to(2100, :slope)
 }

@@ -3,6 +3,7 @@
 import random
 import ./air { Air, is_possible_lift }
 import ./choice { Senses, can_take_off, choose, is_over_lake, is_well_founded, may_carry_on }
+import ./cloud { Cloud }
 import ./crane { Crane, Nature, farthest_perch, full_fat }
 import ./flight { fly, glides_for_height, is_paid_for, is_sound_move, spirals_down }
 import ./land { Land, Point, Site, meter }
@@ -71,16 +72,16 @@ pub fn Flock.total_fat(self) -> Int {
   @cranes.sum(bird => bird.fat)
 }
 
-pub fn Flock.tick(edit self, above: Air, ground: Land, roost: Site) {
+pub fn Flock.tick(edit self, above: Air, ground: Land, roost: Site, clouds: [Cloud]) {
   proved require above.covers(ground)
   claim never panics
   claim terminates
-  claim flies_by_the_rules(old self, self, above, ground, roost)
+  claim flies_by_the_rules(old self, self, above, ground, roost, clouds)
   claim @total_fat() <= old @total_fat()
 
   // Every crane sees the others as they were before this tick, so their order doesn't matter.
   @cranes = @cranes.map(bird => {
-    senses = Senses { lift: above.lift(ground, bird.at), flock: @cranes, ground, roost }
+    senses = Senses { lift: above.lift(ground, bird.at), flock: @cranes, ground, roost, clouds }
     proof advances_on_its_senses(bird, senses)
     advance(bird, senses)
   })
@@ -93,13 +94,21 @@ pub spec fn flies_by_the_rules(
   above: Air,
   ground: Land,
   roost: Site,
+  clouds: [Cloud],
 ) -> Bool {
   opaque
 
   require above.covers(ground)
 
   every k, before in was.cranes {
-    senses = Senses { lift: above.lift(ground, before.at), flock: was.cranes, ground, roost }
+    senses = Senses {
+      lift: above.lift(ground, before.at),
+      flock: was.cranes,
+      ground,
+      roost,
+      clouds,
+    }
+
     after = now.cranes[k]
     keeps_the_rules(before, after, senses) and acts_on_its_senses(before, after, senses)
   }
@@ -163,7 +172,7 @@ spec fn keeps_to_its_spiral(before: Crane, after: Crane) -> Bool {
 }
 
 // It does exactly what it would if it were told only of the lift where it is, and of the climbers
-// that it sees.
+// that it sees. So it learns nothing from a cloud, or through one.
 spec fn acts_on_its_senses(before: Crane, after: Crane, senses: Senses) -> Bool {
   opaque
 
@@ -171,7 +180,8 @@ spec fn acts_on_its_senses(before: Crane, after: Crane, senses: Senses) -> Bool 
 
   after == advance(before, Senses {
     ..senses,
-    flock: climbers_in_sight(before, senses.flock, senses.ground),
+    flock: climbers_in_sight(before, senses.flock, senses.ground, senses.clouds),
+    clouds: [],
   })
 }
 
@@ -192,7 +202,8 @@ proof fn advances_on_its_senses(bird: Crane, senses: Senses) {
   choice.unseen_cranes_are_unknown(bird, senses)
 }
 
-// However two skies differ, a crane that feels the same lift in both does exactly the same thing.
+// However the air differs in two skies, a crane that feels the same lift in both does exactly the
+// same thing.
 pub fn unfelt_air_is_unknown(
   birds: Flock,
   id: Size,
@@ -200,13 +211,14 @@ pub fn unfelt_air_is_unknown(
   other: Air,
   ground: Land,
   roost: Site,
+  clouds: [Cloud],
 ) -> Bool {
   proved require id < flock_size and one.covers(ground) and other.covers(ground)
   claim result
 
   var in_one = copy birds, in_other = copy birds
-  in_one.tick(one, ground, roost)
-  in_other.tick(other, ground, roost)
+  in_one.tick(one, ground, roost, clouds)
+  in_other.tick(other, ground, roost, clouds)
   at = birds.cranes[id].at
   one.lift(ground, at) != other.lift(ground, at) or in_one.cranes[id] == in_other.cranes[id]
 }

@@ -1,4 +1,4 @@
-import ./helpers { plain, point, warmed }
+import ./helpers { climber, cloud_at, plain, point, warmed }
 import ./route
 
 const roost = point(9500, 0)
@@ -14,7 +14,7 @@ fn crossed(places: [Int], ticks: Int = 2400) -> Flock {
   ground = plain_with_lake()
   above = warmed(ground, places)
   var birds = Flock(point(500, 0), ground, 1)
-  for _ in 0..ticks { birds.tick(above, ground, roost) }
+  for _ in 0..ticks { birds.tick(above, ground, roost, []) }
   birds
 }
 
@@ -33,7 +33,7 @@ test "nobody heads for a column until one crane has blundered into it, and then 
   above = warmed(ground, [900, 2600])
   var birds = Flock(point(500, 0), ground, 1), is_found = false, followers = Set<Int>()
   for _ in 0..1200 {
-    birds.tick(above, ground, roost)
+    birds.tick(above, ground, roost, [])
     for bird in birds.cranes {
       if bird.activity is :gliding(target)
           and target.goal is :climber(_)
@@ -63,7 +63,13 @@ test "dawn feeds the cranes at the lake, and leaves the others behind" {
 }
 
 fn advance_alone(bird: Crane, above: Air, ground: Land, lake: Site) -> Crane {
-  advance(bird, Senses { lift: above.lift(ground, bird.at), flock: [], ground, roost: lake })
+  advance(bird, Senses {
+    lift: above.lift(ground, bird.at),
+    flock: [],
+    ground,
+    roost: lake,
+    clouds: [],
+  })
 }
 
 test "warming the ground under a stranded crane lifts it off for nothing, even from snow" {
@@ -130,7 +136,7 @@ fn spiraled(
   var bird = Crane { id: 0, at: place.raised(height), activity, fat: 7 }
   var last_moved = bird.at, turn_began = bird.at, turns = 0
   loop {
-    next = advance(bird, Senses { lift: lift(bird.at), flock: [], ground, roost: lake })
+    next = advance(bird, Senses { lift: lift(bird.at), flock: [], ground, roost: lake, clouds: [] })
     expect next.fat == 7 and ground.cover(next.at.x) is :water
     if next.activity is :roosting { return (turns, next) }
 
@@ -180,7 +186,7 @@ fn falling_away() -> Land {
 
 test "a crane with no fat, three seconds into a glide that's 40 m up, circles in lift" {
   ground = falling_away()
-  senses = Senses { lift: 0, flock: [], ground, roost }
+  senses = Senses { lift: 0, flock: [], ground, roost, clouds: [] }
   activity = crane.Activity.gliding(crane.Target { at: point(2400, 150), goal: :slope })
   at = ground.surface(1000 * meter).raised(40 * meter)
   var bird = Crane { id: 0, at, activity, fat: 0, nature: Nature { pace: 1100 } }
@@ -190,4 +196,25 @@ test "a crane with no fat, three seconds into a glide that's 40 m up, circles in
   }
 
   expect advance(bird, Senses { ..senses, lift: 4 * meter }).activity == :circling
+}
+
+test "a glider that meets lift inside a cloud circles and climbs as it would in clear air" {
+  (above, clouds) = (warmed(plain(), [2000]), [cloud_at(2000, 400)])
+  activity = crane.Activity.gliding(crane.Target { at: point(3000, 150), goal: :slope })
+  var bird = Crane { id: 0, at: point(1700, 400), activity, ticks: 30 }, ticks_climbing = 0
+  for _ in 0..100 {
+    senses = Senses {
+      lift: above.lift(plain(), bird.at),
+      flock: [],
+      ground: plain(),
+      roost,
+      clouds,
+    }
+
+    expect advance(bird, senses) == advance_alone(bird, above, plain(), roost)
+    bird = advance(bird, senses)
+    if sight.is_climbing(bird) and cloud.is_in_cloud(bird.at, clouds) { ticks_climbing += 1 }
+  }
+
+  expect ticks_climbing > 15 and bird.at.height > 600 * meter
 }

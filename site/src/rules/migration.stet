@@ -56,7 +56,7 @@ spec fn spirals_over_the_lake(bird: Crane, stage: Stage, ground: Land) -> Bool {
 spec fn is_fair_tick(was: Migration, now: Migration) -> Bool {
   identical(now.ground, was.ground)
     and if now.stage == was.stage {
-      flies_by_the_rules(was.birds, now.birds, now.above, now.ground, now.stage.roost())
+      flies_by_the_rules(was.birds, now.birds, now.above, now.ground, now.stage.roost(), [])
         and now.burned == was.burned + was.birds.total_fat() - now.birds.total_fat()
     } else {
       is_fair_dawn(was, now)
@@ -95,7 +95,7 @@ proof fn keep_their_places(
   clock: Size,
 ) {
   require above.covers(ground) and route.has_its_lakes(ground) and clock < day_ticks
-  require flies_by_the_rules(was, now, above, ground, stage.roost())
+  require flies_by_the_rules(was, now, above, ground, stage.roost(), [])
   require every bird in was.cranes { is_in_its_place(bird, stage, clock, ground) }
   claim every bird in now.cranes { is_in_its_place(bird, stage, clock + 1, ground) }
 
@@ -129,7 +129,7 @@ pub fn Migration.tick(edit self, aim: Int?) {
   if aim is some(x) { @above.warm(@ground, Patch { x, strength: @sunshine() }, []) }
 
   fat_before = @birds.total_fat()
-  @birds.tick(@above, @ground, @stage.roost())
+  @birds.tick(@above, @ground, @stage.roost(), [])
   @burned += fat_before - @birds.total_fat()
   proof keep_their_places(old @birds, @birds, @above, @ground, @stage, @clock)
 

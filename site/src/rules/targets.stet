@@ -1,5 +1,6 @@
 // The places that a crane might glide to. It judges each one by its own idea of how well it glides,
 // and knows nothing of the sinking air on the way or of whether the lift will last.
+import ./cloud { Cloud }
 import ./crane { Crane, Target }
 import ./land { Land, Length, Point, Site, meter, plot_width }
 import ./sight { climbers_in_sight, is_seen_climbing, sees_climbing }
@@ -43,9 +44,9 @@ pub spec fn is_a_hop(bird: Crane, target: Point, ground: Land) -> Bool {
 }
 
 // The target is a hop away, right under a member of the flock that's seen to be climbing.
-pub spec fn is_witnessed(bird: Crane, target: Target, flock: [Crane], ground: Land) -> Bool {
+pub spec fn is_witnessed(bird: Crane, target: Target, flock: [Crane], ground: Land, clouds: [Cloud]) -> Bool {
   any other in flock {
-    is_seen_climbing(bird, other, ground)
+    is_seen_climbing(bird, other, ground, clouds)
       and target.goal == :climber(other.id)
       and target.at.x == other.at.x
       and is_a_hop(bird, target.at, ground)
@@ -59,15 +60,15 @@ pub spec fn own_place(bird: Crane, roost: Site, ground: Land) -> Point {
 
 // It can't reach its place in the lake, any climb that it sees ahead, or any slope that's worth a
 // try.
-pub spec fn has_nothing_in_reach(bird: Crane, flock: [Crane], roost: Site, ground: Land) -> Bool {
+pub spec fn has_nothing_in_reach(bird: Crane, flock: [Crane], roost: Site, ground: Land, clouds: [Cloud]) -> Bool {
   not is_in_reach(bird, own_place(bird, roost, ground), ground)
-    and has_no_climb_in_reach(bird, flock, ground)
+    and has_no_climb_in_reach(bird, flock, ground, clouds)
     and has_no_slope_in_reach(bird, roost, ground)
 }
 
-spec fn has_no_climb_in_reach(bird: Crane, flock: [Crane], ground: Land) -> Bool {
+spec fn has_no_climb_in_reach(bird: Crane, flock: [Crane], ground: Land, clouds: [Cloud]) -> Bool {
   every other in flock {
-    if is_seen_climbing(bird, other, ground) { not can_hop_to(bird, other.at.x, ground) }
+    if is_seen_climbing(bird, other, ground, clouds) { not can_hop_to(bird, other.at.x, ground) }
   }
 }
 
@@ -84,7 +85,7 @@ spec fn can_hop_to(bird: Crane, x: Length, ground: Land) -> Bool {
 }
 
 // Whether the crane expects to clear the ground all the way, and arrive with this much to spare.
-fn expects_to_reach(bird: Crane, target: Point, spare: Size, ground: Land) -> Bool {
+pub fn expects_to_reach(bird: Crane, target: Point, spare: Size, ground: Land) -> Bool {
   claim if result { appears_reachable(bird, target, ground) }
   claim if spare == 0 and is_in_reach(bird, target, ground) { result }
   claim never panics
@@ -148,21 +149,21 @@ pub fn perch(bird: Crane, roost: Site, ground: Land) -> Target? {
 }
 
 // The foot of the most promising climb in sight. A crane likes a fast climb, and one that's far on.
-pub fn best_climb(bird: Crane, flock: [Crane], spare: Size, ground: Land) -> Target? {
+pub fn best_climb(bird: Crane, flock: [Crane], spare: Size, ground: Land, clouds: [Cloud]) -> Target? {
   claim if result is some(target) {
-    appears_reachable(bird, target.at, ground) and is_witnessed(bird, target, flock, ground)
+    appears_reachable(bird, target.at, ground) and is_witnessed(bird, target, flock, ground, clouds)
   } else {
-    spare > 0 or has_no_climb_in_reach(bird, flock, ground)
+    spare > 0 or has_no_climb_in_reach(bird, flock, ground, clouds)
   }
 
-  claim result == favorite(bird, climbers_in_sight(bird, flock, ground), spare, ground).0
+  claim result == favorite(bird, climbers_in_sight(bird, flock, ground, clouds), spare, ground).0
 
   var best: Target? = none, best_promise = 0
   for k, other in flock {
     invariant (best, best_promise)
-      == favorite(bird, climbers_in_sight(bird, flock[..k], ground), spare, ground)
+      == favorite(bird, climbers_in_sight(bird, flock[..k], ground, clouds), spare, ground)
     invariant if best is none {
-      best_promise == 0 and (spare > 0 or has_no_climb_in_reach(bird, flock[..k], ground))
+      best_promise == 0 and (spare > 0 or has_no_climb_in_reach(bird, flock[..k], ground, clouds))
     }
 
     ahead = other.at.x - bird.at.x
@@ -170,7 +171,7 @@ pub fn best_climb(bird: Crane, flock: [Crane], spare: Size, ground: Land) -> Tar
     if ahead < shortest_hop or promise <= best_promise { continue }
 
     at = ground.surface(other.at.x).raised(arrival_height)
-    if sees_climbing(bird, other, ground) and expects_to_reach(bird, at, spare, ground) {
+    if sees_climbing(bird, other, ground, clouds) and expects_to_reach(bird, at, spare, ground) {
       (best, best_promise) = (Target { at, goal: :climber(other.id) }, promise)
     }
   }
