@@ -1,9 +1,11 @@
 // One autumn's journey. The flock flies a stage each day, and roosts at a lake each night.
-import ./air { Air, Patch }
+import ./air { Air, Patch, patch_radius }
 import ./choice { is_in_a_spiral, is_on_lake }
+import ./cloud { Cloud }
 import ./crane { Crane, full_fat }
 import ./flock { Flock, flies_by_the_rules, last_departure, nightly_meal }
 import ./land { Land }
+import ./lingering { Lingering }
 import ./route { Stage }
 import ./weather
 
@@ -15,11 +17,17 @@ pub const midnight = 2100
 pub const day_ticks = 2300
 const twilight_ticks = 120
 
+// From this time until dawn there's no cloud, so a stranded crane always has a last chance.
+const clear_evening = sunset - 20 * ticks_per_second
+
 pub type Migration {
   pub readonly seed: Int,
   pub readonly ground: Land,
   pub readonly above: Air,
   pub readonly birds: Flock,
+  // These include the wisps.
+  pub readonly clouds: List<Cloud> = [],
+  stay: Lingering,
   pub readonly stage: Stage = :first,
   pub readonly clock: Size = 0,
   // The grams of fat that the whole flock has spent so far.
@@ -56,7 +64,7 @@ spec fn spirals_over_the_lake(bird: Crane, stage: Stage, ground: Land) -> Bool {
 spec fn is_fair_tick(was: Migration, now: Migration) -> Bool {
   identical(now.ground, was.ground)
     and if now.stage == was.stage {
-      flies_by_the_rules(was.birds, now.birds, now.above, now.ground, now.stage.roost(), [])
+      flies_by_the_rules(was.birds, now.birds, now.above, now.ground, now.stage.roost(), was.clouds)
         and now.burned == was.burned + was.birds.total_fat() - now.birds.total_fat()
     } else {
       is_fair_dawn(was, now)
@@ -93,9 +101,10 @@ proof fn keep_their_places(
   ground: Land,
   stage: Stage,
   clock: Size,
+  clouds: [Cloud],
 ) {
   require above.covers(ground) and route.has_its_lakes(ground) and clock < day_ticks
-  require flies_by_the_rules(was, now, above, ground, stage.roost(), [])
+  require flies_by_the_rules(was, now, above, ground, stage.roost(), clouds)
   require every bird in was.cranes { is_in_its_place(bird, stage, clock, ground) }
   claim every bird in now.cranes { is_in_its_place(bird, stage, clock + 1, ground) }
 
@@ -110,7 +119,13 @@ pub fn Migration.new(seed: Int) -> Migration {
   claim every bird in result.birds.cranes { bird.nature.is_sensible() }
 
   ground = route.survey(seed)
-  Migration { seed, above: Air(ground), birds: Flock(Stage.first.start(), ground, seed), ground }
+  Migration {
+    seed,
+    above: Air(ground),
+    stay: Lingering(ground),
+    birds: Flock(Stage.first.start(), ground, seed),
+    ground,
+  }
 }
 
 // `aim` is where the player is holding the patch of sunlight, if anywhere.
@@ -124,14 +139,18 @@ pub fn Migration.tick(edit self, aim: Int?) {
     or @clock > old @clock
     or (@clock == old @clock and @clock >= midnight and (@census().flying > 0 or @is_over()))
 
-  @above.tick([])
-  for patch in @gaps() { @above.warm(@ground, patch, []) }
-  if aim is some(x) { @above.warm(@ground, Patch { x, strength: @sunshine() }, []) }
+  @above.tick(@clouds)
+  for patch in @gaps() { @above.warm(@ground, patch, @clouds) }
+  if aim is some(x) {
+    @above.warm(@ground, Patch { x, strength: @sunshine() }, @clouds)
+  }
+
+  if @clock < clear_evening { @stay.tick(aim, @is_rescue(aim), @ground, @clouds) }
 
   fat_before = @birds.total_fat()
-  @birds.tick(@above, @ground, @stage.roost(), [])
+  @birds.tick(@above, @ground, @stage.roost(), @clouds)
   @burned += fat_before - @birds.total_fat()
-  proof keep_their_places(old @birds, @birds, @above, @ground, @stage, @clock)
+  proof keep_their_places(old @birds, @birds, @above, @ground, @stage, @clock, @clouds)
 
   // A crane that's down hasn't moved.
   prove every k, after in @birds.cranes {
@@ -145,9 +164,25 @@ pub fn Migration.tick(edit self, aim: Int?) {
 
   @clock += @clock_speed()
   if @clock >= day_ticks and @stage.next() is some(next) {
-    (@stage, @clock) = (next, 0)
+    (@stage, @clock, @stay) = (next, 0, Lingering(@ground))
     @birds.wake()
   }
+
+  clouds = weather.drifting(@stage, @clock, @seed, @ground) + @stay.clouds(@ground)
+  @clouds = thinned_by_evening(clouds, @clock)
+}
+
+// Whether there's a stranded crane in the player's patch.
+fn Migration.is_rescue(self, aim: Int?) -> Bool {
+  x = aim else return false
+  @birds.cranes.any(
+    bird => bird.activity is :stranded and bird.at.x - patch_radius <= x <= bird.at.x + patch_radius
+  )
+}
+
+fn thinned_by_evening(clouds: [Cloud], clock: Size) -> List<Cloud> {
+  if clock >= clear_evening { return [] }
+  clouds.map(cloud => Cloud { ..cloud, density: min(cloud.density, (clear_evening - clock) * 3) })
 }
 
 // The evening passes quickly once there's nobody left to help, and the night waits for the last

@@ -1,3 +1,4 @@
+import ./cloud
 import ./crane { Crane }
 import ./land { Point, meter }
 
@@ -143,10 +144,12 @@ test "the mean fat leaves out the cranes that were left behind" {
 }
 
 // Whether sunlight that's held on a crane gets it 100 m higher in this time, or else to the lake.
-// Near the crest, it may leave for that before it has climbed so far.
+// Near the crest, it may leave for that before it has climbed so far. The time starts again if a
+// shadow falls there.
 fn is_rescued(journey: Migration, bird: Crane, ticks: Int) -> Bool {
-  var rescue = copy journey
-  for _ in 0..ticks {
+  var rescue = copy journey, ticks_lit = 0
+  while ticks_lit < ticks {
+    ticks_lit = if cloud.is_shaded(bird.at.x, rescue.clouds) { 0 } else { ticks_lit + 1 }
     rescue.tick(bird.at.x)
     now = rescue.birds.cranes[bird.id]
     if now.at.height > bird.at.height + 100 * meter or now.activity is :roosting { return true }
@@ -203,29 +206,138 @@ fn under_first_in_air(journey: Migration) -> Int? {
   journey.birds.cranes.first_where(bird => bird.is_airborne())?.at.x
 }
 
-// Plays to the end of a day, on which this crane has to spiral down and roost with all of its fat.
-fn expect_spiral(seed: Int, day: Stage, id: Size, aim: fn(Migration) -> Int?) {
-  var watch = Watch(seed), fat_at_top: Int? = none
-  while watch.journey.stage != day or not watch.journey.is_day_done() {
-    before = copy watch.journey.birds.cranes
-    watch.tick(aim(watch.journey))
-    if watch.journey.stage != day or before[id].activity is not :spiraling(_) { continue }
-    fat_at_top = fat_at_top else before[id].fat
+// Plays to the end of a day, and counts the cranes that spiral down. Each has to roost with all of
+// its fat, and with nobody following it.
+fn spirals_in(seed: Int, last_day: Stage, aim: fn(Migration) -> Int?) -> Int {
+  var watch = Watch(seed), fat_at_top = Map<Int, Int>(), count = 0
+  while watch.journey.stage != last_day or not watch.journey.is_day_done() {
     for bird in watch.journey.birds.cranes {
-      expect not (bird.activity is :gliding(target) and target.goal == :climber(id))
+      if bird.activity is :spiraling(_) { _ = fat_at_top.get_or_insert(bird.id, bird.fat) }
+    }
+
+    watch.tick(aim(watch.journey))
+    for bird in watch.journey.birds.cranes {
+      if bird.activity is :gliding(target) and target.goal is :climber(id) and bird.ticks == 1 {
+        expect not fat_at_top.has(id)
+      }
+
+      if bird.activity is not :spiraling(_) and fat_at_top.swap_remove(bird.id) is some(fat) {
+        expect bird.activity is :roosting and bird.fat == fat
+        count += 1
+      }
     }
   }
 
-  bird = watch.journey.birds.cranes[id]
-  expect bird.activity is :roosting and fat_at_top == bird.fat
+  expect fat_at_top.size == 0
+  count
 }
 
-test "with no sun on seed 2, Young Yana spirals down to the third lake" {
+test "with no sun on seed 2, a crane that reaches its lake too high spirals down" {
   set_time_limit(120s)
-  expect_spiral(2, :third, 47, _ => none)
+  expect spirals_in(2, :fifth, _ => none) > 0
 }
 
-test "with the sun under the first crane on seed 7, Father Yana spirals down to the first lake" {
+test "with the sun under the first crane on seed 7, many spiral down to the first lake" {
   set_time_limit(120s)
-  expect_spiral(7, :first, 46, under_first_in_air)
+  expect spirals_in(7, :first, under_first_in_air) > 5
+}
+
+// This measures the weather from outside, and shares no code with the claims.
+test "shaded ground never warms, and the sky is clear from 20 seconds before sunset until dawn" {
+  set_time_limit(120s)
+  var journey = Migration(each(1, 2)), cloudy_ticks = [0; 5]
+  while not journey.is_over() {
+    (clouds, before) = (copy journey.clouds, copy journey.above.columns)
+    journey.tick(clouds.first()?.at.x)
+    for one in clouds.filter(it => it.density >= 50) {
+      cloudy_ticks[Int(journey.stage)] += 1
+      for x in one.at.x - 330 * meter..one.at.x + 350 * meter by 20 * meter {
+        plot = journey.ground.plot_at(x)
+        expect journey.above.columns[plot].warmth <= max(before[plot].warmth - 210, 0)
+      }
+    }
+
+    expect journey.clock < 1500 or journey.clouds.is_empty()
+  }
+
+  expect cloudy_ticks.map(ticks => (ticks + 750) / 1500) == [0, 1, 2, 2, 3]
+}
+
+fn Migration.hold(edit self, aim: Int?, seconds: Int) {
+  for _ in 0..seconds * ticks_per_second { @tick(aim) }
+}
+
+fn Migration.warmth_at(self, x: Int) -> Int { @above.columns[@ground.plot_at(x)].warmth }
+
+// This is dry, and beyond the first crest, where no gap opens.
+const far_slope = 6300 * meter
+
+test "sun that's held still gathers a wisp, and then a cloud under which the ground cools" {
+  var journey = Migration(1)
+  journey.hold(far_slope, 2)
+  expect journey.clouds.is_empty()
+
+  journey.hold(far_slope, 2)
+  expect journey.clouds.map(one => one.is_wisp()) == [true]
+  journey.hold(far_slope, 1)
+  hot = journey.warmth_at(far_slope)
+  expect hot == Int(journey.ground.cover(far_slope).absorbs) * 1000
+
+  journey.hold(far_slope, 2)
+  expect cloud.is_shaded(far_slope, journey.clouds) and journey.warmth_at(far_slope) < hot - 8000
+  journey.hold(none, 20)
+  expect journey.clouds.is_empty()
+}
+
+// Day 1 has no drifting clouds.
+test "no cloud is raised by three spots in turn, by sun on a lake, or by the sky's own gaps" {
+  start = Stage.first.start().x
+  way = each("in turn", "lake", "gaps")
+  var journey = Migration(1), tick = 0
+  while journey.stage is :first {
+    journey.tick(match way {
+      "in turn" => start + (600 + tick / 45 % 3 * 900) * meter
+      "lake" => start
+      else => none
+    })
+
+    tick += 1
+    expect journey.stage is :second or journey.clouds.is_empty()
+  }
+}
+
+test "a cloud that's raised 25 seconds before sunset is gone in five, and no more come that day" {
+  var journey = Migration(1)
+  while journey.stage is :first or journey.clock < sunset - 31 * ticks_per_second {
+    journey.tick(none)
+  }
+
+  x = Stage.second.start().x - 900 * meter
+  journey.hold(x, 6)
+  expect journey.clock == sunset - 25 * ticks_per_second
+  expect cloud.is_shaded(x, journey.clouds) and journey.clouds.size == 2
+
+  journey.hold(x, 5)
+  while journey.stage is :second {
+    expect journey.clouds.is_empty()
+    journey.tick(x)
+  }
+
+  journey.hold(none, 1)
+  expect journey.clouds.all(one => one.at.x > Stage.third.start().x)
+}
+
+test "a stranded crane in the patch stops the count, and one outside it doesn't" {
+  set_time_limit(120s)
+  var journey = Migration(1)
+  while journey.census().stranded == 0 { journey.tick(none) }
+  bird = journey.birds.cranes.first_where(it => it.activity is :stranded) else never
+  expect [-280, 0, 280].all(offset => journey.is_rescue(bird.at.x + offset * meter))
+  expect not [-281, 281].any(offset => journey.is_rescue(bird.at.x + offset * meter))
+
+  // The very edge of the patch is too weak to lift it.
+  journey.clock = 0
+  journey.hold(bird.at.x + 275 * meter, 8)
+  expect journey.birds.cranes[bird.id].activity is :stranded
+  expect journey.stay == Lingering(journey.ground)
 }
