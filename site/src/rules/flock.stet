@@ -15,6 +15,9 @@ pub const family_size = 3
 // The grams that a crane puts back on in a night at a lake.
 pub const nightly_meal = 90
 
+// The flock sets out with this many grams each or more, which is too few to cross on luck.
+const leanest_start = 350
+
 const ticks_between_families = 52
 pub const last_departure = departure(flock_size - 1)
 
@@ -53,7 +56,13 @@ fn hatch(id: Size, lake: Point, ground: Land, seed: Int) -> Crane {
   }
 
   at = ground.surface(lake.x + nature.perch)
-  Crane { id, at, activity: :waiting(departure(id)), nature, fat: rng.between(620, full_fat) }
+  Crane {
+    id,
+    at,
+    activity: :waiting(departure(id)),
+    nature,
+    fat: rng.between(leanest_start, full_fat),
+  }
 }
 
 // Families leave one after another, so the early ones mark the lift for those behind.

@@ -1,3 +1,4 @@
+import random
 import ./cloud
 import ./crane { Crane }
 import ./land { Point, meter }
@@ -22,11 +23,49 @@ fn played(seed: Int, aim: fn(Migration) -> Int?) -> Migration {
 
 test "left alone, some of the flock gets through, and with help nearly all of it does" {
   set_time_limit(120s)
-  seed = each(1, 2, 3)
+  seed = each(2, 3, 4)
   (alone, helped) = (played(seed, _ => none), played(seed, journey => helpful_aim(journey)))
   expect alone.is_over() and helped.is_over()
   expect 0 < alone.census().roosting < 30
   expect helped.census().roosting > 44
+}
+
+fn mean_arrivals(aim: fn(Migration) -> Int?) -> F64 {
+  var total = 0
+  for seed in 1..=20 {
+    journey = played(seed, aim)
+    expect journey.is_over()
+    total += journey.census().roosting
+  }
+
+  F64(total) / 20.0
+}
+
+// A new spot on the stage every four seconds.
+fn random_aim(journey: Migration) -> Int {
+  var rng = random.stream(journey.seed + 1000, Int(journey.stage) * 100 + journey.clock / 60)
+  journey.stage.start().x + rng.below(route.stage_length) * meter
+}
+
+test "skill shows: left alone, at least 5 cranes arrive" {
+  set_time_limit(10m)
+  expect mean_arrivals(_ => none) >= 5.0
+}
+
+test "skill shows: with the sun held still, at most 25 arrive" {
+  set_time_limit(10m)
+  along = each(560, 1500)
+  expect mean_arrivals(journey => journey.stage.start().x + along * meter) <= 25.0
+}
+
+test "skill shows: with the sun moved at random, at most 40 arrive" {
+  set_time_limit(10m)
+  expect mean_arrivals(journey => random_aim(journey)) <= 40.0
+}
+
+test "skill shows: with three stairs kept in turn, at least 46 arrive" {
+  set_time_limit(10m)
+  expect mean_arrivals(journey => helpful_aim(journey)) >= 46.0
 }
 
 // This measures the birds from outside, and shares no code with the claims.
