@@ -380,3 +380,40 @@ test "a stranded crane in the patch stops the count, and one outside it doesn't"
   expect journey.birds.cranes[bird.id].activity is :stranded
   expect journey.stay == Lingering(journey.ground)
 }
+
+// On day 4, the only stranded crane is on cold snow, in the middle of a shadow.
+fn stranded_in_shadow() -> (Migration, Crane) {
+  var journey = Migration(166)
+  while journey.stage is not :fourth or journey.clock < 641 { journey.tick(none) }
+  [bird] = journey.birds.cranes.filter(it => it.activity is :stranded) else never
+  expect journey.ground.cover(bird.at.x) is :snow and journey.warmth_at(bird.at.x) == 0
+  expect journey.clouds.any(one => not one.is_wisp() and (one.at.x - bird.at.x).abs() < 30 * meter)
+  (journey, bird)
+}
+
+test "the sun doesn't lift a stranded crane while it's in shadow, and does once that moves off" {
+  set_time_limit(120s)
+  (shaded, bird) = stranded_in_shadow()
+  var journey = shaded
+  while cloud.is_shaded(bird.at.x, journey.clouds) {
+    journey.tick(bird.at.x)
+    expect journey.birds.cranes[bird.id].activity is :stranded
+  }
+
+  expect journey.clock > 641 + 5 * ticks_per_second and is_rescued(journey, bird, 200)
+}
+
+test "every crane that's still stranded 20 seconds before sunset can be lifted then" {
+  set_time_limit(120s)
+  var journey = Migration(each(1, 3, 11)), tried = 0
+  while not journey.is_over() {
+    journey.tick(none)
+    if journey.clock != sunset - 20 * ticks_per_second { continue }
+    for bird in journey.birds.cranes.filter(it => it.activity is :stranded) {
+      expect is_rescued(journey, bird, 200)
+      tried += 1
+    }
+  }
+
+  expect tried > 20
+}
