@@ -45,7 +45,7 @@ view Page() {
     <canvas
       class.faded={session.start_next_autumn.running and not session.shows_help}
       role="img"
-      aria-label="Cranes crossing a mountain range. Press and hold a slope to warm it, and they'll climb in the air that rises."
+      aria-label="Cranes crossing a mountain range. Warm the slopes with short touches, and they'll climb in the air that rises."
       on.mount={@screen = element}
       on.pointerdown={session.press(event)}
       on.pointermove={session.move(event)}

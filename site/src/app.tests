@@ -3,7 +3,9 @@ import test_tabs {
   BoundingBox, BrowserTab, TestColor, becomes_true, css, open_blank_tab, open_tab, role, wait,
 }
 import ./camera
+import ./rules/cloud
 import ./rules/land { meter }
+import ./rules/migration { Census, Outlook }
 import ./rules/route { Stage }
 import ./scene/forest
 import ./scene/lens { in_meters }
@@ -15,6 +17,9 @@ with test_tabs
 
 const window_size = vec2(960, 600)
 const frame = 250ms
+
+const first_hint =
+  "Warm the slopes ahead of the cranes with short touches, about three seconds each."
 
 // A page, and a world of the test's own that's put through the same steps. That one says where
 // things ought to be in the picture.
@@ -176,7 +181,7 @@ test "the page counts the cranes through a day, reports at nightfall, and starts
   flying = cranes.count(bird => bird.is_airborne())
   fat = cranes.sum(bird => bird.fat) / 48
   expect page.tab.is_visible("Day 1 of 5 · Larch Ridge, 2,650 m")
-  expect page.tab.is_visible("Press and hold a slope ahead of the cranes to warm it.")
+  expect page.tab.is_visible(first_hint)
   expect page.tab.texts(css(".tally dd"))
     == ["{waiting}", "{flying}", "{48 - waiting - flying}", "{fat} g"]
 
@@ -229,6 +234,7 @@ test "the help opens and closes" {
   tab = visit_unseen().tab
   tab.click("How it works")
   expect tab.is_visible("A staircase of warm air") and tab.is_visible("Shine farther left")
+  expect tab.screen().contains("with short touches of your sunlight")
   tab.click("Back to the cranes")
   expect not tab.is_visible("A staircase of warm air")
 }
@@ -398,7 +404,7 @@ test "the keys zoom, and move the camera every way that two fingers can" {
 
   page.draw()
   expect page.tab.is_visible("See the whole ridge") and page.shows_same_cranes()
-  expect page.tab.is_visible("Press and hold a slope ahead of the cranes to warm it.")
+  expect page.tab.is_visible(first_hint)
 }
 
 test "one finger holds the sun, until it's lifted, interrupted or joined by another" {
@@ -439,7 +445,7 @@ test "the right button doesn't hold the sun" {
   set_time_limit(10m)
   tab = visit_unseen().tab
   tab.right_click(css("canvas"))
-  expect tab.is_visible("Press and hold a slope ahead of the cranes to warm it.")
+  expect tab.is_visible(first_hint)
 }
 
 test "stranded cranes are pointed out, and the journey ends with a count and begins again" {
@@ -522,9 +528,12 @@ test "on a phone, a marker counts the stranded cranes that are out of view, and 
   var page = visit_unseen()
   page.resize(390, 780)
   page.hurry()
-  page.run(456)
+  page.run(460)
   page.tab.click("Pause")
   page.speed = 0
+
+  // The camera is still catching up with the flock.
+  page.run(40)
   hidden = page.stranded_across().filter(x => x < 0)
   label = "{hidden.size} stranded cranes to the left"
   expect page.twin.journey.stage is :fourth and hidden.size > 2
@@ -557,5 +566,75 @@ test "on a phone, a marker counts the stranded cranes that are out of view, and 
 
   // This advice is only for a player who has never shone the sun.
   while page.twin.journey.stage is :fourth { page.run(4) }
-  expect page.tab.is_visible("Press and hold a slope ahead of the cranes to warm it.")
+  expect page.tab.is_visible(first_hint)
+}
+
+const move_on = "A cloud is gathering over your sun. Move on."
+const in_shade = "Your patch is in shade, and warms nothing there. Try another slope."
+
+fn Visit.advice(self) -> Text { @tab.texts(css(".advice")).join(" ") }
+
+test "the page says to move on while a wisp gathers, and then that the patch is in shade" {
+  set_time_limit(10m)
+  var page = visit_unseen()
+  page.hold_sun(page.surface(6300))
+  page.run(8)
+  expect page.advice() == words.advice(:first, Census { waiting: 1 }, true, true, Outlook {})
+  page.run(8)
+  expect page.advice() == move_on
+  page.run(12)
+  expect page.advice() == in_shade
+
+  // A followed crane's portrait takes the place of other advice, but not of this.
+  page.tab.press("f")
+  expect page.tab.is_visible("Mother Alazeya") and page.tab.is_visible(in_shade)
+  page.let_go()
+  expect not page.tab.is_visible(in_shade)
+}
+
+test "with Pause on or the help open, no wisp gathers and no cloud ages" {
+  set_time_limit(10m)
+  (stop, resume) = each(("p", "p"), ("?", "escape"))
+  var page = visit_unseen()
+  page.hold_sun(page.surface(6300))
+  for (frames, expected) in [(16, move_on), (12, in_shade), (72, in_shade)] {
+    page.tab.press(stop)
+    wait(21s)
+    page.tab.press(resume)
+    page.run(frames)
+    expect page.advice() == expected
+  }
+
+  page.run(6)
+  expect page.advice() != in_shade
+}
+
+test "the page says to wait while the only stranded crane is in shade, and then to warm it" {
+  set_time_limit(15m)
+  var page = visit_unseen()
+  page.hurry()
+  while not page.twin.outlook().are_all_stranded_shaded { page.run(1) }
+  expect page.advice() == "1 crane has no fat left. Wait for the cloud to pass."
+  while page.twin.outlook().are_all_stranded_shaded { page.run(1) }
+  expect page.advice().ends_with("no fat left. Warm the ground there before sunset.")
+}
+
+test "a followed crane says when it's in cloud" {
+  set_time_limit(15m)
+  var page = visit_unseen()
+  page.hurry()
+  while page.twin.journey.stage is not :third or page.twin.journey.clock < 200 { page.run(2) }
+  for _ in 0..4 {
+    page.tab.press("f")
+    page.twin.follow_next()
+  }
+
+  var answers = Set<Bool>()
+  while answers.size < 2 {
+    page.run(1)
+    bird = page.twin.followed() else never
+    is_inside = cloud.is_in_cloud(bird.at, page.twin.journey.clouds)
+    expect page.tab.is_visible("In cloud, and can't see the others.") == is_inside
+    answers.add(is_inside)
+  }
 }

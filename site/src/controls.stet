@@ -118,10 +118,13 @@ pub view Help() {
       // The focus would otherwise go to the button, and scroll a short window to the end.
       <h2 tabindex="-1" autofocus>"A staircase of warm air"</h2>
       <p>
-        "The cranes have five ridges to cross, one each day. Hold your patch of sunlight on a slope for a few seconds, and air will rise from it for a while."
+        "The cranes have five ridges to cross, one each day. Warm the slopes with short touches of your sunlight, about three seconds each, and air will rise from them for a while."
       </p>
       <p>
-        "Nobody can see that air. A crane has to feel it, or see another crane circling up in it. It sets off when it thinks it's high enough, and if it's wrong it has to flap, which burns fat."
+        "Linger on one spot, and a wisp gathers into a cloud. Other clouds drift through. The ground under a cloud takes no sun and soon cools, and cranes can't see through one. The sky clears shortly before sunset."
+      </p>
+      <p>
+        "Nobody can see rising air. A crane has to feel it, or see another crane circling up in it. It sets off when it thinks it's high enough, and if it's wrong it has to flap, which burns fat."
       </p>
       <p>
         "A pale coil is a climb, a thread is a glide, red dashes are fat, and gold dots lead to the bird that a crane has just seen. A crane with no fat left comes down, and is left behind unless you lift it."

@@ -4,6 +4,7 @@ import shading { Vec2, saturate, vec2 }
 import extra/gestures
 import widgets/toasts
 import ./grip { Grip }
+import ./rules/cloud { is_in_cloud }
 import ./scene/painter { Painter }
 import ./words
 import ./world { World }
@@ -34,8 +35,10 @@ var has_shone = false
 
 pub live stage = @world.journey.stage
 pub live census = @world.journey.census()
-pub live advice = words.advice(@stage, @census, @world.journey.sunshine() > 0, @has_shone)
+pub live outlook = @world.outlook()
+pub live advice = words.advice(@stage, @census, @world.journey.sunshine() > 0, @has_shone, @outlook)
 pub live followed = @world.followed()
+pub live is_followed_in_cloud = @followed is some(bird) and is_in_cloud(bird.at, @world.journey.clouds)
 pub live markers = @world.markers()
 pub live shows_stage = @world.watching is :stage
 pub live burned = @world.journey.burned

@@ -2,7 +2,7 @@
 import ./markers { Edge, Marker }
 import ./rules/crane { Crane, Goal }
 import ./rules/flock { family_size, flock_size }
-import ./rules/migration { Census }
+import ./rules/migration { Census, Outlook }
 import ./rules/route { Stage }
 
 pub fn day(stage: Stage) -> Text {
@@ -10,20 +10,37 @@ pub fn day(stage: Stage) -> Text {
 }
 
 // The most useful thing to tell the player now, if there is one.
-pub fn advice(stage: Stage, count: Census, is_sunny: Bool, has_shone: Bool) -> Text? {
+pub fn advice(stage: Stage, count: Census, is_sunny: Bool, has_shone: Bool, sky: Outlook) -> Text? {
+  if warning(sky) is some(urgent) { return urgent }
   if not is_sunny {
     return if count.flying > 0 { "The sun has set, and the slopes are cooling." } else { none }
   }
 
   if count.stranded > 0 {
-    return "{count.stranded.with_noun("crane has", "cranes have")} no fat left. Warm the ground there before sunset."
+    remedy = if sky.are_all_stranded_shaded {
+      waiting_it_out
+    } else {
+      "Warm the ground there before sunset."
+    }
+
+    return "{count.stranded.with_noun("crane has", "cranes have")} no fat left. {remedy}"
   }
 
   if not has_shone {
-    return "Press and hold a slope ahead of the cranes to warm it."
+    return "Warm the slopes ahead of the cranes with short touches, about three seconds each."
   }
 
   if count.waiting > 0 { morning_tip(stage) } else { none }
+}
+
+const waiting_it_out = "Wait for the cloud to pass."
+
+// What's wrong with where the player is holding the sun, if anything.
+pub fn warning(sky: Outlook) -> Text? {
+  if sky.is_wisp_gathering { return "A cloud is gathering over your sun. Move on." }
+  if not sky.is_patch_shaded { return none }
+  remedy = if sky.are_all_stranded_shaded { waiting_it_out } else { "Try another slope." }
+  "Your patch is in shade, and warms nothing there. {remedy}"
 }
 
 table morning_tip(stage: Stage) -> Str {

@@ -10,14 +10,31 @@ expect nightfall(:second, Census { roosting: 1, stranded: 7, left_behind: 40 })
 
 test "the player is only asked to warm anything while the sun is up" {
   stuck = Census { stranded: 2 }
-  expect advice(:third, stuck, true, true)
+  expect advice(:third, stuck, true, true, Outlook {})
     == "2 cranes have no fat left. Warm the ground there before sunset."
-  expect advice(:third, stuck, false, each(false, true)) is none
+  expect advice(:third, stuck, false, each(false, true), Outlook {}) is none
+}
+
+test "a wisp or a shadow over the player's sun comes ahead of all other advice" {
+  count = each(Census { waiting: 48 }, Census { stranded: 2 }, Census { flying: 48 })
+  expect advice(:third, count, true, true, Outlook { is_wisp_gathering: true })
+    == "A cloud is gathering over your sun. Move on."
+  expect advice(:third, count, true, true, Outlook { is_patch_shaded: true })
+    == "Your patch is in shade, and warms nothing there. Try another slope."
+}
+
+test "the player is told to wait if every stranded crane is in shade, even while shining there" {
+  (stuck, sky) = (Census { stranded: 1 }, Outlook { are_all_stranded_shaded: true })
+  expect advice(:fourth, stuck, true, each(false, true), sky)
+    == "1 crane has no fat left. Wait for the cloud to pass."
+  expect advice(:fourth, stuck, true, true, Outlook { ..sky, is_patch_shaded: true })
+    == "Your patch is in shade, and warms nothing there. Wait for the cloud to pass."
 }
 
 test "a day's tip shows until the last crane has left the lake" {
-  expect advice(:fourth, Census { waiting: 1, flying: 47 }, true, true) == morning_tip(:fourth)
-  expect advice(:fourth, Census { flying: 48 }, true, true) is none
+  expect advice(:fourth, Census { waiting: 1, flying: 47 }, true, true, Outlook {})
+    == morning_tip(:fourth)
+  expect advice(:fourth, Census { flying: 48 }, true, true, Outlook {}) is none
 }
 
 test "every crane has a name of its own" {

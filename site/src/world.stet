@@ -6,7 +6,7 @@ import ./markers { Marker }
 import ./rules/air { Patch }
 import ./rules/crane { Crane }
 import ./rules/land
-import ./rules/migration { Migration, ticks_per_second }
+import ./rules/migration { Migration, Outlook, ticks_per_second }
 import ./scene/lens { Lens, in_centimeters }
 import ./scene/light { Light }
 import ./scene/painter { Scene }
@@ -92,6 +92,8 @@ fn World.tick(edit self) {
 pub fn World.shine_at(edit self, hand: Vec2?) { @hand = hand }
 
 fn World.aim(self) -> Int? { in_centimeters(@window().place(try @hand).x) }
+
+pub fn World.outlook(self) -> Outlook { @journey.outlook(@aim()) }
 
 // ## The camera
 

@@ -63,3 +63,26 @@ test "markers count just the stranded cranes that are out of view, and each lead
 
   expect edges.size == 4
 }
+
+test "the page opens on cranes that are climbing two stairs, under a clear sky" {
+  journey = World.opening().journey
+  climbers = journey.birds.cranes.filter(bird => bird.activity is :circling and bird.rise > 0)
+  expect climbers.count(bird => bird.at.x < 3500 * land.meter) >= 5
+  expect climbers.count(bird => bird.at.x > 4200 * land.meter) >= 5
+  expect journey.clouds.is_empty()
+}
+
+test "the same seed and the same sun give the same clouds, at any pace" {
+  var steady = World(7), hurried = World(7)
+  for turn in 0..20 {
+    hand = vec2(0.3 + F32(turn % 3) * 0.2, 0.5)
+    steady.shine_at(hand)
+    hurried.shine_at(hand)
+    for _ in 0..40 { steady.step(0.25) }
+    for _ in 0..10 { hurried.step(1) }
+    expect steady.journey.clouds == hurried.journey.clouds
+    expect turn != 0 or not steady.journey.clouds.is_empty()
+  }
+
+  expect steady.journey.stage is :second and not steady.journey.clouds.is_empty()
+}

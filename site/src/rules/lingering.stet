@@ -59,6 +59,15 @@ fn lingers_on(plot: Size, aim: Int, ground: Land, clouds: [Cloud]) -> Bool {
     and not is_shaded(x, clouds)
 }
 
+// Whether sun that's held here is feeding the wisp.
+pub fn Lingering.is_gathering(self, aim: Int, ground: Land, clouds: [Cloud]) -> Bool {
+  for plot, count in @counts {
+    if count > ticks_to_gather and lingers_on(plot, aim, ground, clouds) { return true }
+  }
+
+  false
+}
+
 // One place's count runs down while another's runs up, so there's never more than one wisp.
 fn Lingering.wisp_at(self) -> Int? {
   first = try @counts.find_where(count => count > ticks_to_gather)

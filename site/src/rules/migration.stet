@@ -1,7 +1,7 @@
 // One autumn's journey. The flock flies a stage each day, and roosts at a lake each night.
 import ./air { Air, Patch, patch_radius }
 import ./choice { is_in_a_spiral, is_on_lake }
-import ./cloud { Cloud }
+import ./cloud { Cloud, is_shaded }
 import ./crane { Crane, full_fat }
 import ./flock { Flock, flies_by_the_rules, last_departure, nightly_meal }
 import ./land { Land }
@@ -222,6 +222,25 @@ pub fn Migration.sunshine(self) -> Int { ((sunset - @clock) * 100 / twilight_tic
 pub fn Migration.gaps(self) -> List<Patch> {
   weather.gaps(@stage, @clock, @seed)
     .map(gap => Patch { ..gap, strength: gap.strength * @sunshine() / 100 })
+}
+
+// How the clouds stand in the player's way. `is_patch_shaded` is about the middle of the patch.
+pub data Outlook {
+  is_wisp_gathering: Bool = false,
+  is_patch_shaded: Bool = false,
+  are_all_stranded_shaded: Bool = false,
+}
+
+pub fn Migration.outlook(self, aim: Int?) -> Outlook {
+  stranded = @birds.cranes.filter(bird => bird.activity is :stranded)
+  Outlook {
+    is_wisp_gathering: aim is some(x)
+      and @clock < clear_evening
+      and not @is_rescue(x)
+      and @stay.is_gathering(x, @ground, @clouds),
+    is_patch_shaded: aim is some(x) and is_shaded(x, @clouds),
+    are_all_stranded_shaded: not stranded.is_empty() and stranded.all(bird => is_shaded(bird.at.x, @clouds)),
+  }
 }
 
 // `mean_fat` leaves out the cranes that were left behind.

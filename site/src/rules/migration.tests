@@ -314,16 +314,19 @@ const far_slope = 6300 * meter
 test "sun that's held still gathers a wisp, and then a cloud under which the ground cools" {
   var journey = Migration(1)
   journey.hold(far_slope, 2)
-  expect journey.clouds.is_empty()
+  expect journey.clouds.is_empty() and journey.outlook(far_slope) == Outlook {}
 
   journey.hold(far_slope, 2)
   expect journey.clouds.map(one => one.is_wisp()) == [true]
+  expect journey.outlook(far_slope) == Outlook { is_wisp_gathering: true }
+  expect [none, some(far_slope + 300 * meter)].all(aim => journey.outlook(aim) == Outlook {})
   journey.hold(far_slope, 1)
   hot = journey.warmth_at(far_slope)
   expect hot == Int(journey.ground.cover(far_slope).absorbs) * 1000
 
   journey.hold(far_slope, 2)
   expect cloud.is_shaded(far_slope, journey.clouds) and journey.warmth_at(far_slope) < hot - 8000
+  expect journey.outlook(far_slope) == Outlook { is_patch_shaded: true }
   journey.hold(none, 20)
   expect journey.clouds.is_empty()
 }
@@ -358,7 +361,7 @@ test "a cloud that's raised 25 seconds before sunset is gone in five, and no mor
 
   journey.hold(x, 5)
   while journey.stage is :second {
-    expect journey.clouds.is_empty()
+    expect journey.clouds.is_empty() and journey.outlook(x) == Outlook {}
     journey.tick(x)
   }
 
@@ -395,6 +398,7 @@ test "the sun doesn't lift a stranded crane while it's in shadow, and does once 
   set_time_limit(120s)
   (shaded, bird) = stranded_in_shadow()
   var journey = shaded
+  expect journey.outlook(none) == Outlook { are_all_stranded_shaded: true }
   while cloud.is_shaded(bird.at.x, journey.clouds) {
     journey.tick(bird.at.x)
     expect journey.birds.cranes[bird.id].activity is :stranded
@@ -416,4 +420,17 @@ test "every crane that's still stranded 20 seconds before sunset can be lifted t
   }
 
   expect tried > 20
+}
+
+test "one stranded crane that's out of the shade is enough to be worth a try" {
+  set_time_limit(120s)
+  var journey = Migration(1)
+  while journey.census().stranded < 10 { journey.tick(none) }
+  places = journey.birds.cranes.filter(bird => bird.activity is :stranded).map(bird => bird.at)
+  journey.clouds = places.map(at => Cloud { at })
+  expect journey.outlook(none).are_all_stranded_shaded
+
+  last = places.max_by(at => at.x) else never
+  journey.clouds = places.map(at => Cloud { at: Point { ..at, x: min(at.x, last.x - 350 * meter) } })
+  expect not journey.outlook(none).are_all_stranded_shaded
 }
