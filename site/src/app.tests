@@ -3,7 +3,7 @@ import test_tabs {
   BoundingBox, BrowserTab, TestColor, becomes_true, css, open_blank_tab, open_tab, role, wait,
 }
 import ./camera
-import ./rules/cloud
+import ./rules/cloud { Cloud }
 import ./rules/land { meter }
 import ./rules/migration { Census, Outlook }
 import ./rules/route { Stage }
@@ -636,5 +636,65 @@ test "a followed crane says when it's in cloud" {
     is_inside = cloud.is_in_cloud(bird.at, page.twin.journey.clouds)
     expect page.tab.is_visible("In cloud, and can't see the others.") == is_inside
     answers.add(is_inside)
+  }
+}
+
+fn brightness(color: TestColor) -> Int { (Int(color.r) + Int(color.g) + Int(color.b)) / 3 }
+
+test "a sunbeam passes a wisp and reaches the ground, and then stops at the cloud" {
+  set_time_limit(15m)
+  var page = visit()
+  skyline = page.surface(6400)
+  middle = in_meters(Cloud.over(6400 * meter, 100, page.twin.journey.ground).at)
+  (face, below, above) = (skyline - vec2(0, 220), middle - vec2(0, 300), middle + vec2(0, 300))
+
+  // This is just clear of the beam, which leans the other way.
+  shred = middle + vec2(190, 0)
+  [plain_below, plain_above, plain_shred] =
+    [below, above, shred].map(place => Int(page.color(place).r)) else never
+
+  page.hold_sun(face)
+  page.run(15)
+  page.draw()
+  expect page.color(face).g > 70 and page.color(below).r > plain_below + 25
+  expect page.color(shred).r > plain_shred + 20
+
+  page.run(11)
+  page.draw()
+  expect page.color(above).r > plain_above + 25 and page.color(middle + vec2(280, 0)).r > 110
+  expect page.color(below).r < plain_below
+
+  // The ground still glows red, but the patch's gold has gone.
+  expect page.color(face).g < 40
+}
+
+// The mean brightness of the snow around x, from far enough down to miss any stranded crane.
+fn Visit.snow_at(self, x: Int) -> Int {
+  [-20, 0, 20].sum(offset => brightness(@color(@surface(x + offset) - vec2(0, 170)))) / 3
+}
+
+test "on day 4, a cloud, its shadow and a crane inside one are plain to see, on a phone too" {
+  set_time_limit(20m)
+  var page = visit_unseen()
+  page.hurry()
+  page.run(411)
+  page.tab.click("Pause")
+  page.speed = 0
+  [near, far] = copy page.twin.journey.clouds else never
+  inside = page.twin.journey.birds.cranes.filter(bird => cloud.is_in_cloud(bird.at, [near]))
+  expect page.twin.journey.stage is :fourth and not inside.is_empty()
+
+  for (width, height) in [(390, 780), (960, 600)] {
+    page.resize(width, height)
+    page.draw()
+    middle = in_meters(far.at)
+    expect page.color(middle).r > page.color(middle - vec2(0, 300)).r + 50
+    edge = far.at.x / meter + 350
+    expect page.snow_at(edge - 50) < page.snow_at(edge + 50) - 30
+  }
+
+  expect brightness(page.color(in_meters(near.at) - vec2(150, 0))) < 175
+  for bird in inside {
+    expect is_white(page.color(page.twin.scene().poses[bird.id].at))
   }
 }

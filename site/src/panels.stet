@@ -34,7 +34,9 @@ pub view Portrait(bird: Crane) {
     <p>"{(bird.at.height / meter).with_commas()} m up, with {bird.fat} g of fat"</p>
     <p class="advice">{words.doing(bird)}</p>
     if session.is_followed_in_cloud { <p class="advice">"In cloud, and can't see the others."</p> }
-    if words.warning(session.outlook) is some(warning) { <p class="advice urgent" role="status">{warning}</p> }
+    if words.warning(session.outlook) is some(warning) {
+      <p class="advice urgent" role="status">{warning}</p>
+    }
   </section>
 }
 

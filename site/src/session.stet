@@ -38,7 +38,10 @@ pub live census = @world.journey.census()
 pub live outlook = @world.outlook()
 pub live advice = words.advice(@stage, @census, @world.journey.sunshine() > 0, @has_shone, @outlook)
 pub live followed = @world.followed()
-pub live is_followed_in_cloud = @followed is some(bird) and is_in_cloud(bird.at, @world.journey.clouds)
+
+pub live is_followed_in_cloud =
+  @followed is some(bird) and is_in_cloud(bird.at, @world.journey.clouds)
+
 pub live markers = @world.markers()
 pub live shows_stage = @world.watching is :stage
 pub live burned = @world.journey.burned

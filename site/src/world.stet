@@ -7,6 +7,7 @@ import ./rules/air { Patch }
 import ./rules/crane { Crane }
 import ./rules/land
 import ./rules/migration { Migration, Outlook, ticks_per_second }
+import ./scene/clouds { Puff }
 import ./scene/lens { Lens, in_centimeters }
 import ./scene/light { Light }
 import ./scene/painter { Scene }
@@ -172,11 +173,13 @@ fn World.window(self) -> Lens { @shot.lens(@aspect) }
 
 pub fn World.scene(self) -> Scene {
   patches = @journey.gaps() + [Patch { ..@patch, x: @aim() else @patch.x }]
+  puffs = @journey.clouds.map(Puff.of)
   Scene {
     journey: @journey,
     poses: @poses.map(((earlier, latest)) => earlier.blend(latest, @progress)),
     trails: @trails,
-    beams: patches.map(patch => Beam.of(patch, @journey.ground)),
+    beams: patches.map(patch => Beam.of(patch, @journey.ground, puffs)),
+    puffs,
     followed: @followed()?.id,
     window: @window(),
     hour: Light.at(F32(@journey.clock)),

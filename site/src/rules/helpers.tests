@@ -23,7 +23,9 @@ pub fn warmed(ground: Land, places: [Int]) -> Air {
   var above = Air(ground)
   for _ in 0..120 {
     above.tick([])
-    for x in places { above.warm(ground, Patch { x: x * meter, strength: 100 }, []) }
+    for x in places {
+      above.warm(ground, Patch { x: x * meter, strength: 100 }, [])
+    }
   }
 
   above

@@ -239,7 +239,8 @@ pub fn Migration.outlook(self, aim: Int?) -> Outlook {
       and not @is_rescue(x)
       and @stay.is_gathering(x, @ground, @clouds),
     is_patch_shaded: aim is some(x) and is_shaded(x, @clouds),
-    are_all_stranded_shaded: not stranded.is_empty() and stranded.all(bird => is_shaded(bird.at.x, @clouds)),
+    are_all_stranded_shaded: not stranded.is_empty()
+      and stranded.all(bird => is_shaded(bird.at.x, @clouds)),
   }
 }
 

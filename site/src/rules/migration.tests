@@ -431,6 +431,7 @@ test "one stranded crane that's out of the shade is enough to be worth a try" {
   expect journey.outlook(none).are_all_stranded_shaded
 
   last = places.max_by(at => at.x) else never
-  journey.clouds = places.map(at => Cloud { at: Point { ..at, x: min(at.x, last.x - 350 * meter) } })
+  journey.clouds =
+    places.map(at => Cloud { at: Point { ..at, x: min(at.x, last.x - 350 * meter) } })
   expect not journey.outlook(none).are_all_stranded_shaded
 }

@@ -44,7 +44,13 @@ pub spec fn is_a_hop(bird: Crane, target: Point, ground: Land) -> Bool {
 }
 
 // The target is a hop away, right under a member of the flock that's seen to be climbing.
-pub spec fn is_witnessed(bird: Crane, target: Target, flock: [Crane], ground: Land, clouds: [Cloud]) -> Bool {
+pub spec fn is_witnessed(
+  bird: Crane,
+  target: Target,
+  flock: [Crane],
+  ground: Land,
+  clouds: [Cloud],
+) -> Bool {
   any other in flock {
     is_seen_climbing(bird, other, ground, clouds)
       and target.goal == :climber(other.id)
@@ -60,7 +66,13 @@ pub spec fn own_place(bird: Crane, roost: Site, ground: Land) -> Point {
 
 // It can't reach its place in the lake, any climb that it sees ahead, or any slope that's worth a
 // try.
-pub spec fn has_nothing_in_reach(bird: Crane, flock: [Crane], roost: Site, ground: Land, clouds: [Cloud]) -> Bool {
+pub spec fn has_nothing_in_reach(
+  bird: Crane,
+  flock: [Crane],
+  roost: Site,
+  ground: Land,
+  clouds: [Cloud],
+) -> Bool {
   not is_in_reach(bird, own_place(bird, roost, ground), ground)
     and has_no_climb_in_reach(bird, flock, ground, clouds)
     and has_no_slope_in_reach(bird, roost, ground)
@@ -149,7 +161,13 @@ pub fn perch(bird: Crane, roost: Site, ground: Land) -> Target? {
 }
 
 // The foot of the most promising climb in sight. A crane likes a fast climb, and one that's far on.
-pub fn best_climb(bird: Crane, flock: [Crane], spare: Size, ground: Land, clouds: [Cloud]) -> Target? {
+pub fn best_climb(
+  bird: Crane,
+  flock: [Crane],
+  spare: Size,
+  ground: Land,
+  clouds: [Cloud],
+) -> Target? {
   claim if result is some(target) {
     appears_reachable(bird, target.at, ground) and is_witnessed(bird, target, flock, ground, clouds)
   } else {

@@ -1,6 +1,7 @@
 // The lakes, which are seen from a little above, and so reach down from the skyline toward us.
 import shading { Rgb, Vec2, abs, modulo, noise, rgb, smoothstep, vec2 }
 import ../rules/route { Stage, lake_radius, stage_length }
+import ./clouds
 import ./lens { Lens, in_meters }
 import ./light { Light }
 import ./relief { summits }
@@ -15,12 +16,23 @@ pub fn inside(x: F32, depth: F32) -> F32 {
 }
 
 // The color of the slope, with any water laid over it.
-pub fn over(slope: Rgb, place: Vec2, depth: F32, window: Lens, hour: Light, seconds: F32) -> Rgb {
+pub fn over(
+  slope: Rgb,
+  place: Vec2,
+  depth: F32,
+  shade: F32,
+  window: Lens,
+  hour: Light,
+  seconds: F32,
+) -> Rgb {
   from_shore = inside(place.x, depth)
   ripples = noise(vec2(place.x / 70 - seconds * 0.3, depth / 4 + seconds * 0.4))
   deep = hour.on(rgb(0.01, 0.2, 0.27).mix(rgb(0.1, 0.42, 0.4), smoothstep(40, 0, from_shore)), 0.6)
   mirror = smoothstep(70, -20, depth) * 0.35 + smoothstep(0.62, 0.9, ripples) * 0.16 + 0.03
-  slope.mix(deep.mix(hour.horizon + 0.08, mirror), window.coverage(from_shore))
+  slope.mix(
+    clouds.dimmed(deep.mix(hour.horizon + 0.08, mirror), shade),
+    window.coverage(from_shore),
+  )
 }
 
 // Lays a low bank over the distance, so that a lake doesn't seem to end in midair. `height` counts

@@ -4,6 +4,7 @@ import gpu
 import graphics { Frame, RenderPass }
 import shading { Rgb, Vec2, black, exp, transparent, vec2 }
 import ../rules/migration { Migration }
+import ./clouds { Puff }
 import ./cues
 import ./figure
 import ./forest { Tree }
@@ -25,6 +26,7 @@ pub data Scene {
   poses: List<Pose>,
   trails: read Trails,
   beams: List<Beam>,
+  puffs: List<Puff>,
   followed: Size?,
   window: Lens,
   hour: Light,
@@ -70,11 +72,15 @@ fn Painter.paint_layers(self, edit pass: RenderPass, scene: Scene, window: Lens)
   pass.fill(pixel => landscape(pixel.position_2d(), ridge, window))
   forest.paint(edit pass, @woods, ridge, window)
   pass.fill_with_alpha(:alpha, pixel => ranges.foreground(pixel.position_2d(), window, hour))
-  sunlight.paint_shafts(edit pass, ridge.beams, hour, scene.seconds)
+  sunlight.paint_shafts(edit pass, ridge.beams, ridge.puffs, hour, scene.seconds)
+
+  // Most of a cloud is drawn behind the cranes and their trails, so that they show through it.
+  clouds.paint(edit pass, ridge.puffs, 0.7, hour)
   trails.paint(edit pass, @marks, window, scene.seconds)
   hints =
     cues.strokes_of(scene.journey.birds.cranes, scene.poses, scene.followed, window, scene.seconds)
   strokes.paint(edit pass, hints + scene.cranes(), window)
+  clouds.paint(edit pass, ridge.puffs, 0.12, hour)
 }
 
 fn Scene.slopes(self) -> Slopes {
@@ -82,6 +88,7 @@ fn Scene.slopes(self) -> Slopes {
     heights: gpu.Buffer.of(slopes.heights_of(@journey.ground)),
     warmth: sunlight.warmth_of(@journey.above),
     beams: gpu.Buffer.of(@beams),
+    puffs: gpu.Buffer.of(@puffs),
     hour: @hour,
     seconds: @seconds,
   }
@@ -93,12 +100,23 @@ fn landscape(place: Vec2, ridge: Slopes, window: Lens) -> Rgb {
   var color = black
   if share < 1 {
     distance = ranges.color(place, window, ridge.hour, ridge.seconds)
-    color += lakes.far_shore(distance, place.x, -depth, window, ridge.hour) * (1 - share)
+    behind = lakes.far_shore(distance, place.x, -depth, window, ridge.hour)
+
+    // The air under a cloud is a little darker, which leads the eye down to the shadow.
+    color += clouds.dimmed(behind, clouds.shadow(ridge.puffs, place) * 0.3) * (1 - share)
   }
 
   if share > 0 {
     dry = ridge.color(place, depth)
-    color += lakes.over(dry, place, depth, window, ridge.hour, ridge.seconds) * share
+    color += lakes.over(
+      dry,
+      place,
+      depth,
+      ridge.shadow(place, depth),
+      window,
+      ridge.hour,
+      ridge.seconds,
+    ) * share
   }
 
   color

@@ -3,6 +3,7 @@ import gpu
 import shading { Rgb, Vec2, clamp, exp, fract, mix, noise, rgb, smoothstep, vec2 }
 import ../rules/land { Land, meter, plot_width }
 import ../rules/route { snow_line, tree_line }
+import ./clouds { Puff }
 import ./light { Light }
 import ./relief { Face, billows, carve }
 import ./sunlight { Beam }
@@ -14,6 +15,7 @@ pub data Slopes {
   heights: gpu.Buffer<F32>,
   warmth: gpu.Buffer<F32>,
   beams: gpu.Buffer<Beam>,
+  puffs: gpu.Buffer<Puff>,
   hour: Light,
   seconds: F32,
 }
@@ -43,11 +45,18 @@ pub fn Slopes.color(self, place: Vec2, depth: F32) -> Rgb {
   @lit(surface(face, place, depth), face.sunlit(@hour.side) + rim, place, depth)
 }
 
+// A shadow is deepest on the skyline, and fades down the face as a patch of sun does.
+pub fn Slopes.shadow(self, place: Vec2, depth: F32) -> F32 {
+  clouds.shadow(@puffs, place) * smoothstep(700, 340, depth)
+}
+
 // How anything on the slope looks, by the day's light and the patches of sun, and through the mist.
 pub fn Slopes.lit(self, color: Rgb, sunlit: F32, place: Vec2, depth: F32) -> Rgb {
-  patch = sunlight.on_slope(@beams, place, depth) * (0.3 + sunlit * 0.7)
+  shade = @shadow(place, depth)
+  daylight = clouds.dimmed(@hour.on(color, sunlit * mix(0.7, 0.2, shade)), shade)
+  patch = sunlight.on_slope(@beams, place, depth) * ((0.3 + sunlit * 0.7) * (1 - shade))
   glow = sunlight.glow(along(@warmth.items(), place.x), place, depth, @seconds)
-  clear = @hour.on(color, sunlit * 0.7) + (color + 0.03) * patch + glow * (0.6 + sunlit * 0.5)
+  clear = daylight + (color + 0.03) * patch + glow * (0.6 + sunlit * 0.5)
 
   drift = billows(vec2((place.x - @seconds * 16) / 800, place.y / 190))
   clear.mix(
