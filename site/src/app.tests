@@ -19,7 +19,7 @@ const window_size = vec2(960, 600)
 const frame = 250ms
 
 const first_hint =
-  "Warm the slopes ahead of the cranes with short touches, about three seconds each."
+  "Press a slope ahead of the cranes to warm it. Use short touches, of about three seconds."
 
 // A page, and a world of the test's own that's put through the same steps. That one says where
 // things ought to be in the picture.

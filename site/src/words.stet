@@ -27,7 +27,7 @@ pub fn advice(stage: Stage, count: Census, is_sunny: Bool, has_shone: Bool, sky:
   }
 
   if not has_shone {
-    return "Warm the slopes ahead of the cranes with short touches, about three seconds each."
+    return "Press a slope ahead of the cranes to warm it. Use short touches, of about three seconds."
   }
 
   if count.waiting > 0 { morning_tip(stage) } else { none }
