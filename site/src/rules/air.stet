@@ -81,6 +81,14 @@ pub fn Air.tick(edit self, clouds: [Cloud]) {
     column.warmth < (old @columns)[k].warmth or column.warmth == 0
   }
 
+  // Under any number of clouds, the ground loses just three times what it would in the open.
+  claim every k, column in @columns {
+    warmth = (old @columns)[k].warmth
+    loss = warmth / 700 + 70
+    column.warmth
+      == max(warmth - (if is_shaded(k * plot_width, clouds) { 3 * loss } else { loss }), 0)
+  }
+
   for plot, edit column in @columns {
     haste = if is_shaded(plot * plot_width, clouds) { shade_cooling } else { 1 }
     column.warmth = max(column.warmth - (column.warmth / 700 + 70) * haste, 0)

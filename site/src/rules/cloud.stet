@@ -62,3 +62,57 @@ fn Cloud.meets_line(self, a: Point, b: Point) -> Bool {
     and (run * (@at.height - a.height) - rise * (@at.x - a.x)).abs()
       <= run.abs() * half_height + rise.abs() * half_width
 }
+
+// The point that's `part` of `whole` along a line is in the cloud, which isn't a wisp.
+spec fn Cloud.holds(self, a: Point, b: Point, part: Int, whole: Int) -> Bool {
+  @density >= 50
+    and 0 <= part <= whole
+    and whole > 0
+    and ((a.x - @at.x) * whole + (b.x - a.x) * part).abs() <= 350 * meter * whole
+    and ((a.height - @at.height) * whole + (b.height - a.height) * part).abs()
+      <= 140 * meter * whole
+}
+
+// If any point at all of a line is in a cloud, then that line is blocked.
+pub proof fn no_line_slips_through(a: Point, b: Point, clouds: [Cloud], part: Int, whole: Int) {
+  claim every cloud in clouds {
+    if cloud.holds(a, b, part, whole) { is_cloud_between(a, b, clouds) }
+  }
+
+  prove every cloud in clouds {
+    if cloud.holds(a, b, part, whole) { cloud.meets_line(a, b) }
+  } by {
+    overlaps(a.x - cloud.at.x, b.x - a.x, half_width, part, whole)
+    overlaps(a.height - cloud.at.height, b.height - a.height, half_height, part, whole)
+    passes_between_corners(
+      a.x - cloud.at.x,
+      a.height - cloud.at.height,
+      b.x - a.x,
+      b.height - a.height,
+      part,
+      whole,
+    )
+  }
+}
+
+// In these two, the cloud's middle is at 0.
+proof fn overlaps(start: Int, run: Int, reach: Int, part: Int, whole: Int) {
+  claim if 0 <= part <= whole
+      and whole > 0
+      and (start * whole + run * part).abs() <= reach * whole {
+    min(start, start + run) <= reach and max(start, start + run) >= -reach
+  }
+}
+
+proof fn passes_between_corners(x: Int, height: Int, run: Int, rise: Int, part: Int, whole: Int) {
+  spec (across, up) = (x * whole + run * part, height * whole + rise * part)
+  spec is_inside =
+    whole > 0 and across.abs() <= half_width * whole and up.abs() <= half_height * whole
+  claim if is_inside {
+    (rise * x - run * height).abs() <= run.abs() * half_height + rise.abs() * half_width
+  }
+
+  prove (rise * x - run * height) * whole == rise * across - run * up
+  prove if is_inside { (rise * across).abs() <= rise.abs() * half_width * whole }
+  prove if is_inside { (run * up).abs() <= run.abs() * half_height * whole }
+}

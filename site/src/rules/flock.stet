@@ -8,6 +8,7 @@ import ./crane { Crane, Nature, farthest_perch, full_fat }
 import ./flight { fly, glides_for_height, is_paid_for, is_sound_move, spirals_down }
 import ./land { Land, Point, Site, meter }
 import ./sight { climbers_in_sight }
+import ./targets
 
 pub const flock_size = 48
 pub const family_size = 3
@@ -130,6 +131,7 @@ spec fn keeps_the_rules(before: Crane, after: Crane, senses: Senses) -> Bool {
     and glides_for_height(before, after, senses.lift)
     and is_sound_move(before, after, senses.ground)
     and takes_to_lift(before, after, senses.lift)
+    and keeps_its_glide(before, after, senses.ground)
     and never_stalls(before, after, senses)
     and spirals_down(before, after, senses.lift, senses.ground)
     and keeps_to_its_spiral(before, after)
@@ -153,6 +155,18 @@ spec fn takes_to_lift(before: Crane, after: Crane, lift: Int) -> Bool {
   if after.activity is :gliding(next) and before.at.x < target.at.x {
     after.ticks == before.ticks.saturating_add(1)
       or (target.goal is :slope and next.goal is not :slope)
+  }
+}
+
+// Whatever it sees or no longer sees, a crane that's short of the climb that it set off for glides
+// on, or else circles. That holds down to 50 m, and with no fat for as long as it can get there.
+spec fn keeps_its_glide(before: Crane, after: Crane, ground: Land) -> Bool {
+  :gliding(target) = before.activity else return true
+  clearance = ground.clearance(before.at)
+  can_go_on = clearance >= 50 * meter
+    or (before.fat == 0 and clearance > 0 and targets.is_in_reach(before, target.at, ground))
+  if target.goal is :climber(_) and before.at.x < target.at.x and can_go_on {
+    after.activity == before.activity or after.activity is :circling
   }
 }
 

@@ -26,6 +26,7 @@ data Raised { x: Place, age: Age = 0 }
 
 // `counts` has the ticks that the sun has lingered on each plot.
 pub type Lingering { counts: List<Count>, raised: List<Raised> = [] }
+  claim @counts.size <= land.longest_land / plot_width
 
 pub fn Lingering.new(over: Land) -> Lingering {
   Lingering { counts: List.filled(over.plots.size, 0) }

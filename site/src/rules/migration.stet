@@ -4,7 +4,7 @@ import ./choice { is_in_a_spiral, is_on_lake }
 import ./cloud { Cloud, is_shaded }
 import ./crane { Crane, full_fat }
 import ./flock { Flock, flies_by_the_rules, last_departure, nightly_meal }
-import ./land { Land }
+import ./land { Land, plot_width }
 import ./lingering { Lingering }
 import ./route { Stage }
 import ./weather
@@ -36,6 +36,7 @@ pub type Migration {
   claim @above.covers(@ground)
   claim route.has_its_lakes(@ground)
   claim @clock < day_ticks
+  claim if @clock >= sunset - 20 * ticks_per_second { @clouds.is_empty() }
   claim 0 <= @burned <= (Int(@stage) + 1) * flock.flock_size * full_fat - @birds.total_fat()
   claim every bird in @birds.cranes { is_in_its_place(bird, @stage, @clock, @ground) }
   claim every method { identical(self, old self) or is_fair_tick(old self, self) }
@@ -60,15 +61,25 @@ spec fn spirals_over_the_lake(bird: Crane, stage: Stage, ground: Land) -> Bool {
   if bird.activity is :spiraling(place) { is_in_a_spiral(bird.at, place, stage.roost(), ground) }
 }
 
-// The land stays as it is, and either the cranes fly by their rules or the next day dawns.
+// The land stays as it is, its shade stays cool, and either the cranes fly by their rules or the
+// next day dawns.
 spec fn is_fair_tick(was: Migration, now: Migration) -> Bool {
   identical(now.ground, was.ground)
+    and warms_no_shade(was.above, now.above, was.clouds)
     and if now.stage == was.stage {
       flies_by_the_rules(was.birds, now.birds, now.above, now.ground, now.stage.roost(), was.clouds)
         and now.burned == was.burned + was.birds.total_fat() - now.birds.total_fat()
     } else {
       is_fair_dawn(was, now)
     }
+}
+
+spec fn warms_no_shade(was: Air, now: Air, clouds: [Cloud]) -> Bool {
+  every k, column in was.columns {
+    if is_shaded(k * plot_width, clouds) {
+      k < now.columns.size and now.columns[k].warmth <= column.warmth
+    }
+  }
 }
 
 // Dawn only comes after midnight, with every crane down. It feeds just those that are on the lake.

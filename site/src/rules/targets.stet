@@ -20,7 +20,7 @@ pub spec fn appears_reachable(bird: Crane, target: Point, ground: Land) -> Bool 
 }
 
 // A crane rounds against itself, so it may miss a target that it would reach by under a centimeter.
-spec fn is_in_reach(bird: Crane, target: Point, ground: Land) -> Bool {
+pub spec fn is_in_reach(bird: Crane, target: Point, ground: Land) -> Bool {
   would_reach(bird, target, 1, ground)
 }
 
