@@ -63,14 +63,12 @@ fn Cloud.meets_line(self, a: Point, b: Point) -> Bool {
       <= run.abs() * half_height + rise.abs() * half_width
 }
 
+// ## What's proved of a line of sight
+
 // The point that's `part` of `whole` along a line is in the cloud, which isn't a wisp.
 spec fn Cloud.holds(self, a: Point, b: Point, part: Int, whole: Int) -> Bool {
   @density >= 50
-    and 0 <= part <= whole
-    and whole > 0
-    and ((a.x - @at.x) * whole + (b.x - a.x) * part).abs() <= 350 * meter * whole
-    and ((a.height - @at.height) * whole + (b.height - a.height) * part).abs()
-      <= 140 * meter * whole
+    and is_inside(a.x - @at.x, a.height - @at.height, b.x - a.x, b.height - a.height, part, whole)
 }
 
 // If any point at all of a line is in a cloud, then that line is blocked.
@@ -82,9 +80,7 @@ pub proof fn no_line_slips_through(a: Point, b: Point, clouds: [Cloud], part: In
   prove every cloud in clouds {
     if cloud.holds(a, b, part, whole) { cloud.meets_line(a, b) }
   } by {
-    overlaps(a.x - cloud.at.x, b.x - a.x, half_width, part, whole)
-    overlaps(a.height - cloud.at.height, b.height - a.height, half_height, part, whole)
-    passes_between_corners(
+    is_met_if_inside(
       a.x - cloud.at.x,
       a.height - cloud.at.height,
       b.x - a.x,
@@ -95,24 +91,53 @@ pub proof fn no_line_slips_through(a: Point, b: Point, clouds: [Cloud], part: In
   }
 }
 
-// In these two, the cloud's middle is at 0.
-proof fn overlaps(start: Int, run: Int, reach: Int, part: Int, whole: Int) {
-  claim if 0 <= part <= whole
-      and whole > 0
-      and (start * whole + run * part).abs() <= reach * whole {
-    min(start, start + run) <= reach and max(start, start + run) >= -reach
+// And a line is only blocked if it starts in a cloud, or enters one by a side, its top or its base.
+pub proof fn no_open_line_is_blocked(a: Point, b: Point, clouds: [Cloud]) {
+  claim if is_cloud_between(a, b, clouds) {
+    any cloud in clouds { cloud.is_entered(a, b) }
+  }
+
+  prove every cloud in clouds {
+    if not cloud.is_wisp() and cloud.meets_line(a, b) { cloud.is_entered(a, b) }
+  } by {
+    is_inside_if_met(a.x - cloud.at.x, a.height - cloud.at.height, b.x - a.x, b.height - a.height)
   }
 }
 
-proof fn passes_between_corners(x: Int, height: Int, run: Int, rise: Int, part: Int, whole: Int) {
-  spec (across, up) = (x * whole + run * part, height * whole + rise * part)
-  spec is_inside =
-    whole > 0 and across.abs() <= half_width * whole and up.abs() <= half_height * whole
-  claim if is_inside {
-    (rise * x - run * height).abs() <= run.abs() * half_height + rise.abs() * half_width
-  }
+spec fn Cloud.is_entered(self, a: Point, b: Point) -> Bool {
+  @holds(a, b, 0, 1)
+    or @holds(a, b, (a.x - @at.x).abs() - half_width, (b.x - a.x).abs())
+    or @holds(a, b, (a.height - @at.height).abs() - half_height, (b.height - a.height).abs())
+}
 
+// From here on, the line starts at (x, height), and the cloud's middle is at (0, 0).
+spec fn is_inside(x: Int, height: Int, run: Int, rise: Int, part: Int, whole: Int) -> Bool {
+  0 <= part <= whole
+    and whole > 0
+    and (x * whole + run * part).abs() <= 350 * meter * whole
+    and (height * whole + rise * part).abs() <= 140 * meter * whole
+}
+
+spec fn is_met(x: Int, height: Int, run: Int, rise: Int) -> Bool {
+  min(x, x + run) - half_width <= 0 <= max(x, x + run) + half_width
+    and min(height, height + rise) - half_height <= 0 <= max(height, height + rise) + half_height
+    and (rise * x - run * height).abs() <= run.abs() * half_height + rise.abs() * half_width
+}
+
+proof fn is_met_if_inside(x: Int, height: Int, run: Int, rise: Int, part: Int, whole: Int) {
+  claim if is_inside(x, height, run, rise, part, whole) { is_met(x, height, run, rise) }
+
+  if not is_inside(x, height, run, rise, part, whole) { return }
+  spec (across, up) = (x * whole + run * part, height * whole + rise * part)
   prove (rise * x - run * height) * whole == rise * across - run * up
-  prove if is_inside { (rise * across).abs() <= rise.abs() * half_width * whole }
-  prove if is_inside { (run * up).abs() <= run.abs() * half_height * whole }
+  prove (rise * across).abs() <= rise.abs() * half_width * whole
+  prove (run * up).abs() <= run.abs() * half_height * whole
+}
+
+proof fn is_inside_if_met(x: Int, height: Int, run: Int, rise: Int) {
+  claim if is_met(x, height, run, rise) {
+    is_inside(x, height, run, rise, 0, 1)
+      or is_inside(x, height, run, rise, x.abs() - half_width, run.abs())
+      or is_inside(x, height, run, rise, height.abs() - half_height, rise.abs())
+  }
 }
