@@ -129,7 +129,6 @@ proof fn is_met_if_inside(x: Int, height: Int, run: Int, rise: Int, part: Int, w
 
   if not is_inside(x, height, run, rise, part, whole) { return }
   spec (across, up) = (x * whole + run * part, height * whole + rise * part)
-  prove (rise * x - run * height) * whole == rise * across - run * up
   prove (rise * across).abs() <= rise.abs() * half_width * whole
   prove (run * up).abs() <= run.abs() * half_height * whole
 }
