@@ -184,14 +184,24 @@ test "the mean fat leaves out the cranes that were left behind" {
 
 // Whether sunlight that's held on a crane gets it 100 m higher in this time, or else to the lake.
 // Near the crest, it may leave for that before it has climbed so far. The time starts again if a
-// shadow falls there.
+// shadow falls there, unless the rescue itself raised that cloud.
 fn is_rescued(journey: Migration, bird: Crane, ticks: Int) -> Bool {
-  var rescue = copy journey, ticks_lit = 0
+  var rescue = copy journey, ticks_lit = 0, was_held_up = false
   while ticks_lit < ticks {
-    ticks_lit = if cloud.is_shaded(bird.at.x, rescue.clouds) { 0 } else { ticks_lit + 1 }
+    is_aground = rescue.birds.cranes[bird.id].activity is :stranded
+    drifting = weather.drifting(rescue.stage, rescue.clock, rescue.seed, rescue.ground)
+    is_held_up = cloud.is_shaded(bird.at.x, rescue.clouds)
+      and (is_aground or cloud.is_shaded(bird.at.x, drifting))
+    ticks_lit = if is_held_up { 0 } else { ticks_lit + 1 }
+    was_held_up = was_held_up or is_held_up
     rescue.tick(bird.at.x)
     now = rescue.birds.cranes[bird.id]
     if now.at.height > bird.at.height + 100 * meter or now.activity is :roosting { return true }
+
+    // A shadow can cut a climb short, and then the sun has to go to where the crane came down.
+    if was_held_up and now.activity is :stranded and now.at != bird.at {
+      return is_rescued(rescue, now, ticks)
+    }
   }
 
   false
@@ -206,26 +216,32 @@ test "any crane that's stranded on the real slopes can be lifted off them" {
   }
 }
 
-// Plays a journey, tries a rescue of each crane that's stranded before evening, and counts them.
-fn rescues_in(seed: Int, aim: fn(Migration) -> Int?) -> Int {
-  var journey = Migration(seed), tried = Set<Int>()
+// Plays a journey, tries a rescue of each crane that's stranded before evening, and says where each
+// one was.
+fn rescues_in(seed: Int, aim: fn(Migration) -> Int?) -> List<Point> {
+  var journey = Migration(seed), tried = Map<Int, Point>()
   while not journey.is_over() {
     journey.tick(aim(journey))
     for bird in journey.birds.cranes {
       if bird.activity is not :stranded or tried.has(bird.id) { continue }
       if journey.clock > sunset - twilight_ticks - 8 * ticks_per_second { continue }
       expect is_rescued(journey, bird, 300)
-      tried.add(bird.id)
+      tried[bird.id] = bird.at
     }
   }
 
-  tried.size
+  tried.values()
 }
 
 // Each of these seeds strands a crane on snow behind a ridge, where the wind sinks.
 test "every crane that comes down before evening can be lifted off again" {
   set_time_limit(120s)
-  expect rescues_in(each(4, 14, 26), _ => none) > 10
+  seed = each(11, 14, 16)
+  (ground, places) = (route.survey(seed), rescues_in(seed, _ => none))
+  expect places.size > 10
+  expect places.any(
+    at => ground.cover(at.x) is :snow and ground.ground(at.x - 300 * meter) > at.height + 50 * meter
+  )
 }
 
 // A circling crane edges toward the stronger lift, so this player draws the last one backward.
@@ -238,7 +254,10 @@ fn trailing_aim(journey: Migration) -> Int? {
 
 test "a crane that's drawn back over the morning's lake, and comes down there, can be lifted too" {
   set_time_limit(120s)
-  expect rescues_in(each(63, 93), trailing_aim) > 0
+  seed = each(63, 122)
+  places = rescues_in(seed, trailing_aim)
+  shores = Stage.all.map(stage => stage.start().x + route.lake_radius * meter)
+  expect not places.is_empty() and (seed == 63 or places.any(at => shores.has(at.x)))
 }
 
 fn under_first_in_air(journey: Migration) -> Int? {
