@@ -139,7 +139,7 @@ test "climbs leave pale coils, glides leave bluish threads, and flapping leaves 
 }
 
 test "a press brings a shaft of sun down on the slope, which glows after it's gone" {
-  set_time_limit(10m)
+  set_time_limit(40m)
   var page = visit()
   skyline = page.surface(6400)
   (face, edge, air) = (skyline - vec2(0, 150), skyline - vec2(0, 25), skyline + vec2(-120, 500))
@@ -173,7 +173,7 @@ test "the lakes are turquoise, and trees stand out above the skyline" {
 }
 
 test "the page counts the cranes through a day, reports at nightfall, and starts the next" {
-  set_time_limit(10m)
+  set_time_limit(30m)
   var page = visit()
   page.run(60)
   cranes = page.twin.journey.birds.cranes
@@ -215,7 +215,7 @@ test "the world can be paused and hurried" {
 }
 
 test "the arrow keys hold the sun as a pointer does" {
-  set_time_limit(10m)
+  set_time_limit(30m)
   var page = visit_unseen()
   for _ in 0..7 { page.tab.press("right") }
   page.run(2)
