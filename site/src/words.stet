@@ -1,7 +1,7 @@
 // What the page says about the migration.
 import ./markers { Edge, Marker }
-import ./rules/crane { Crane, Goal }
-import ./rules/flock { family_size, flock_size }
+import ./rules/crane { Crane, Goal, family_size }
+import ./rules/flock { flock_size }
 import ./rules/migration { Census, Outlook }
 import ./rules/route { Stage }
 

@@ -80,6 +80,14 @@ pub data Crane {
   rise: Rise = 0,
 } where 0 <= at.x <= longest_land and 0 <= at.height <= highest_flight - fat * flap_climb
 
+// Cranes are numbered by family: a mother, a father and then their young one.
+pub const family_size = 3
+
+// Only a young crane has a mother in the flock.
+pub fn Crane.mother(self) -> Size? {
+  if @id % family_size == 2 { @id - 2 } else { none }
+}
+
 pub fn Crane.is_airborne(self) -> Bool {
   @activity is :flapping | :circling | :gliding(_) | :spiraling(_) | :spent
 }

@@ -4,14 +4,13 @@ import random
 import ./air { Air, is_possible_lift }
 import ./choice { Senses, can_take_off, choose, is_over_lake, is_well_founded, may_carry_on }
 import ./cloud { Cloud }
-import ./crane { Crane, Nature, farthest_perch, full_fat }
+import ./crane { Crane, Nature, family_size, farthest_perch, full_fat }
 import ./flight { fly, glides_for_height, is_paid_for, is_sound_move, spirals_down }
 import ./land { Land, Point, Site, meter }
 import ./sight { climbers_in_sight }
 import ./targets
 
 pub const flock_size = 48
-pub const family_size = 3
 
 // The grams that a crane puts back on in a night at a lake.
 pub const nightly_meal = 90

@@ -1,7 +1,7 @@
 // Small landscapes for the tests of the rules. Everything here is given in meters.
 import ./air { Air, Patch }
 import ./cloud { Cloud }
-import ./crane { Crane }
+import ./crane { Crane, Target }
 import ./land { Cover, Land, Plot, Point, meter }
 
 pub fn point(x: Int, height: Int) -> Point { Point { x: x * meter, height: height * meter } }
@@ -34,6 +34,15 @@ pub fn warmed(ground: Land, places: [Int]) -> Air {
 pub fn climber(id: Size, x: Int, height: Int, rise: Int = 400) -> Crane {
   Crane { id, at: point(x, height), activity: :circling, rise }
 }
+
+pub fn glider(id: Size, x: Int, height: Int, target: Target) -> Crane {
+  Crane { id, at: point(x, height), activity: :gliding(target) }
+}
+
+pub const mother_lena = 24
+pub const father_lena = 25
+pub const young_lena = 26
+pub const mother_maya = 27
 
 pub fn cloud_at(x: Int, height: Int = 500) -> Cloud { Cloud { at: point(x, height) } }
 

@@ -1,6 +1,6 @@
 // What one crane can see of the others. Nothing here is given the air, which is invisible.
 import ./cloud { Cloud, is_cloud_between }
-import ./crane { Crane }
+import ./crane { Crane, Target }
 import ./flight { worthwhile_climb }
 import ./land { Land, meter }
 
@@ -11,15 +11,27 @@ pub fn is_climbing(bird: Crane) -> Bool {
   bird.activity is :circling and bird.rise >= worthwhile_climb
 }
 
-// The other crane is circling upward, within range, and with no ground or cloud between the two.
-pub spec fn is_seen_climbing(watcher: Crane, other: Crane, ground: Land, clouds: [Cloud]) -> Bool {
+// The other crane is within range, with no ground or cloud between the two.
+spec fn is_in_view(watcher: Crane, other: Crane, ground: Land, clouds: [Cloud]) -> Bool {
   (across, up) = (watcher.at.x - other.at.x, watcher.at.height - other.at.height)
+  across * across + up * up <= sight_range * sight_range
+    and ground.is_open_between(watcher.at, other.at)
+    and not is_cloud_between(watcher.at, other.at, clouds)
+}
+
+fn sees(watcher: Crane, other: Crane, ground: Land, clouds: [Cloud]) -> Bool {
+  (across, up) = (other.at.x - watcher.at.x, other.at.height - watcher.at.height)
+  across * across + up * up <= sight_range * sight_range
+    and not is_cloud_between(watcher.at, other.at, clouds)
+    and ground.is_clear(watcher.at, other.at)
+}
+
+// The other crane is in view, and circling upward.
+pub spec fn is_seen_climbing(watcher: Crane, other: Crane, ground: Land, clouds: [Cloud]) -> Bool {
   other.id != watcher.id
     and other.activity is :circling
     and other.rise >= worthwhile_climb
-    and across * across + up * up <= sight_range * sight_range
-    and ground.is_open_between(watcher.at, other.at)
-    and not is_cloud_between(watcher.at, other.at, clouds)
+    and is_in_view(watcher, other, ground, clouds)
 }
 
 pub fn sees_climbing(watcher: Crane, other: Crane, ground: Land, clouds: [Cloud]) -> Bool {
@@ -28,12 +40,7 @@ pub fn sees_climbing(watcher: Crane, other: Crane, ground: Land, clouds: [Cloud]
     other.rise > 0 and (other.at.x - watcher.at.x).abs() <= 2200 * meter
   }
 
-  (across, up) = (other.at.x - watcher.at.x, other.at.height - watcher.at.height)
-  other.id != watcher.id
-    and is_climbing(other)
-    and across * across + up * up <= sight_range * sight_range
-    and not is_cloud_between(watcher.at, other.at, clouds)
-    and ground.is_clear(watcher.at, other.at)
+  other.id != watcher.id and is_climbing(other) and sees(watcher, other, ground, clouds)
 }
 
 pub spec fn climbers_in_sight(
@@ -43,4 +50,17 @@ pub spec fn climbers_in_sight(
   clouds: [Cloud],
 ) -> [Crane] {
   flock.filter(other => is_seen_climbing(watcher, other, ground, clouds))
+}
+
+// Where a young crane's mother is going, if it sees her gliding ahead of it.
+pub fn mothers_target(watcher: Crane, flock: [Crane], ground: Land, clouds: [Cloud]) -> Target? {
+  id = try watcher.mother()
+  mother = try flock.first_where(other => {
+    other.id == id
+      and other.activity is :gliding(_)
+      and other.at.x > watcher.at.x
+      and sees(watcher, other, ground, clouds)
+  })
+
+  if mother.activity is :gliding(target) { target } else { none }
 }
