@@ -147,6 +147,9 @@ fn while_flapping(bird: Crane, senses: Senses) -> Activity? {
 // A crane thinks of leaving once in each turn, as it comes round to face the way it's going.
 fn while_circling(bird: Crane, senses: Senses) -> Activity? {
   if bird.heading != 0 { return none }
+  if mothers_way(bird, senses) is some(target) {
+    return :gliding(Target { ..target, is_after_mother: true })
+  }
 
   is_topped_out = bird.idle_ticks > ticks_per_turn * 3 / 4
   spare = if is_topped_out { 0 } else { bird.nature.caution }
@@ -155,6 +158,19 @@ fn while_circling(bird: Crane, senses: Senses) -> Activity? {
   is_held_up = senses.lift > circling_sink / 2
   will_wait = is_held_up and bird.idle_ticks < bird.nature.patience * ticks_per_turn
   if is_topped_out and not will_wait { moving_on(bird, senses) } else { none }
+}
+
+// Where a young crane goes to keep with its mother. The lake comes first, so if that's in reach, it
+// only goes after her if she's making for it too.
+fn mothers_way(bird: Crane, senses: Senses) -> Target? {
+  hers = try sight.mothers_target(bird, senses.flock, senses.ground, senses.clouds)
+  perch = targets.perch(bird, senses.roost, senses.ground)
+  if hers.goal is :roost { return perch }
+  if perch is not none { return none }
+
+  climbers =
+    senses.flock.filter(other => sight.sees_climbing(bird, other, senses.ground, senses.clouds))
+  targets.same_hop(bird, hers, climbers, senses.roost, senses.ground)
 }
 
 fn while_gliding(bird: Crane, target: Target, senses: Senses) -> Activity? {

@@ -1,5 +1,8 @@
 import ./crane { Nature }
-import ./helpers { climber, cloud_at, plain, plain_with_wall, point, wisp_at }
+import ./helpers {
+  climber, cloud_at, father_lena, glider, mother_lena, mother_maya, plain, plain_with_wall, point,
+  wisp_at, young_lena,
+}
 
 fn choice_of(
   bird: Crane,
@@ -152,4 +155,138 @@ test "a low glider with no fat glides on too, when cloud hides the only climb in
 test "a crane with nothing to go on picks the same slope, with a cloud ahead or without" {
   bird = Crane { ..climber(0, 1000, 350), idle_ticks: 60 }
   expect choice_of(bird, clouds: [cloud_at(each(1000, 1500, 2100), 400)]) == glide_to(2100, :slope)
+}
+
+// ## Going after a mother
+
+// Young Lena is at x = 1,000 m, and has just come round to face the way ahead.
+fn young(height: Int, caution: Int = 0) -> Crane {
+  Crane { ..climber(young_lena, 1000, height), nature: Nature { caution: caution * meter } }
+}
+
+// Her mother is gliding 200 m ahead of her, toward x.
+fn mother_of(bird: Crane, x: Int, goal: crane.Goal) -> Crane {
+  target = Target { at: point(x, if goal is :roost { 0 } else { 150 }), goal }
+  glider(mother_lena, bird.at.x / meter + 200, bird.at.height / meter, target)
+}
+
+fn after_mother(x: Int, goal: crane.Goal, height: Int = 150) -> Activity {
+  :gliding(Target { at: point(x, height), goal, is_after_mother: true })
+}
+
+test "a young crane goes after its mother without its spare height, and a father doesn't" {
+  bird = young(500, caution: 400)
+  flock = [climber(1, 2000, 500), mother_of(bird, 2000, :climber(1))]
+  expect choice_of(bird, flock, lift: 530) == after_mother(2000, :climber(1))
+  expect choice_of(Crane { ..bird, id: father_lena }, flock, lift: 530) is none
+}
+
+test "a young crane takes its mother's climb, though it would have picked a farther one" {
+  (bird, climbers) = (young(1000), [climber(1, 1800, 1000), climber(2, 2600, 1000)])
+  expect choice_of(bird, climbers + [mother_of(bird, 1800, :climber(1))])
+    == after_mother(1800, :climber(1))
+  expect choice_of(bird, climbers + [climber(mother_lena, 1050, 1000)])
+    == glide_to(2600, :climber(2))
+}
+
+test "a young crane goes to try its mother's slope, once it faces the way ahead" {
+  bird = young(600)
+  flock = [mother_of(bird, 2000, :slope)]
+  expect choice_of(bird, flock, lift: 530) == after_mother(2000, :slope)
+  expect choice_of(Crane { ..bird, heading: each(1, 22, 43) }, flock, lift: 530) is none
+}
+
+test "a mother who's in cloud, flapping or behind draws nobody away, and nor does another glider" {
+  bird = young(600)
+  mother = mother_of(bird, 2000, :slope)
+  expect choice_of(bird, [mother], lift: 530, clouds: [cloud_at(1500, 600)]) is none
+  other = each(
+    Crane { ..mother, activity: :flapping },
+    Crane { ..mother, at: point(800, 600) },
+    Crane { ..mother, id: father_lena },
+    Crane { ..mother, id: mother_maya },
+  )
+  expect choice_of(bird, [other], lift: 530) is none
+}
+
+test "a young crane makes for its own place in the lake, wherever its mother is going" {
+  bird = Crane { ..young(800), at: point(7600, 800), nature: Nature { perch: 100 * meter } }
+  on_the_way = climber(1, 8400, 800)
+  expect choice_of(bird, [on_the_way, mother_of(bird, 8900, :roost)])
+    == after_mother(9100, :roost, height: 0)
+  expect choice_of(bird, [on_the_way, mother_of(bird, 8400, :climber(1))])
+    == glide_to(9100, :roost, height: 0)
+}
+
+// A glide of 1,100 m costs 200 m, and has to end 150 m up.
+test "a young crane doesn't go after its mother until its height appears sufficient" {
+  goal = each(crane.Goal.slope, crane.Goal.climber(1))
+  flock = [climber(1, 2100, 900), mother_of(young(600), 2100, goal)]
+  expect choice_of(young(350, caution: 400), flock) == after_mother(2100, goal)
+  expect choice_of(young(349, caution: 400), flock) is none
+  expect choice_of(young(450), flock, ground: plain_with_wall(1500, 400)) is none
+}
+
+test "a young crane that can't get where its mother is going chooses as it would without her" {
+  bird = young(350)
+  mother = each(mother_of(bird, 9000, :roost), mother_of(bird, 3000, :slope))
+  expect choice_of(bird, [mother]) is none
+  expect choice_of(bird, [mother, climber(1, 2000, 500)]) == glide_to(2000, :climber(1))
+}
+
+test "a young crane stays in its climb if that's where its mother is going" {
+  bird = young(600, caution: 400)
+  expect choice_of(bird, [mother_of(bird, 1480, :slope)]) == after_mother(1480, :slope)
+  expect choice_of(bird, [
+    mother_of(bird, 1479, :climber(1)),
+    climber(1, 1479, 600),
+    climber(2, 1900, 600),
+  ]) is none
+}
+
+test "a young crane aims under the climber that's now nearest to where its mother is going" {
+  bird = young(1000)
+  mother = mother_of(bird, 2000, :climber(1))
+  expect choice_of(bird, [mother, climber(1, 1900, 900), climber(2, 2300, 900)])
+    == after_mother(1900, :climber(1))
+
+  // The bird that she saw has gone on to the next climb.
+  expect choice_of(bird, [mother, climber(1, 2900, 900), climber(2, 2100, 900)])
+    == after_mother(2100, :climber(2))
+}
+
+test "to a young crane, a climb that only its mother has seen is a slope to try" {
+  bird = young(600)
+  (mother, to_try) = (mother_of(bird, 2000, :climber(1)), after_mother(2000, :slope))
+  expect choice_of(bird, [mother, climber(1, 2000, 600)], clouds: [cloud_at(2000, 600)]) == to_try
+  expect choice_of(bird, [mother, climber(1, 2000, 600, rise: 0)]) == to_try
+  expect choice_of(bird, [mother, climber(1, 2480, 600)]) == to_try
+}
+
+test "a mother only draws her young one out of a climb" {
+  activity = each(
+    Activity.flapping,
+    Activity.waiting(0),
+    Activity.spent,
+    glide_to(1000, :slope),
+    glide_to(2400, :slope),
+    glide_to(2400, :climber(1)),
+  )
+  bird = Crane { ..young(600), activity, ticks: 30 }
+  expect choice_of(bird, [mother_of(bird, 2000, :slope)]) == choice_of(bird)
+}
+
+test "a glide after a mother is an ordinary one, whatever she does next" {
+  bird = Crane { ..young(600), activity: after_mother(2000, :slope), ticks: 30 }
+  expect choice_of(bird, [mother_of(bird, 1600, :slope)]) is none
+  expect choice_of(bird, [Crane { ..mother_of(bird, 2000, :slope), activity: :flapping }]) is none
+  expect choice_of(bird, lift: 240) == :circling
+  expect choice_of(bird, [climber(1, 2600, 600)]) == glide_to(2600, :climber(1))
+  expect choice_of(Crane { ..bird, at: point(2000, 600) }) == glide_to(3400, :slope)
+}
+
+test "a mother doesn't wait for her young one, or go after it" {
+  mother = Crane { ..climber(mother_lena, 1000, 600), idle_ticks: each(0, 60) }
+  gliding = glider(young_lena, 1200, 600, Target { at: point(2000, 150), goal: :slope })
+  expect choice_of(mother, [each(young(200), gliding)]) == choice_of(mother)
 }

@@ -20,7 +20,9 @@ pub type Heading = Int where 0 <= it < ticks_per_turn
 // A crane glides toward another that it has seen climbing, toward the lake, or, knowing of no lift,
 // toward a slope where it hopes to feel some.
 pub type Goal = climber(id: Size) | roost | slope
-pub data Target { at: Point, goal: Goal }
+
+// `is_after_mother` only says why a young crane set off. The glide is like any other.
+pub data Target { at: Point, goal: Goal, is_after_mother: Bool = false }
 
 // A crane that reaches its place in the lake too high comes down by `spiraling` around it. One is
 // `spent` if it has nothing to glide to and no fat to flap with. It comes down, and on dry land is

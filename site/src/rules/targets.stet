@@ -211,6 +211,31 @@ spec fn favorite(bird: Crane, climbers: [Crane], spare: Size, ground: Land) -> (
   }
 }
 
+// The climb or the slope that another crane is making for. That shows where to go, and not that
+// there's lift, so unless one of the `climbers` that this crane sees is there, it's a slope to try.
+pub fn same_hop(bird: Crane, hers: Target, climbers: [Crane], roost: Site, ground: Land) -> Target? {
+  at = try hop_to(bird, hers.at.x, ground)
+
+  // The bird that she saw has moved on around its circle, and may have left the climb to others.
+  in_her_climb = climbers.filter(other => {
+    hers.goal is :climber(_)
+      and (other.at.x - at.x).abs() < shortest_hop
+      and hop_to(bird, other.at.x, ground) is not none
+  })
+
+  if in_her_climb.min_by(other => (other.at.x - at.x).abs()) is some(other) {
+    return Target { at: try hop_to(bird, other.at.x, ground), goal: :climber(other.id) }
+  }
+
+  if at.x <= roost.x { Target { at, goal: :slope } } else { none }
+}
+
+// Where a hop to x would end, if the crane expects to get there, even with nothing to spare.
+fn hop_to(bird: Crane, x: Length, ground: Land) -> Point? {
+  at = ground.surface(x).raised(arrival_height)
+  if x >= bird.at.x + shortest_hop and expects_to_reach(bird, at, 0, ground) { at } else { none }
+}
+
 // The farthest slope, short of the roost, that the crane can go and try.
 pub fn farthest_slope(bird: Crane, roost: Site, ground: Land) -> Target? {
   claim if result is some(target) {
