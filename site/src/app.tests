@@ -235,6 +235,7 @@ test "the help opens and closes" {
   tab.click("How it works")
   expect tab.is_visible("A staircase of warm air") and tab.is_visible("Shine farther left")
   expect tab.screen().contains("with short touches of your sunlight")
+  expect tab.screen().contains("A young crane that sees its mother gliding ahead leaves its climb")
   tab.click("Back to the cranes")
   expect not tab.is_visible("A staircase of warm air")
 }
@@ -637,6 +638,26 @@ test "a followed crane says when it's in cloud" {
     expect page.tab.is_visible("In cloud, and can't see the others.") == is_inside
     answers.add(is_inside)
   }
+}
+
+test "Young Lena says that she's going after her mother, until she meets lift and circles" {
+  set_time_limit(10m)
+  var page = visit_unseen()
+  page.run(100)
+  while page.twin.followed()?.id != 26 {
+    page.tab.press("f")
+    page.twin.follow_next()
+  }
+
+  expect page.tab.is_visible("Young Lena")
+  expect page.advice() == "The lift is fading. Watching for another bird to climb."
+  page.run(4)
+  for _ in 0..18 {
+    expect page.advice() == "Going after Mother Lena."
+    page.run(1)
+  }
+
+  expect page.advice() == "Feels the air rising, and is circling in it."
 }
 
 fn brightness(color: TestColor) -> Int { (Int(color.r) + Int(color.g) + Int(color.b)) / 3 }

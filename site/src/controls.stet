@@ -124,7 +124,7 @@ pub view Help() {
         "Linger on one spot, and a wisp gathers into a cloud. Other clouds drift through. The ground under a cloud takes no sun and soon cools, and cranes can't see through one. The sky clears shortly before sunset."
       </p>
       <p>
-        "Nobody can see rising air. A crane has to feel it, or see another crane circling up in it. It sets off when it thinks it's high enough, and if it's wrong it has to flap, which burns fat."
+        "Nobody can see rising air. A crane has to feel it, or see another crane circling up in it. It sets off when it thinks it's high enough, and if it's wrong it has to flap, which burns fat. A young crane that sees its mother gliding ahead leaves its climb and goes after her as soon as it can."
       </p>
       <p>
         "A pale coil is a climb, a thread is a glide, red dashes are fat, and gold dots lead to the bird that a crane has just seen. A crane with no fat left comes down, and is left behind unless you lift it."

@@ -83,6 +83,8 @@ pub fn doing(bird: Crane) -> Text {
     :flapping => "Too low to glide anywhere, and burning fat."
     :circling if bird.idle_ticks > 20 => "The lift is fading. Watching for another bird to climb."
     :circling => "Feels the air rising, and is circling in it."
+    :gliding(target) if target.is_after_mother and bird.mother() is some(mother) =>
+      "Going after {name(mother)}."
     :gliding(target) => gliding(target.goal)
     :spiraling(_) => "Has height to spare, and is spiraling down to the lake."
     :spent => "Out of fat, and coming down."

@@ -1,4 +1,5 @@
 import shading
+import ./rules/crane
 import ./rules/land
 
 expect day(:fourth) == "Day 4 of 5 · The White Wall, 5,000 m"
@@ -53,6 +54,14 @@ test "a followed crane says that it's spiraling down" {
   at = land.Point { x: 0, height: 0 }
   expect doing(Crane { id: 0, at, activity: :spiraling(at) })
     == "Has height to spare, and is spiraling down to the lake."
+}
+
+test "a young crane that's going after its mother names her, wherever she's leading it" {
+  at = land.Point { x: 0, height: 0 }
+  target = crane.Target { at, goal: each(Goal.climber(3), :slope, :roost), is_after_mother: true }
+  bird = Crane { id: 26, at, activity: :gliding(target) }
+  expect doing(bird) == "Going after Mother Lena."
+  expect doing(Crane { ..bird, id: 47 }) == "Going after Mother Yana."
 }
 
 test "a marker says how many cranes it points to, and where" {

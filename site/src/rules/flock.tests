@@ -1,4 +1,5 @@
-import ./helpers { climber, cloud_at, plain, point, warmed }
+import ../words
+import ./helpers { climber, cloud_at, glider, mother_lena, plain, point, warmed, young_lena }
 import ./route
 
 const roost = point(9500, 0)
@@ -217,4 +218,24 @@ test "a glider that meets lift inside a cloud circles and climbs as it would in 
   }
 
   expect ticks_climbing > 15 and bird.at.height > 600 * meter
+}
+
+test "a young crane says that it's going after its mother, seen or not, until it circles" {
+  hers = crane.Target { at: point(2000, 150), goal: :climber(1) }
+  flock = [climber(1, 2000, 500), glider(mother_lena, 1200, 500, hers)]
+  above = warmed(plain(), [2000])
+  var bird = Crane { ..climber(young_lena, 1000, 500), nature: Nature { caution: 400 * meter } }
+  bird = advance(bird, Senses { lift: 530, flock, ground: plain(), roost, clouds: [] })
+
+  // From here on, cloud hides her mother.
+  clouds = [cloud_at(1500)]
+  while bird.activity is :gliding(_) {
+    expect words.doing(bird) == "Going after Mother Lena."
+    expect sight.mothers_target(bird, flock, plain(), clouds) is none
+    lift = above.lift(plain(), bird.at)
+    bird = advance(bird, Senses { lift, flock, ground: plain(), roost, clouds })
+  }
+
+  expect bird.at.x > 1700 * meter
+  expect words.doing(bird) == "Feels the air rising, and is circling in it."
 }
