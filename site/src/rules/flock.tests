@@ -239,3 +239,16 @@ test "a young crane says that it's going after its mother, seen or not, until it
   expect bird.at.x > 1700 * meter
   expect words.doing(bird) == "Feels the air rising, and is circling in it."
 }
+
+test "a young crane that's half a turn from the way ahead finishes the turn, and then goes" {
+  hers = crane.Target { at: point(2000, 150), goal: :slope }
+  flock = [glider(mother_lena, 1200, 600, hers)]
+  senses = Senses { lift: 530, flock, ground: plain(), roost, clouds: [] }
+  var bird = Crane { ..climber(young_lena, 1000, 600), heading: 22 }
+  for _ in 0..22 {
+    bird = advance(bird, senses)
+    expect bird.activity is :circling
+  }
+
+  expect advance(bird, senses).activity == :gliding(crane.Target { ..hers, is_after_mother: true })
+}

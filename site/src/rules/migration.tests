@@ -1,6 +1,6 @@
 import random
 import ./cloud
-import ./crane { Crane }
+import ./crane { Crane, Target }
 import ./land { Point, meter }
 
 // A simple player, who keeps three stairs warm in turn, and stays below the snow.
@@ -66,6 +66,49 @@ test "skill shows: with the sun moved at random, at most 40 arrive" {
 test "skill shows: with three stairs kept in turn, at least 46 arrive" {
   set_time_limit(10m)
   expect mean_arrivals(journey => helpful_aim(journey)) >= 46.0
+}
+
+fn is_same_place(one: Target, other: Target) -> Bool {
+  (one.goal is :roost and other.goal is :roost) or (one.at.x - other.at.x).abs() < 240 * meter
+}
+
+// For each time that a mother leaves a climb that she shares with her young one, whether that
+// leaves for the same place within three seconds.
+fn partings(seed: Int, aim: fn(Migration) -> Int?) -> List<Bool> {
+  var journey = Migration(seed), together = List<Bool>(), latest = Map<Int, (Size, Int, Target)>()
+  while not journey.is_over() {
+    before = copy journey.birds.cranes
+    journey.tick(aim(journey))
+    for mother in 0..flock.flock_size by 3 {
+      young = mother + 2
+      if before[young].activity is not :circling { continue }
+      if before[mother].activity is :circling
+          and (before[mother].at.x - before[young].at.x).abs() < 480 * meter
+          and journey.birds.cranes[mother].activity is :gliding(hers) {
+        latest[mother] = (together.size, journey.clock, hers)
+        together.push(false)
+      }
+
+      :gliding(its) = journey.birds.cranes[young].activity else continue
+      (parting, left_at, way) = latest.swap_remove(mother) else continue
+      together[parting] =
+        0 <= journey.clock - left_at <= 3 * ticks_per_second and is_same_place(way, its)
+    }
+  }
+
+  together
+}
+
+test "when a mother leaves a climb that they share, her young one usually goes with her" {
+  set_time_limit(120s)
+  is_helped = each(false, true)
+  together = [1, 2, 3, 4, 5].flat_map(seed => partings(seed, journey => if is_helped {
+    helpful_aim(journey)
+  } else {
+    none
+  }))
+
+  expect together.size > 100 and together.count(it => it) * 3 > together.size * 2
 }
 
 // This measures the birds from outside, and shares no code with the claims.
