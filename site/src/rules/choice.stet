@@ -5,7 +5,7 @@ import ./cloud { Cloud }
 import ./crane { Activity, Crane, Target, farthest_perch, ticks_per_turn }
 import ./flight { circling_sink, worthwhile_climb }
 import ./land { Land, Point, Site, meter }
-import ./sight { climbers_in_sight }
+import ./sight { birds_heeded }
 import ./targets { appears_reachable, has_nothing_in_reach, is_a_hop, is_witnessed, own_place }
 
 // A crane that gets this near the ground has misjudged its glide.
@@ -32,6 +32,8 @@ pub fn choose(bird: Crane, senses: Senses) -> Activity? {
   } else {
     may_carry_on(bird, senses)
   }
+
+  claim goes_as_soon_as_it_can(bird, result else bird.activity, senses)
 
   // A glide to the lake can be too high from its start, if the crane is already over its place.
   begun = next_activity(bird, senses)
@@ -60,6 +62,7 @@ pub spec fn is_well_founded(bird: Crane, begun: Activity, senses: Senses) -> Boo
   match begun {
     :circling => senses.lift > 0
     :gliding(target) => is_fair_target(bird, target, senses)
+      and (not target.is_after_mother or is_its_mothers_way(bird, target, senses))
     :spiraling(place) => is_in_a_spiral(bird.at, place, senses.roost, senses.ground)
       and senses.ground.clearance(bird.at) > 20 * meter
     :flapping => bird.fat > 0
@@ -84,6 +87,40 @@ spec fn is_fair_target(bird: Crane, target: Target, senses: Senses) -> Bool {
       :roost => target.at == own_place(bird, senses.roost, senses.ground)
       :slope => is_a_hop(bird, target.at, senses.ground) and target.at.x <= senses.roost.x
     }
+}
+
+// Where its mother is going, if this crane is circling, faces the way ahead, and sees her leading.
+spec fn lead_to_take(bird: Crane, senses: Senses) -> Target? {
+  if bird.activity is not :circling or bird.heading != 0 { return none }
+  sight.leading_target(bird, senses.flock, senses.ground, senses.clouds)
+}
+
+// The target is in the lake or the climb that she's making for, or else is her very spot.
+spec fn is_its_mothers_way(bird: Crane, target: Target, senses: Senses) -> Bool {
+  hers = lead_to_take(bird, senses) else return false
+  match target.goal {
+    :roost => hers.goal is :roost
+    :climber(_) => hers.goal is :climber(_) and (target.at.x - hers.at.x).abs() < 480 * meter
+    :slope => hers.goal is not :roost and target.at.x == hers.at.x
+  }
+}
+
+// Whatever its caution, its patience and its climb, a young crane that has a lead to take makes for
+// the lake if that's in reach, and otherwise goes after its mother if her climb or slope is.
+pub spec fn goes_as_soon_as_it_can(bird: Crane, next: Activity, senses: Senses) -> Bool {
+  hers = lead_to_take(bird, senses) else return true
+  home = own_place(bird, senses.roost, senses.ground)
+  if targets.is_in_reach(bird, home, senses.ground) {
+    next is :spiraling(_)
+      or (next is :gliding(target)
+        and target.goal is :roost
+        and target.is_after_mother == (hers.goal is :roost))
+  } else if not appears_reachable(bird, home, senses.ground)
+      and hers.goal is not :roost
+      and hers.at.x <= senses.roost.x
+      and targets.can_hop_to(bird, hers.at.x, senses.ground) {
+    next is :gliding(target) and target.is_after_mother
+  }
 }
 
 // A crane mustn't get around the rule for glides by staying spent, or by flapping with no fat. Nor
@@ -126,13 +163,21 @@ pub spec fn is_in_a_spiral(at: Point, place: Point, lake: Site, ground: Land) ->
   is_over_lake(at, lake, ground) and (place.x - lake.x).abs() <= farthest_perch
 }
 
-// Take away the clouds, and every bird that this crane doesn't see climbing, and it chooses just
-// the same.
+// Take away the clouds, and every bird that this crane doesn't see climbing or leading it, and it
+// chooses just the same.
 pub proof fn unseen_cranes_are_unknown(bird: Crane, senses: Senses) {
-  spec seen = climbers_in_sight(bird, senses.flock, senses.ground, senses.clouds)
+  spec seen = birds_heeded(bird, senses.flock, senses.ground, senses.clouds)
   claim choose(bird, senses) == choose(bird, Senses { ..senses, flock: seen, clouds: [] })
 
-  prove climbers_in_sight(bird, seen, senses.ground, []) == seen
+  sight.heeded_birds_are_enough(bird, senses.flock, senses.ground, senses.clouds)
+}
+
+// Having set off after its mother makes no difference to anything that a glider chooses.
+pub proof fn every_glide_is_ordinary(bird: Crane, target: Target, senses: Senses) {
+  spec following = Activity.gliding(Target { ..target, is_after_mother: true })
+  spec alone = Activity.gliding(Target { ..target, is_after_mother: false })
+  claim choose(Crane { ..bird, activity: following }, senses)
+    == choose(Crane { ..bird, activity: alone }, senses)
 }
 
 fn Senses.feels_lift(self) -> Bool { @lift >= circling_sink + worthwhile_climb }

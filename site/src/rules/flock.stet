@@ -7,7 +7,7 @@ import ./cloud { Cloud }
 import ./crane { Crane, Nature, family_size, farthest_perch, full_fat }
 import ./flight { fly, glides_for_height, is_paid_for, is_sound_move, spirals_down }
 import ./land { Land, Point, Site, meter }
-import ./sight { climbers_in_sight }
+import ./sight { birds_heeded }
 import ./targets
 
 pub const flock_size = 48
@@ -131,6 +131,7 @@ spec fn keeps_the_rules(before: Crane, after: Crane, senses: Senses) -> Bool {
     and is_sound_move(before, after, senses.ground)
     and takes_to_lift(before, after, senses.lift)
     and keeps_its_glide(before, after, senses.ground)
+    and choice.goes_as_soon_as_it_can(before, after.activity, senses)
     and never_stalls(before, after, senses)
     and spirals_down(before, after, senses.lift, senses.ground)
     and keeps_to_its_spiral(before, after)
@@ -193,8 +194,8 @@ spec fn keeps_to_its_spiral(before: Crane, after: Crane) -> Bool {
   }
 }
 
-// It does exactly what it would if it were told only of the lift where it is, and of the climbers
-// that it sees. So it learns nothing from a cloud, or through one.
+// It does exactly what it would if it were told only of the lift where it is, the climbers that it
+// sees, and a mother that it sees leading it. So it learns nothing from a cloud, or through one.
 spec fn acts_on_its_senses(before: Crane, after: Crane, senses: Senses) -> Bool {
   opaque
 
@@ -202,7 +203,7 @@ spec fn acts_on_its_senses(before: Crane, after: Crane, senses: Senses) -> Bool 
 
   after == advance(before, Senses {
     ..senses,
-    flock: climbers_in_sight(before, senses.flock, senses.ground, senses.clouds),
+    flock: birds_heeded(before, senses.flock, senses.ground, senses.clouds),
     clouds: [],
   })
 }

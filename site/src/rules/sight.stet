@@ -52,8 +52,55 @@ pub spec fn climbers_in_sight(
   flock.filter(other => is_seen_climbing(watcher, other, ground, clouds))
 }
 
+// The watcher is young, and the other crane is its own mother, in view and gliding ahead of it.
+pub spec fn is_seen_leading(watcher: Crane, other: Crane, ground: Land, clouds: [Cloud]) -> Bool {
+  other.id % 3 == 0
+    and watcher.id == other.id + 2
+    and other.activity is :gliding(_)
+    and other.at.x > watcher.at.x
+    and is_in_view(watcher, other, ground, clouds)
+}
+
+pub spec fn leading_target(
+  watcher: Crane,
+  flock: [Crane],
+  ground: Land,
+  clouds: [Cloud],
+) -> Target? {
+  mother = try flock.first_where(other => is_seen_leading(watcher, other, ground, clouds))
+  if mother.activity is :gliding(target) { target } else { none }
+}
+
+// All the birds that a crane may go by: the climbers that it sees and, only while it circles, a
+// mother who's leading it.
+pub spec fn birds_heeded(watcher: Crane, flock: [Crane], ground: Land, clouds: [Cloud]) -> [Crane] {
+  flock.filter(
+    other => is_seen_climbing(watcher, other, ground, clouds)
+      or (watcher.activity is :circling and is_seen_leading(watcher, other, ground, clouds))
+  )
+}
+
+// Among just those birds, and under a clear sky, it sees the same climbers and the same lead.
+pub proof fn heeded_birds_are_enough(
+  watcher: Crane,
+  flock: [Crane],
+  ground: Land,
+  clouds: [Cloud],
+) {
+  spec heeded = birds_heeded(watcher, flock, ground, clouds)
+  claim climbers_in_sight(watcher, heeded, ground, [])
+    == climbers_in_sight(watcher, flock, ground, clouds)
+  claim if watcher.activity is :circling {
+    leading_target(watcher, heeded, ground, []) == leading_target(watcher, flock, ground, clouds)
+  }
+
+  if flock.size > 0 { heeded_birds_are_enough(watcher, flock[1..], ground, clouds) }
+}
+
 // Where a young crane's mother is going, if it sees her gliding ahead of it.
 pub fn mothers_target(watcher: Crane, flock: [Crane], ground: Land, clouds: [Cloud]) -> Target? {
+  claim result == leading_target(watcher, flock, ground, clouds)
+
   id = try watcher.mother()
   mother = try flock.first_where(other => {
     other.id == id

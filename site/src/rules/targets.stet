@@ -91,7 +91,7 @@ spec fn has_no_slope_in_reach(bird: Crane, roost: Site, ground: Land) -> Bool {
   }
 }
 
-spec fn can_hop_to(bird: Crane, x: Length, ground: Land) -> Bool {
+pub spec fn can_hop_to(bird: Crane, x: Length, ground: Land) -> Bool {
   x >= bird.at.x + shortest_hop
     and is_in_reach(bird, ground.surface(x).raised(arrival_height), ground)
 }
@@ -169,7 +169,9 @@ pub fn best_climb(
   clouds: [Cloud],
 ) -> Target? {
   claim if result is some(target) {
-    appears_reachable(bird, target.at, ground) and is_witnessed(bird, target, flock, ground, clouds)
+    appears_reachable(bird, target.at, ground)
+      and is_witnessed(bird, target, flock, ground, clouds)
+      and not target.is_after_mother
   } else {
     spare > 0 or has_no_climb_in_reach(bird, flock, ground, clouds)
   }
@@ -213,7 +215,27 @@ spec fn favorite(bird: Crane, climbers: [Crane], spare: Size, ground: Land) -> (
 
 // The climb or the slope that another crane is making for. That shows where to go, and not that
 // there's lift, so unless one of the `climbers` that this crane sees is there, it's a slope to try.
-pub fn same_hop(bird: Crane, hers: Target, climbers: [Crane], roost: Site, ground: Land) -> Target? {
+pub fn same_hop(
+  bird: Crane,
+  hers: Target,
+  climbers: [Crane],
+  roost: Site,
+  ground: Land,
+) -> Target? {
+  claim if result is some(target) {
+    appears_reachable(bird, target.at, ground)
+      and is_a_hop(bird, target.at, ground)
+      and match target.goal {
+        :climber(id) => hers.goal is :climber(_)
+          and (target.at.x - hers.at.x).abs() < shortest_hop
+          and any other in climbers { other.id == id and other.at.x == target.at.x }
+        :slope => target.at.x == hers.at.x <= roost.x
+        :roost => false
+      }
+  } else {
+    hers.at.x > roost.x or not can_hop_to(bird, hers.at.x, ground)
+  }
+
   at = try hop_to(bird, hers.at.x, ground)
 
   // The bird that she saw has moved on around its circle, and may have left the climb to others.
@@ -243,6 +265,7 @@ pub fn farthest_slope(bird: Crane, roost: Site, ground: Land) -> Target? {
       and target.goal is :slope
       and is_a_hop(bird, target.at, ground)
       and target.at.x <= roost.x
+      and not target.is_after_mother
   } else {
     has_no_slope_in_reach(bird, roost, ground)
   }
