@@ -23,3 +23,29 @@
 - 4,800 whole journeys: seeds 1 to 400 with twelve players, some of whom draw cranes backward or onward, warm the shores, or only rescue. Each ended within 14 minutes and stayed ended. No crane got past its lake, which is one of README.md's known limits, or dropped into one. Left alone, no more than half ever arrived. The means of 8.4 and 47.65 are right.
 - The spec's three rules, and when a young crane sets off after its mother, checked from outside in every tick of 500 journeys.
 - The page, in Chromium on the software GPU: letting go of the mouse or a finger under the help, or the mouse over a button; keys while the help is open; "Next autumn" twice, and while paused; losing the GPU or hiding the tab at the ending; windows from 200 × 250 to 3,800 × 1,200; huge turns of the wheel; and random steps.
+
+## 2027-01-08, a second review, at 8fc49c7
+The code hasn't changed since the review above, so its bug is still open.
+
+### Bug: a crane that's gliding to the lake throws away lift that it needs, and hits the ridge
+**Input.** Open the page at 960 × 600, with four frames a second. At 162 s, which is on day 2, press at (520, 330) for three seconds. That warms the last saddle, just ahead of Young Indigirka (crane 14), which is making for the lake. Then press F until you're following it.
+
+**Right answer.** It rises in the column, and crosses the ridge. SPEC.md has the sun help the cranes, and has them spend fat "if they misjudge". At its ordinary glide, through the same air, it would clear the crest by about 140 m. Without the press, it gets over and burns nothing.
+
+**What it did.** At clock 1210 it's still sinking, in air that rises 9.2 m a tick, though its glide only costs 2.6 m. It gives up 142 m in that column, with the crest still between it and the lake. At 168 s it has flown into the crest, says "Too low to glide anywhere, and burning fat.", and burns 20 g.
+
+**Without the page, and with a crane lost.** Play `Migration(222767)` with the tests' `random_aim`. On day 3, Father Olenyok (crane 34) has no fat, and gives up 111 m in a column around clock 1290. He's stranded 29 m below the crest at clock 1320, and is left behind. So are crane 19 of seed 876050 and crane 35 of seed 805966, on day 3 with no sun at all.
+
+**How often.** Beside each of about 263,000 glides to a lake, in 1,200 journeys, I flew an ordinary glide through the same air. In 337, that cleared the ridge, while the crane gave up over 5 m and fell short. Those three were stranded, and the rest flapped. Of 400 journeys each, there were 289 such glides with `random_aim`, 20 with `helpful_aim` and 28 with no sun.
+
+### For the owner to decide
+- **The arrow keys can step over a stranded crane.** At 1440 × 600, leave the opening journey alone for 301 s, and then press Right twice, or three times. Neither lifts Father Kolyma (crane 19), who's between the two places, though the mouse does. Of 3,404 cranes that were stranded 20 seconds before sunset, the steps on both sides missed 327 in a window of that shape, 29 at 1200 × 600 and 4 at 960 × 600. Zooming in shortens the steps, but nothing says so.
+- **On a phone, "Follow a crane" moves from under the finger.** At 390 × 780, the first tap shifts it 24 pixels to the right. More taps at (120, 742), 3 pixels from where its middle was, then stop following, and never reach the next crane.
+- **Holding P down turns Pause on and off with each repeat of the key,** so a long press may leave the journey running.
+- **At 320 × 568, a tally of six figures runs off the window,** and cuts off the fat, as on day 4 of the opening journey.
+- **A crane that's out of fat and coming down can hang in one place for 14 seconds.** Until it lands it has no ring or marker, and isn't counted as stranded. Left alone on seed 450540, crane 45 does so for 13 seconds, up to clock 1347 of day 4.
+
+### What else I tried, and found nothing in
+- 2,000 whole journeys with five players, on 400 seeds from across the million that "Next autumn" draws from. Each ended, with no panic, and no crane took off once its day was done. The means were 9.5 left alone, 33.9 at random and 47.6 with three stairs, so those goals hold beyond seeds 1 to 20.
+- In those, I watched each crane for getting stuck. None circled for a minute on end, or flapped in one place for five seconds, and no glide to a lake fell short on the way down from the ridge.
+- The built page in Chromium, on the software GPU, with the browser's own input events: letting go outside the window, both mouse buttons at once, and keys with Caps Lock, Shift, Ctrl or Alt. The portrait and the buttons fit six small windows, and four autumns in a row piled up no GPU buffers.
