@@ -86,3 +86,29 @@ test "the same seed and the same sun give the same clouds, at any pace" {
 
   expect steady.journey.stage is :second and not steady.journey.clouds.is_empty()
 }
+
+// Plays at four frames a second, with the sun held at a pixel of a 960 by 600 window, or let go.
+// `seconds` are the journey's, which pass four times as fast in a hurry.
+fn World.play(edit self, seconds: Int, pixel: Vec2? = none, speed: Int = 1) {
+  @shine_at(pixel.map(it => it / vec2(960, 600)))
+  for _ in 0..seconds * 4 / speed {
+    @step(0.25 * F32(speed))
+    @move_camera(0.25)
+  }
+}
+
+test "Father Anabar, stranded on snow near a stair that's been kept warm, has his last chance" {
+  set_time_limit(120s)
+  var world = World.opening()
+  world.play(8, speed: 4)
+  for turn in 0..49 {
+    world.play(3, pixel: vec2(166, 420), speed: 4)
+    world.play(if turn < 48 { 9 } else { 3 }, speed: 4)
+  }
+
+  stranded = world.journey.birds.cranes[7]
+  expect world.journey.stage is :fifth and world.journey.clock == 1500
+  expect stranded.activity is :stranded and stranded.at.x / land.meter == 22_435
+  world.play(15, pixel: vec2(221, 365))
+  expect world.journey.birds.cranes[7].at.height > stranded.at.height + 100 * land.meter
+}

@@ -448,8 +448,7 @@ test "a stranded crane in the patch stops the count, and one outside it doesn't"
 
 // On day 4, the only stranded crane is on cold snow, in the middle of a shadow.
 fn stranded_in_shadow() -> (Migration, Crane) {
-  var journey = Migration(166)
-  while journey.stage is not :fourth or journey.clock < 641 { journey.tick(none) }
+  journey = played_until(166, :fourth, 641, _ => none)
   [bird] = journey.birds.cranes.filter(it => it.activity is :stranded) else never
   expect journey.ground.cover(bird.at.x) is :snow and journey.warmth_at(bird.at.x) == 0
   expect journey.clouds.any(one => not one.is_wisp() and (one.at.x - bird.at.x).abs() < 30 * meter)
@@ -482,6 +481,21 @@ test "every crane that's still stranded 20 seconds before sunset can be lifted t
   }
 
   expect tried > 20
+}
+
+fn played_until(seed: Int, stage: Stage, clock: Size, aim: fn(Migration) -> Int?) -> Migration {
+  var journey = Migration(seed)
+  while journey.stage != stage or journey.clock < clock { journey.tick(aim(journey)) }
+  journey
+}
+
+test "on seed 36, a crane that's stranded on snow near a warm stair has its last chance" {
+  set_time_limit(120s)
+  journey =
+    played_until(36, :fifth, 1500, now => if Int(now.stage) < 3 { none } else { helpful_aim(now) })
+  bird = journey.birds.cranes[15]
+  expect bird.activity is :stranded and bird.at.x / meter == 22_486
+  expect is_rescued(journey, bird, sunset - 1500)
 }
 
 test "one stranded crane that's out of the shade is enough to be worth a try" {
