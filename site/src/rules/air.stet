@@ -62,6 +62,18 @@ pub fn Air.warm(edit self, ground: Land, patch: Patch, clouds: [Cloud]) {
     column == (old @columns)[k] or (is_lit and ground.plots[k].cover is not :water)
   }
 
+  // Within 50 m of the middle of full sun, even snow soon gets warm enough for a rescue.
+  claim every k, column in @columns {
+    was = (old @columns)[k]
+    is_in_full_sun = patch.strength == 100
+      and (k * plot_width - patch.x).abs() <= 50 * meter
+      and not is_shaded(k * plot_width, clouds)
+      and ground.plots[k].cover is not :water
+    column.reach == was.reach
+      and column.warmth >= was.warmth
+      and (not is_in_full_sun or column.warmth >= min(was.warmth + 1690, 47_000))
+  }
+
   if patch.x < -patch_radius or patch.x > ground.length() + patch_radius { return }
   for plot in ground.plot_at(patch.x - patch_radius)..=ground.plot_at(patch.x + patch_radius) {
     if is_shaded(plot * plot_width, clouds) { continue }
@@ -89,6 +101,11 @@ pub fn Air.tick(edit self, clouds: [Cloud]) {
       == max(warmth - (if is_shaded(k * plot_width, clouds) { 3 * loss } else { loss }), 0)
   }
 
+  claim every k, column in @columns {
+    column.warmth <= least_warmth
+      or column.reach >= min((old @columns)[k].reach + column_growth, 450 * meter)
+  }
+
   for plot, edit column in @columns {
     haste = if is_shaded(plot * plot_width, clouds) { shade_cooling } else { 1 }
     column.warmth = max(column.warmth - (column.warmth / 700 + 70) * haste, 0)
@@ -112,6 +129,12 @@ pub fn Air.lift(self, ground: Land, at: Point) -> Lift {
   // Air only rises below the top of some warm plot's column.
   claim result <= 0 or any k, column in @columns {
     column.warmth > least_warmth and at.height < ground.plots[k].height + column.reach
+  }
+
+  // A column that has grown over sunlit ground lifts a crane off it, whatever the others are doing.
+  claim if ground.clearance(at) == 0 and ground.has_footing(at.x) {
+    column = @columns[ground.plot_at(at.x)]
+    column.warmth < 47_000 or column.reach < 450 * meter or result >= 240
   }
 
   before = @updraft(ground, Point { ..at, x: at.x - patch_radius })
@@ -141,6 +164,8 @@ fn Air.updraft(self, ground: Land, at: Point) -> Int {
 
 // The plot whose column passes through a point, which is upwind of it.
 fn source_of(ground: Land, at: Point) -> Size {
+  claim if ground.clearance(at) == 0 and ground.has_footing(at.x) { result == ground.plot_at(at.x) }
+
   var plot = ground.plot_at(at.x)
   while plot > 0 {
     drift = (at.height - ground.plots[plot].height) / rise_per_drift

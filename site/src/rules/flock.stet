@@ -136,6 +136,7 @@ spec fn keeps_the_rules(before: Crane, after: Crane, senses: Senses) -> Bool {
     and spirals_down(before, after, senses.lift, senses.ground)
     and keeps_to_its_spiral(before, after)
     and (not can_take_off(before, senses.lift) or after.at.height > before.at.height)
+    and (before.activity is not :stranded or after.activity is :stranded or after.rise > 0)
     and if after.activity == before.activity {
       may_carry_on(before, senses)
         and (before.activity is not :waiting(_) or after.ticks == before.ticks + 1)

@@ -49,6 +49,12 @@ pub fn Land.surface(self, x: Int) -> Point { Point { x, height: @ground(x) } }
 
 pub fn Land.clearance(self, at: Point) -> Int { at.height - @ground(at.x) }
 
+// x is on the land, and not on a cliff that rises more than seven meters in one.
+pub fn Land.has_footing(self, x: Length) -> Bool {
+  0 <= x < @length()
+    and @plots[@plot_at(x + plot_width)].height - @plots[@plot_at(x)].height <= 7 * plot_width
+}
+
 // The ground is straight between the edges of its plots, so only an edge can stand in a line's way.
 pub spec fn Land.is_open_between(self, a: Point, b: Point) -> Bool {
   every k, plot in @plots {

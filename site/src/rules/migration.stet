@@ -4,7 +4,7 @@ import ./choice { is_in_a_spiral, is_on_lake }
 import ./cloud { Cloud, is_shaded }
 import ./crane { Crane, full_fat }
 import ./flock { Flock, flies_by_the_rules, last_departure, nightly_meal }
-import ./land { Land, plot_width }
+import ./land { Land, meter, plot_width }
 import ./lingering { Lingering }
 import ./route { Stage }
 import ./weather
@@ -82,6 +82,19 @@ spec fn warms_no_shade(was: Air, now: Air, clouds: [Cloud]) -> Bool {
   }
 }
 
+// The dry ground within 50 m of x gets warmer, and its column taller, until they'd do for a rescue.
+spec fn grows_in_the_sun(was: Air, now: Air, ground: Land, x: Int) -> Bool {
+  require was.covers(ground) and now.covers(ground)
+
+  every k, before in was.columns {
+    after = now.columns[k]
+    if (k * plot_width - x).abs() <= 50 * meter and ground.plots[k].cover is not :water {
+      after.warmth >= min(before.warmth + 1500, 47_000)
+        and (before.warmth < 13_000 or after.reach >= min(before.reach + 13 * meter, 450 * meter))
+    }
+  }
+}
+
 // Dawn only comes after midnight, with every crane down. It feeds just those that are on the lake.
 spec fn is_fair_dawn(was: Migration, now: Migration) -> Bool {
   Int(now.stage) == Int(was.stage) + 1
@@ -149,6 +162,15 @@ pub fn Migration.tick(edit self, aim: Int?) {
   claim @stage != old @stage
     or @clock > old @clock
     or (@clock == old @clock and @clock >= midnight and (@census().flying > 0 or @is_over()))
+
+  // Nothing hurries the day while a crane is stranded.
+  claim if old @clock < sunset and @birds.cranes.any(bird => bird.activity is :stranded) {
+    @stage == old @stage and @clock == old @clock + 1
+  }
+
+  claim if aim is some(x) and old @clouds.is_empty() and old @sunshine() == 100 {
+    grows_in_the_sun(old @above, @above, @ground, x)
+  }
 
   @above.tick(@clouds)
   for patch in @gaps() { @above.warm(@ground, patch, @clouds) }

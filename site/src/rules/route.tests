@@ -28,3 +28,9 @@ test "the only water is in the lakes, which are level from shore to shore" (seed
     expect lake?.height == if plot.cover is :water { plot.height } else { none }
   }
 }
+
+// The last chance is only proved for such ground.
+test "no range has a cliff too steep for a rescue" (seed: u32) {
+  ground = survey(seed)
+  for x in 0..ground.length() by plot_width { expect ground.has_footing(x) }
+}
