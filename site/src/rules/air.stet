@@ -141,7 +141,10 @@ pub fn Air.lift(self, ground: Land, at: Point) -> Lift {
   beyond = @updraft(ground, Point { ..at, x: at.x + patch_radius })
   rising = @updraft(ground, at)
   exposure = max(sheltering_lift - rising, 0)
-  rising - (before + beyond) / 7 - lee_sink(ground, at) * exposure / sheltering_lift
+
+  // A column that turns the wind aside keeps two thirds of its lift, however warm its neighbors.
+  sink_beside = min((before + beyond) / 7, rising / 3 + exposure)
+  rising - sink_beside - lee_sink(ground, at) * exposure / sheltering_lift
 }
 
 pub spec fn is_possible_lift(lift: Int, at: Point) -> Bool {

@@ -52,6 +52,13 @@ test "a strong column rises as fast behind a ridge as on a plain" {
   expect warmed(ridge, [1300]).lift(ridge, point(1300, 0)) == fastest_lift
 }
 
+test "a column on snow keeps two thirds of its lift between two on rock" {
+  var ground = plain()
+  for plot in 95..105 { ground.plots[plot].cover = :snow }
+  expect warmed(ground, [2000]).lift(ground, point(2000, 0)) == 376
+  expect warmed(ground, [1720, 2000, 2280]).lift(ground, point(2000, 0)) == 251
+}
+
 test "sunlight anywhere, even off the land, lifts no faster than the limit" (places: List<i16>) {
   above = warmed(plain(), places.map(x => Int(x)))
   for x in 0..10_000 by 100 { expect above.lift(plain(), point(x, 50)) <= fastest_lift }
