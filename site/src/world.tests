@@ -112,3 +112,25 @@ test "Father Anabar, stranded on snow near a stair that's been kept warm, has hi
   world.play(15, pixel: vec2(221, 365))
   expect world.journey.birds.cranes[7].at.height > stranded.at.height + 100 * land.meter
 }
+
+test "Young Indigirka, making for the lake, rises in a column ahead of it and clears the crest" {
+  set_time_limit(120s)
+  var world = World.opening()
+  world.play(162)
+  before = copy world.journey.birds.cranes[14]
+  expect before.activity is :gliding(target) and target.goal is :roost
+  expect before.at.x / land.meter == 9369 and before.fat == 641
+
+  world.play(3, pixel: vec2(520, 330))
+  expect world.journey.birds.cranes[14].at.height > before.at.height
+
+  world.shine_at(none)
+  stage = world.journey.stage
+  crest = world.journey.ground.surface(stage.start().x + stage.crest_at * land.meter)
+  while world.journey.birds.cranes[14].at.x < crest.x { world.tick() }
+  expect world.journey.birds.cranes[14].at.height > crest.height + 100 * land.meter
+
+  while world.journey.birds.cranes[14].is_airborne() { world.tick() }
+  after = world.journey.birds.cranes[14]
+  expect after.activity is :roosting and after.fat == 641
+}

@@ -343,6 +343,16 @@ test "with the sun under the first crane on seed 7, many spiral down to the firs
   expect spirals_in(7, :first, under_first_in_air) > 5
 }
 
+test "on seed 805966, a crane with no fat that's making for the lake clears the crest and roosts" {
+  set_time_limit(120s)
+  var journey = played_until(805_966, :third, 1230, _ => none)
+  bird = copy journey.birds.cranes[35]
+  expect bird.activity is :gliding(target) and target.goal is :roost
+  expect bird.at.x / meter == 14_410 and bird.fat == 0
+  while journey.birds.cranes[35].is_airborne() { journey.tick(none) }
+  expect journey.birds.cranes[35].activity is :roosting
+}
+
 // This measures the weather from outside, and shares no code with the claims.
 test "shaded ground never warms, and the sky is clear from 20 seconds before sunset until dawn" {
   set_time_limit(120s)
