@@ -19,9 +19,16 @@ const longest_drop = 20 * meter
 const ticks_to_leave = 28
 const shortest_flapping = 20
 
-// What a crane has to go on. `lift` is what it feels, and `roost` is the middle of tonight's lake.
-// The clouds only hide other birds.
-pub data Senses { lift: Lift, flock: [Crane], ground: read Land, roost: Site, clouds: [Cloud] }
+// What a crane has to go on. `lift` is what it feels, `roost` is the middle of tonight's lake, and
+// `crest` is the x of the day's crest. The clouds only hide other birds.
+pub data Senses {
+  lift: Lift,
+  flock: [Crane],
+  ground: read Land,
+  roost: Site,
+  crest: Int,
+  clouds: [Cloud],
+}
 
 // The activity that the crane begins now, or none if it carries on.
 pub fn choose(bird: Crane, senses: Senses) -> Activity? {

@@ -11,7 +11,7 @@ fn choice_of(
   ground: Land = plain(),
   clouds: [Cloud] = [],
 ) -> Activity? {
-  choose(bird, Senses { lift, flock, ground, roost: point(9000, 0), clouds })
+  choose(bird, Senses { lift, flock, ground, roost: point(9000, 0), crest: 0, clouds })
 }
 
 fn glide_to(x: Int, goal: crane.Goal, height: Int = 150) -> Activity {

@@ -73,6 +73,20 @@ pub spec fn glides_for_height(before: Crane, after: Crane, lift: Int) -> Bool {
   }
 }
 
+// Wherever it's going, a glider gets all that the air gives it, less the cost of its glide, unless
+// the ground holds it up. No other crane loses more than that, or than it would by circling. That
+// leaves out a spiral, which is only over the lake, and a spent crane that's touching down.
+pub spec fn wastes_no_height(before: Crane, after: Crane, lift: Int, ground: Land) -> Bool {
+  sunk = before.at.height + lift - after.at.height
+  cost = before.nature.pace * 100 / true_glide
+  match after.activity {
+    :gliding(_) => sunk == cost or (sunk < cost and ground.clearance(after.at) <= 0)
+    :flapping | :circling => sunk <= max(cost, circling_sink)
+    :spent => sunk <= cost or ground.clearance(before.at) <= 0
+    else => true
+  }
+}
+
 // Whatever the air does, a spiraling crane loses 1.5 m or touches down, and it never strays farther
 // than 55 m from its place. It loses at most 200 m in a turn. Its heading can't show that if the
 // air takes it down a whole turn in one tick.

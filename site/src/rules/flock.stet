@@ -5,7 +5,9 @@ import ./air { Air, is_possible_lift }
 import ./choice { Senses, can_take_off, choose, is_over_lake, is_well_founded, may_carry_on }
 import ./cloud { Cloud }
 import ./crane { Crane, Nature, family_size, farthest_perch, full_fat }
-import ./flight { fly, glides_for_height, is_paid_for, is_sound_move, spirals_down }
+import ./flight {
+  fly, glides_for_height, is_paid_for, is_sound_move, spirals_down, wastes_no_height,
+}
 import ./land { Land, Point, Site, meter }
 import ./sight { birds_heeded }
 import ./targets
@@ -81,16 +83,24 @@ pub fn Flock.total_fat(self) -> Int {
   @cranes.sum(bird => bird.fat)
 }
 
-pub fn Flock.tick(edit self, above: Air, ground: Land, roost: Site, clouds: [Cloud]) {
+pub fn Flock.tick(edit self, above: Air, ground: Land, roost: Site, crest: Int, clouds: [Cloud]) {
   proved require above.covers(ground)
   claim never panics
   claim terminates
-  claim flies_by_the_rules(old self, self, above, ground, roost, clouds)
+  claim flies_by_the_rules(old self, self, above, ground, roost, crest, clouds)
   claim @total_fat() <= old @total_fat()
 
   // Every crane sees the others as they were before this tick, so their order doesn't matter.
   @cranes = @cranes.map(bird => {
-    senses = Senses { lift: above.lift(ground, bird.at), flock: @cranes, ground, roost, clouds }
+    senses = Senses {
+      lift: above.lift(ground, bird.at),
+      flock: @cranes,
+      ground,
+      roost,
+      crest,
+      clouds,
+    }
+
     proof advances_on_its_senses(bird, senses)
     advance(bird, senses)
   })
@@ -103,6 +113,7 @@ pub spec fn flies_by_the_rules(
   above: Air,
   ground: Land,
   roost: Site,
+  crest: Int,
   clouds: [Cloud],
 ) -> Bool {
   opaque
@@ -115,6 +126,7 @@ pub spec fn flies_by_the_rules(
       flock: was.cranes,
       ground,
       roost,
+      crest,
       clouds,
     }
 
@@ -129,6 +141,7 @@ spec fn keeps_the_rules(before: Crane, after: Crane, senses: Senses) -> Bool {
   is_paid_for(before, after, senses.lift)
     and glides_for_height(before, after, senses.lift)
     and is_sound_move(before, after, senses.ground)
+    and (before.at.x > senses.crest or wastes_no_height(before, after, senses.lift, senses.ground))
     and takes_to_lift(before, after, senses.lift)
     and keeps_its_glide(before, after, senses.ground)
     and choice.goes_as_soon_as_it_can(before, after.activity, senses)
@@ -235,14 +248,15 @@ pub fn unfelt_air_is_unknown(
   other: Air,
   ground: Land,
   roost: Site,
+  crest: Int,
   clouds: [Cloud],
 ) -> Bool {
   proved require id < flock_size and one.covers(ground) and other.covers(ground)
   claim result
 
   var in_one = copy birds, in_other = copy birds
-  in_one.tick(one, ground, roost, clouds)
-  in_other.tick(other, ground, roost, clouds)
+  in_one.tick(one, ground, roost, crest, clouds)
+  in_other.tick(other, ground, roost, crest, clouds)
   at = birds.cranes[id].at
   one.lift(ground, at) != other.lift(ground, at) or in_one.cranes[id] == in_other.cranes[id]
 }

@@ -4,6 +4,9 @@ import ./route
 
 const roost = point(9500, 0)
 
+// The plain has no ridge, so all of it is past the crest.
+const crest = -1
+
 fn plain_with_lake() -> Land {
   var ground = plain()
   for plot in 455..495 { ground.plots[plot].cover = :water }
@@ -15,7 +18,7 @@ fn crossed(places: [Int], ticks: Int = 2400) -> Flock {
   ground = plain_with_lake()
   above = warmed(ground, places)
   var birds = Flock(point(500, 0), ground, 1)
-  for _ in 0..ticks { birds.tick(above, ground, roost, []) }
+  for _ in 0..ticks { birds.tick(above, ground, roost, crest, []) }
   birds
 }
 
@@ -34,7 +37,7 @@ test "nobody heads for a column until one crane has blundered into it, and then 
   above = warmed(ground, [900, 2600])
   var birds = Flock(point(500, 0), ground, 1), is_found = false, followers = Set<Int>()
   for _ in 0..1200 {
-    birds.tick(above, ground, roost, [])
+    birds.tick(above, ground, roost, crest, [])
     for bird in birds.cranes {
       if bird.activity is :gliding(target)
           and target.goal is :climber(_)
@@ -63,12 +66,13 @@ test "dawn feeds the cranes at the lake, and leaves the others behind" {
   expect woken(Crane { ..bird, activity: :stranded }) == Crane { ..bird, activity: :left_behind }
 }
 
-fn advance_alone(bird: Crane, above: Air, ground: Land, lake: Site) -> Crane {
+fn advance_alone(bird: Crane, above: Air, ground: Land, lake: Site, top: Int = crest) -> Crane {
   advance(bird, Senses {
     lift: above.lift(ground, bird.at),
     flock: [],
     ground,
     roost: lake,
+    crest: top,
     clouds: [],
   })
 }
@@ -86,7 +90,7 @@ fn expect_rescue(stranded: Crane, ground: Land, stage: route.Stage) {
   above = warmed(ground, [stranded.at.x / meter])
   var bird = stranded, ticks = 0
   while bird.at.height <= stranded.at.height + 100 * meter and bird.activity is not :roosting {
-    bird = advance_alone(bird, above, ground, stage.roost())
+    bird = advance_alone(bird, above, ground, stage.roost(), top: stage.crest_x(ground))
     ticks += 1
     expect bird.activity is not :stranded and ticks < 400
   }
@@ -117,7 +121,10 @@ test "a spent crane over the morning's lake soon stops, where sunlight can lift 
     start = ground.surface(stage.start().x + (from_shore - route.lake_radius) * meter)
     hatched = hatch(from_shore % flock_size, start, ground, seed)
     var bird = Crane { ..hatched, at: start.raised(seed % 5000), activity: :spent, fat: 0 }
-    for _ in 0..150 { bird = advance_alone(bird, cold, ground, stage.roost()) }
+    for _ in 0..150 {
+      bird = advance_alone(bird, cold, ground, stage.roost(), top: stage.crest_x(ground))
+    }
+
     expect bird.activity is :stranded
     expect_rescue(bird, ground, stage)
   }
@@ -137,7 +144,15 @@ fn spiraled(
   var bird = Crane { id: 0, at: place.raised(height), activity, fat: 7 }
   var last_moved = bird.at, turn_began = bird.at, turns = 0
   loop {
-    next = advance(bird, Senses { lift: lift(bird.at), flock: [], ground, roost: lake, clouds: [] })
+    next = advance(bird, Senses {
+      lift: lift(bird.at),
+      flock: [],
+      ground,
+      roost: lake,
+      crest,
+      clouds: [],
+    })
+
     expect next.fat == 7 and ground.cover(next.at.x) is :water
     if next.activity is :roosting { return (turns, next) }
 
@@ -187,7 +202,7 @@ fn falling_away() -> Land {
 
 test "a crane with no fat, three seconds into a glide that's 40 m up, circles in lift" {
   ground = falling_away()
-  senses = Senses { lift: 0, flock: [], ground, roost, clouds: [] }
+  senses = Senses { lift: 0, flock: [], ground, roost, crest, clouds: [] }
   activity = crane.Activity.gliding(crane.Target { at: point(2400, 150), goal: :slope })
   at = ground.surface(1000 * meter).raised(40 * meter)
   var bird = Crane { id: 0, at, activity, fat: 0, nature: Nature { pace: 1100 } }
@@ -209,6 +224,7 @@ test "a glider that meets lift inside a cloud circles and climbs as it would in 
       flock: [],
       ground: plain(),
       roost,
+      crest,
       clouds,
     }
 
@@ -225,7 +241,7 @@ test "a young crane says that it's going after its mother, seen or not, until it
   flock = [climber(1, 2000, 500), glider(mother_lena, 1200, 500, hers)]
   above = warmed(plain(), [2000])
   var bird = Crane { ..climber(young_lena, 1000, 500), nature: Nature { caution: 400 * meter } }
-  bird = advance(bird, Senses { lift: 530, flock, ground: plain(), roost, clouds: [] })
+  bird = advance(bird, Senses { lift: 530, flock, ground: plain(), roost, crest, clouds: [] })
 
   // From here on, cloud hides her mother.
   clouds = [cloud_at(1500)]
@@ -233,7 +249,7 @@ test "a young crane says that it's going after its mother, seen or not, until it
     expect words.doing(bird) == "Going after Mother Lena."
     expect sight.mothers_target(bird, flock, plain(), clouds) is none
     lift = above.lift(plain(), bird.at)
-    bird = advance(bird, Senses { lift, flock, ground: plain(), roost, clouds })
+    bird = advance(bird, Senses { lift, flock, ground: plain(), roost, crest, clouds })
   }
 
   expect bird.at.x > 1700 * meter
@@ -243,7 +259,7 @@ test "a young crane says that it's going after its mother, seen or not, until it
 test "a young crane that's half a turn from the way ahead finishes the turn, and then goes" {
   hers = crane.Target { at: point(2000, 150), goal: :slope }
   flock = [glider(mother_lena, 1200, 600, hers)]
-  senses = Senses { lift: 530, flock, ground: plain(), roost, clouds: [] }
+  senses = Senses { lift: 530, flock, ground: plain(), roost, crest, clouds: [] }
   var bird = Crane { ..climber(young_lena, 1000, 600), heading: 22 }
   for _ in 0..22 {
     bird = advance(bird, senses)

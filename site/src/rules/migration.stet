@@ -67,7 +67,8 @@ spec fn is_fair_tick(was: Migration, now: Migration) -> Bool {
   identical(now.ground, was.ground)
     and warms_no_shade(was.above, now.above, was.clouds)
     and if now.stage == was.stage {
-      flies_by_the_rules(was.birds, now.birds, now.above, now.ground, now.stage.roost(), was.clouds)
+      (roost, crest) = (now.stage.roost(), now.stage.crest_x(now.ground))
+      flies_by_the_rules(was.birds, now.birds, now.above, now.ground, roost, crest, was.clouds)
         and now.burned == was.burned + was.birds.total_fat() - now.birds.total_fat()
     } else {
       is_fair_dawn(was, now)
@@ -128,7 +129,7 @@ proof fn keep_their_places(
   clouds: [Cloud],
 ) {
   require above.covers(ground) and route.has_its_lakes(ground) and clock < day_ticks
-  require flies_by_the_rules(was, now, above, ground, stage.roost(), clouds)
+  require flies_by_the_rules(was, now, above, ground, stage.roost(), stage.crest_x(ground), clouds)
   require every bird in was.cranes { is_in_its_place(bird, stage, clock, ground) }
   claim every bird in now.cranes { is_in_its_place(bird, stage, clock + 1, ground) }
 
@@ -181,7 +182,7 @@ pub fn Migration.tick(edit self, aim: Int?) {
   if @clock < clear_evening { @stay.tick(aim, @is_rescue(aim), @ground, @clouds) }
 
   fat_before = @birds.total_fat()
-  @birds.tick(@above, @ground, @stage.roost(), @clouds)
+  @birds.tick(@above, @ground, @stage.roost(), @stage.crest_x(@ground), @clouds)
   @burned += fat_before - @birds.total_fat()
   proof keep_their_places(old @birds, @birds, @above, @ground, @stage, @clock, @clouds)
 

@@ -30,6 +30,19 @@ pub fn Stage.roost(self) -> Point {
   Point { x: @start().x + stage_length * meter, height: @to * meter }
 }
 
+// Where the day's crest is. That's at `crest_at`, unless a crag just past it stands higher.
+pub fn Stage.crest_x(self, ground: Land) -> Int {
+  claim @start().x + @crest_at * meter <= result < @roost().x - 1000 * meter
+  claim never panics
+
+  var top = @start().x + @crest_at * meter
+  for plot in top / plot_width + 1..=(top + 100 * meter) / plot_width {
+    if ground.ground(plot * plot_width) > ground.ground(top) { top = plot * plot_width }
+  }
+
+  top
+}
+
 pub fn Stage.next(self) -> Stage? { Stage.all.get(Int(self) + 1) }
 
 // The snow and the trees both reach higher as the route goes south. These take and give meters.

@@ -12,6 +12,12 @@ test "every stage runs from a lake, over its crest, to the next stage's lake" (s
   }
 }
 
+test "past the crest, the highest ground of the stage is behind" (stage: Stage, seed: u32) {
+  range = survey(seed)
+  crest = stage.crest_x(range)
+  for x in crest..stage.roost().x by 10 * meter { expect range.ground(x) <= range.ground(crest) }
+}
+
 test "the first slopes are wooded, and the White Wall has rock below its snow" {
   range = survey(1)
   expect range.cover(Stage.first.start().x + 600 * meter) == :forest
