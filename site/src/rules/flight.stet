@@ -20,18 +20,19 @@ const spiral_pace = 800
 const gentlest_descent = 150
 const steepest_descent = 450
 
-// `lift` is how far the air rises where the crane is.
-pub fn fly(bird: Crane, lift: Lift, ground: Land) -> Crane {
+// `lift` is how far the air rises where the crane is, and `crest` is the x of the day's crest.
+pub fn fly(bird: Crane, lift: Lift, ground: Land, crest: Int) -> Crane {
   proved require is_possible_lift(lift, bird.at)
   claim never panics
   claim is_paid_for(bird, result, lift) and glides_for_height(bird, result, lift)
   claim result.fat == bird.fat - (if bird.activity is :flapping and bird.fat > 0 { 1 } else { 0 })
   claim is_sound_move(bird, result, ground) and result.activity == bird.activity
   claim spirals_down(bird, result, lift, ground)
+  claim bird.at.x > crest or wastes_no_height(bird, result, lift, ground)
   claim result.ticks == bird.ticks.saturating_add(1)
 
   flaps = bird.activity is :flapping and bird.fat > 0
-  rise = lift + (if flaps { flap_climb } else { -sink(bird, lift, ground) })
+  rise = lift + (if flaps { flap_climb } else { -sink(bird, lift, ground, crest) })
   wanted = skimming(bird, ground)
     else Point { x: bird.at.x + run(bird, lift, ground), height: bird.at.height + rise }
   at = if bird.is_airborne() { stopped_by(ground, bird.at, wanted) } else { bird.at }
@@ -128,20 +129,21 @@ fn stopped_by(ground: Land, from: Point, to: Point) -> Point {
 }
 
 // How fast a crane that isn't flapping falls through the air around it.
-fn sink(bird: Crane, lift: Lift, ground: Land) -> Int {
+fn sink(bird: Crane, lift: Lift, ground: Land, crest: Int) -> Int {
   claim result >= 0
 
   gliding = bird.nature.pace * 100 / true_glide
   match bird.activity {
     :circling => circling_sink
-    :gliding(target) if target.goal is :roost =>
+    :gliding(target) if target.goal is :roost and bird.at.x > crest =>
       max(gliding, landing_sink(bird, target.at, lift, ground))
     :spiraling(place) => spiraling_sink(bird, place, lift)
     else => gliding
   }
 }
 
-// Once the lake is in plain view, a crane gradually spills the height that it doesn't need.
+// Past the crest, once the lake is in plain view, a crane gradually spills the height that it
+// doesn't need.
 fn landing_sink(bird: Crane, perch: Point, lift: Int, ground: Land) -> Int {
   last_sink = lift - bird.rise
   margin = min(ground.clearance(bird.at) / 2, 150 * meter)

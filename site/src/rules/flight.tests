@@ -1,9 +1,10 @@
 import ./crane { Target }
 import ./helpers { plain, plain_with_wall, point, warmed }
 
-fn flown(bird: Crane, ticks: Int, lift: Int = 0, ground: Land = plain()) -> Crane {
+// Unless a test says where the crest is, that's behind the crane.
+fn flown(bird: Crane, ticks: Int, lift: Int = 0, ground: Land = plain(), crest: Int = -1) -> Crane {
   var moved = bird
-  for _ in 0..ticks { moved = fly(moved, lift, ground) }
+  for _ in 0..ticks { moved = fly(moved, lift, ground, crest) }
   moved
 }
 
@@ -29,7 +30,7 @@ test "a turn in even lift ends above where it began, and is free" {
 test "a crane feels its way to the middle of a column from either side" {
   (ground, above) = (plain(), warmed(plain(), [2000]))
   var bird = Crane { id: 0, at: point(each(1800, 2200), 50), activity: :circling }
-  for _ in 0..4 * ticks_per_turn { bird = fly(bird, above.lift(ground, bird.at), ground) }
+  for _ in 0..4 * ticks_per_turn { bird = fly(bird, above.lift(ground, bird.at), ground, -1) }
 
   middle = 2000 * meter + bird.at.height / 7
   expect bird.at.height > 600 * meter and (bird.at.x - middle).abs() < 100 * meter
@@ -52,6 +53,14 @@ test "sinking air doesn't start a dive while a ridge still hides the lake" {
   activity = crane.Activity.gliding(Target { at: point(3000, 0), goal: :roost })
   bird = Crane { id: 0, at: point(0, 1000), activity, nature: crane.Nature { pace: 1100 } }
   expect flown(bird, 20, lift: -100, ground: plain_with_wall(2000, 500)).rise == -300
+}
+
+test "a crane that's making for the lake rises in lift up to the crest, and then spills height" {
+  activity = crane.Activity.gliding(Target { at: point(3000, 0), goal: :roost })
+  bird = Crane { id: 0, at: point(0, 1000), activity, nature: crane.Nature { pace: 1100 } }
+  over_crest = flown(bird, 100, lift: 500, crest: 1099 * meter)
+  expect over_crest.at == point(1100, 1300)
+  expect flown(over_crest, 1, lift: 500, crest: 1099 * meter).rise == 300 - sink_change
 }
 
 test "neither end of the land lets a crane through" {

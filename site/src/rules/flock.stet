@@ -228,8 +228,8 @@ fn advance(bird: Crane, senses: Senses) -> Crane {
   claim terminates
   claim keeps_the_rules(bird, result, senses)
 
-  activity = choose(bird, senses) else return fly(bird, senses.lift, senses.ground)
-  fly(Crane { ..bird, activity, ticks: 0, idle_ticks: 0 }, senses.lift, senses.ground)
+  activity = choose(bird, senses) else return fly(bird, senses.lift, senses.ground, senses.crest)
+  fly(Crane { ..bird, activity, ticks: 0, idle_ticks: 0 }, senses.lift, senses.ground, senses.crest)
 }
 
 proof fn advances_on_its_senses(bird: Crane, senses: Senses) {
