@@ -229,6 +229,36 @@ test "the arrow keys hold the sun as a pointer does" {
   expect page.color(air).r < page.color(air + vec2(600, 0)).r + 20
 }
 
+// Only a crane that's in the air can be followed.
+fn Visit.can_follow(self, name: Str) -> Bool {
+  for _ in 0..48 {
+    @tab.press("f")
+    if @tab.texts(css(".portrait h2")).any(shown => shown == name) { return true }
+  }
+
+  false
+}
+
+test "at 1440 by 600, some number of presses of Right lifts Father Kolyma before sunset" {
+  set_time_limit(15m)
+  var page = visit_unseen()
+  page.resize(1440, 600)
+  page.hurry()
+  page.run(301)
+  bird = page.twin.journey.birds.cranes[19]
+  expect page.twin.journey.clock == 1501
+  expect bird.activity is :stranded and bird.at.x / meter == 15_183
+
+  // Each place gets three seconds of the journey.
+  for _ in 0..5 {
+    page.tab.press("right")
+    wait(frame * 3)
+  }
+
+  page.tab.click("Pause")
+  expect page.can_follow("Father Kolyma")
+}
+
 test "the help opens and closes" {
   set_time_limit(10m)
   tab = visit_unseen().tab
