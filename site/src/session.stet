@@ -1,16 +1,16 @@
 // The page's state: the world, and what the player is doing to it.
 import browser
-import shading { Vec2, saturate, vec2 }
+import shading { Vec2, vec2 }
 import extra/gestures
 import widgets/toasts
 import ./grip { Grip }
+import ./hand { Hand }
 import ./rules/cloud { is_in_cloud }
 import ./scene/painter { Painter }
 import ./words
 import ./world { World }
 
-// An arrow key moves the sun, or the camera, by this share of the window.
-const sun_stride: F32 = 0.04
+// An arrow key moves the camera by this share of the window.
 const camera_stride: F32 = 0.1
 
 pub table Pace | speed: F32 {
@@ -28,8 +28,8 @@ pub var shows_help = false
 var world = World.opening()
 var time_at_the_end = 0s
 
-// Where in the window the sun was last held.
-var hand = vec2(0.5, 0.5)
+// Where the sun was last held.
+var hand = Hand {}
 var grip = Grip()
 var has_shone = false
 
@@ -110,12 +110,13 @@ pub action start_next_autumn() {
 // ## The sun
 
 fn shine(at: Vec2) {
-  (@hand, @has_shone) = (at, true)
+  (@hand, @has_shone) = (Hand { across: at.x }, true)
   @world.shine_at(at)
 }
 
 pub fn nudge_sun(strides: F32) {
-  shine(vec2(saturate(@hand.x + strides * sun_stride), @hand.y))
+  @has_shone = true
+  @world.nudge_sun(edit @hand, strides)
 }
 
 pub fn stop_shining() { @world.shine_at(none) }

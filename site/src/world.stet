@@ -2,13 +2,14 @@
 // only the picture needs.
 import shading { Vec2, vec2 }
 import ./camera { Shot }
+import ./hand { Hand }
 import ./markers { Marker }
 import ./rules/air { Patch }
 import ./rules/crane { Crane }
 import ./rules/land
 import ./rules/migration { Migration, Outlook, ticks_per_second }
 import ./scene/clouds { Puff }
-import ./scene/lens { Lens, in_centimeters }
+import ./scene/lens { Lens }
 import ./scene/light { Light }
 import ./scene/painter { Scene }
 import ./scene/pose { Pose }
@@ -28,7 +29,7 @@ pub type World {
   aspect: F32 = 1.6,
   // Where in the window the player is holding the sun, and the patch that's drawn, which fades in
   // and out.
-  hand: Vec2? = none,
+  hand: Hand? = none,
   patch: Patch = Patch { x: 0, strength: 0 },
   // How much of the time until the next tick has passed, from 0 to 1.
   progress: F32 = 0,
@@ -89,10 +90,16 @@ fn World.tick(edit self) {
 
 // ## The sun
 
-// `hand` runs from (0, 0) to (1, 1) across the window, or is none when the sun is let go.
-pub fn World.shine_at(edit self, hand: Vec2?) { @hand = hand }
+// `place` runs from (0, 0) to (1, 1) across the window, or is none when the sun is let go.
+pub fn World.shine_at(edit self, place: Vec2?) { @hand = place.map(it => Hand { across: it.x }) }
 
-fn World.aim(self) -> Int? { in_centimeters(@window().place(try @hand).x) }
+// Holds the sun a step on from where it was `last` held.
+pub fn World.nudge_sun(edit self, edit last: Hand, strides: F32) {
+  last = last.nudged(strides)
+  @hand = last
+}
+
+fn World.aim(self) -> Int? { @hand?.aim(@window()) }
 
 pub fn World.outlook(self) -> Outlook { @journey.outlook(@aim()) }
 

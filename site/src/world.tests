@@ -134,3 +134,39 @@ test "Young Indigirka, making for the lake, rises in a column ahead of it and cl
   after = world.journey.birds.cranes[14]
   expect after.activity is :roosting and after.fat == 641
 }
+
+// Presses an arrow key, starting from the far edge, until the sun is on x.
+fn World.press_until_on(edit self, x: Int, strides: F32) {
+  var last = Hand { across: 0.5 - strides / 2 }, presses = 0
+  @hand = none
+  while not @is_sun_on(x) {
+    @nudge_sun(edit last, strides)
+    presses += 1
+    expect presses <= 25 + @journey.birds.cranes.size
+  }
+}
+
+// The last chance is proved for sun that's this near.
+fn World.is_sun_on(self, x: Int) -> Bool {
+  @aim() is some(aim) and (aim - x).abs() <= 30 * land.meter
+}
+
+test "in any window, either arrow key lifts any stranded crane in view, 20 seconds before sunset" {
+  set_time_limit(5m)
+  var evening = World(each(1, 3)), tried = 0
+  while evening.journey.stage is not :fourth or evening.journey.clock < 1500 { evening.tick() }
+  stranded = evening.journey.birds.cranes.filter(bird => bird.activity is :stranded)
+  for aspect in [F32(0.3), 0.5, 1, 1.6, 2.4, 4, 12] {
+    evening.resize(aspect)
+    for bird in stranded {
+      if not 0.01 < evening.window().uv(Pose.of(bird).at).x < 0.99 { continue }
+      var world = copy evening
+      for strides in [F32(1), -1] { world.press_until_on(bird.at.x, strides) }
+      world.step(3)
+      expect world.journey.birds.cranes[bird.id].is_airborne()
+      tried += 1
+    }
+  }
+
+  expect tried > 40
+}
