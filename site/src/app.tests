@@ -259,6 +259,21 @@ test "at 1440 by 600, some number of presses of Right lifts Father Kolyma before
   expect page.can_follow("Father Kolyma")
 }
 
+test "a key that's held down sweeps the sun past the stranded cranes" {
+  set_time_limit(15m)
+  var page = visit_unseen()
+  page.hurry()
+  page.run(290)
+  expect page.stranded_across().count(x => 0.55 < x < 0.7) >= 2
+
+  // These steps reach the far shore. With stops they would end on the lake, where no wisp gathers.
+  page.tab.key_down("right")
+  for _ in 0..12 { page.tab.key_repeat("right") }
+  page.tab.key_up("right")
+  wait(frame * 4)
+  expect page.advice() == move_on
+}
+
 test "the help opens and closes" {
   set_time_limit(10m)
   tab = visit_unseen().tab

@@ -43,13 +43,13 @@ const commands: List<Command<Request>> = [
 var listener = shortcuts.Listener()
 
 pub fn press(key: KeyEvent) {
-  if @listener.press(key, commands) is some(request) { grant(request) }
+  if @listener.press(key, commands) is some(request) { grant(request, is_repeat: key.repeat) }
 }
 
-fn grant(request: Request) {
+fn grant(request: Request, is_repeat: Bool = false) {
   match request {
-    :sun_left => session.nudge_sun(-1)
-    :sun_right => session.nudge_sun(1)
+    :sun_left => session.nudge_sun(-1, is_repeat)
+    :sun_right => session.nudge_sun(1, is_repeat)
     :sun_off => session.stop_shining()
     :zoom_in => session.zoom_camera(1.25)
     :zoom_out => session.zoom_camera(0.8)
@@ -130,7 +130,7 @@ pub view Help() {
         "A pale coil is a climb, a thread is a glide, red dashes are fat, and gold dots lead to the bird that a crane has just seen. A crane with no fat left comes down, and is left behind unless you lift it."
       </p>
       <p>
-        "Use the wheel or two fingers to look closer. An arrow at the edge counts the stranded cranes beyond it, and takes you to the nearest."
+        "Use the wheel or two fingers to look closer. An arrow at the edge counts the stranded cranes beyond it, and takes you to the nearest. The arrow keys stop the sun on each stranded crane that it comes to."
       </p>
       <shortcuts.Sheet commands={commands}/>
       <footer>

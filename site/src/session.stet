@@ -114,9 +114,9 @@ fn shine(at: Vec2) {
   @world.shine_at(at)
 }
 
-pub fn nudge_sun(strides: F32) {
+pub fn nudge_sun(strides: F32, is_repeat: Bool) {
   @has_shone = true
-  @world.nudge_sun(edit @hand, strides)
+  @world.nudge_sun(edit @hand, strides, is_repeat)
 }
 
 pub fn stop_shining() { @world.shine_at(none) }

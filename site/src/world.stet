@@ -93,10 +93,17 @@ fn World.tick(edit self) {
 // `place` runs from (0, 0) to (1, 1) across the window, or is none when the sun is let go.
 pub fn World.shine_at(edit self, place: Vec2?) { @hand = place.map(it => Hand { across: it.x }) }
 
-// Holds the sun a step on from where it was `last` held.
-pub fn World.nudge_sun(edit self, edit last: Hand, strides: F32) {
-  last = last.nudged(strides)
+// Holds the sun a step on from where it was `last` held. A press stops at a crane that needs
+// lifting, but the repeats of a key that's held down sweep past.
+pub fn World.nudge_sun(edit self, edit last: Hand, strides: F32, is_repeat: Bool = false) {
+  stops = @journey.birds.cranes.filter(bird => not is_repeat and needs_lifting(bird))
+  last = last.nudged(strides, stops.map(bird => bird.at.x), @window())
   @hand = last
+}
+
+// A spent crane can hang against a slope for some seconds before it's stranded.
+fn needs_lifting(bird: Crane) -> Bool {
+  bird.activity is :stranded or (bird.activity is :spent and bird.run == 0)
 }
 
 fn World.aim(self) -> Int? { @hand?.aim(@window()) }

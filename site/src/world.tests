@@ -170,3 +170,16 @@ test "in any window, either arrow key lifts any stranded crane in view, 20 secon
 
   expect tried > 40
 }
+
+test "the keys also stop on a crane that hangs against a slope with no fat, and lift it" {
+  set_time_limit(120s)
+  var world = World(450_540)
+  while world.journey.stage is not :fourth or world.journey.clock < 1200 { world.tick() }
+  bird = copy world.journey.birds.cranes[45]
+  expect bird.activity is :spent and bird.run == 0
+
+  world.resize(4)
+  world.press_until_on(bird.at.x, 1)
+  world.step(6)
+  expect world.journey.birds.cranes[45].at.height > bird.at.height + 50 * land.meter
+}
