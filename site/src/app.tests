@@ -26,9 +26,10 @@ const first_hint =
 type Visit { tab: BrowserTab, twin: World, speed: F32 = 1, size: Vec2 = window_size }
 
 // Drawing is slow without a real GPU, so nothing is drawn until a test asks.
-fn visit_unseen() -> Visit {
+fn visit_unseen(has_touch_screen: Bool = false) -> Visit {
   tab = open_blank_tab()
   tab.add_gpu()
+  if has_touch_screen { tab.add_touch_screen() }
   tab.resize(960, 600)
   tab.set_frame_rate(4)
   tab.visit("/")
@@ -389,6 +390,31 @@ test "a followed crane is named, and is seen close up inside a ring" {
 
   page.tab.click("See the whole ridge")
   expect not page.tab.is_visible("Mother Alazeya")
+}
+
+// The middles of the four buttons that always show. One that's just been pressed is a little
+// smaller.
+fn places_of_buttons(tab: BrowserTab) -> List<(F64, F64)> {
+  ["Follow a crane", "Pause", "Hurry", "How it works"].map(label => {
+    box = tab.bounding_box(label)
+    ((box.x + box.width / 2).round(), (box.y + box.height / 2).round())
+  })
+}
+
+test "on a phone, three taps in one place follow three cranes, and no button moves" {
+  set_time_limit(10m)
+  tab = visit_unseen(has_touch_screen: true).tab
+  tab.resize(390, 780)
+  places = places_of_buttons(tab)
+  (x, y) = places[0]
+  for name in ["Mother Alazeya", "Father Alazeya", "Young Alazeya"] {
+    tab.finger_down(css("main"), x, y)
+    tab.finger_up()
+    expect tab.texts(css(".portrait h2")) == [name] and places_of_buttons(tab) == places
+  }
+
+  tab.tap("See the whole ridge")
+  expect not tab.is_visible("See the whole ridge") and places_of_buttons(tab) == places
 }
 
 test "the wheel moves the camera, and a button brings it back" {
