@@ -6,8 +6,9 @@ html, body { height: 100%; overflow: hidden; background: #101830; }
 canvas { position: fixed; inset: 0; width: 100%; height: 100%; touch-action: none; cursor: crosshair; transition: opacity 1s; }
 canvas.faded { opacity: 0; }
 
-/* Text lies over the picture, and lets presses through to the slopes beneath it. */
-main { position: fixed; inset: 0; display: flex; flex-direction: column; }
+/* Text lies over the picture, and lets presses through to the slopes beneath it. If there's too much
+   for the window, it runs off the top, so that the buttons stay where they are. */
+main { position: fixed; inset: 0; display: flex; flex-direction: column; justify-content: flex-end; }
 main > header, main > footer {
   position: relative; display: flex; gap: 0.5rem 2rem; padding: 1rem 1.5rem;
   justify-content: space-between; color: #fdf6ea; text-shadow: 0 1px 6px #0a1230;
@@ -26,8 +27,9 @@ hgroup p { margin: 0; color: inherit; }
 .urgent { color: #ffb08a; }
 
 .advice { margin: 0; font: italic 1.15rem/1.5 var(--font-heading); }
-.toolbar { display: flex; gap: 0.25rem; pointer-events: auto; text-shadow: none; }
-.toolbar button { color: inherit; }
+.toolbar { display: flex; flex: none; max-width: 100%; gap: 0.25rem; text-shadow: none; }
+.toolbar button { flex-shrink: 1; min-width: 0; color: inherit; pointer-events: auto; }
+.toolbar .unneeded { visibility: hidden; }
 .toolbar button[aria-pressed="true"] { color: #101830; background: #f3d9a4; }
 /* The markers line the part of the picture that's between the heading and the footer. Those at the
    sides are up in the sky, since the skyline is where cranes are stranded. */

@@ -414,6 +414,10 @@ test "on a phone, three taps in one place follow three cranes, and no button mov
 
   tab.tap("See the whole ridge")
   expect not tab.is_visible("See the whole ridge") and places_of_buttons(tab) == places
+
+  // The keys still work, though the button that had the focus is hidden.
+  tab.press("f")
+  expect tab.is_visible("Mother Alazeya")
 }
 
 // Z brings the fifth button alone, and F brings a portrait with it.

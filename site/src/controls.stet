@@ -67,7 +67,8 @@ fn grant(request: Request, is_repeat: Bool = false) {
 
 pub view Toolbar() {
   <div class="toolbar">
-    if not session.shows_stage { <Button request={:overview} icon={icons.mountain}/> }
+    // This keeps its place while it's hidden, so that the others never move.
+    <Button request={:overview} icon={icons.mountain} class.unneeded={session.shows_stage}/>
     <Button request={:follow} icon={icons.bird}/>
     <Button request={:pause} icon={icons.pause} aria-pressed={session.pace == :paused}/>
     <Button request={:hurry} icon={icons.fast_forward} aria-pressed={session.pace == :hurried}/>
