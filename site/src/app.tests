@@ -690,6 +690,19 @@ test "the page says to move on while a wisp gathers, and then that the patch is 
   expect not page.tab.is_visible(in_shade)
 }
 
+test "sun that's held from the moment that the page opens takes its full time to raise a cloud" {
+  set_time_limit(10m)
+  page = visit_unseen()
+  page.tab.point_at(css("canvas"), 420.0, 420.0)
+  page.tab.pointer_down()
+  wait(2.5s)
+  expect page.advice() == words.advice(:first, Census { waiting: 1 }, true, true, Outlook {})
+  wait(2s)
+  expect page.advice() == move_on
+  wait(2s)
+  expect page.advice() == in_shade
+}
+
 test "with Pause on or the help open, no wisp gathers and no cloud ages" {
   set_time_limit(10m)
   (stop, resume) = each(("p", "p"), ("?", "escape"))
