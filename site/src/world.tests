@@ -72,6 +72,21 @@ test "the page opens on cranes that are climbing two stairs, under a clear sky" 
   expect journey.clouds.is_empty()
 }
 
+// The first day has no clouds but those that the player raises.
+test "as the page opens, any dry ground takes three seconds to gather a wisp, and six for a cloud" {
+  set_time_limit(120s)
+  opening = World.opening()
+  for x in 2800..6800 by 100 {
+    var world = copy opening
+    world.shine_at(world.window().uv(vec2(F32(x), 0)))
+    for tick in 1..=90 {
+      world.tick()
+      wisps = world.journey.clouds.map(one => one.is_wisp())
+      expect wisps == if tick <= 45 { [] } else { [tick < 90] }
+    }
+  }
+}
+
 test "the same seed and the same sun give the same clouds, at any pace" {
   var steady = World(7), hurried = World(7)
   for turn in 0..20 {
