@@ -48,7 +48,7 @@ pub fn World.opening() -> World {
   var world = World(1)
   for turn in 0..14 {
     world.shine_at(vec2(if turn % 2 == 0 { 0.2 } else { 0.42 }, 0.5))
-    world.step(3)
+    world.step(3, by_player: false)
   }
 
   world.shine_at(none)
@@ -58,20 +58,21 @@ pub fn World.opening() -> World {
 
 // ## Time
 
-pub fn World.step(edit self, seconds: F32) {
+// `by_player` says whether it's the player who has the sun.
+pub fn World.step(edit self, seconds: F32, by_player: Bool = true) {
   @seconds += seconds
   @progress += seconds * ticks_per_second
   while @progress >= 1 {
     @progress -= 1
-    @tick()
+    @tick(by_player)
   }
 
   @trails.forget_faded(@seconds)
 }
 
-fn World.tick(edit self) {
+fn World.tick(edit self, by_player: Bool = true) {
   aim = @aim()
-  @journey.tick(aim)
+  @journey.tick(aim, by_player)
   if @journey.is_day_done() { @watching = :stage }
 
   brightening = if aim is none { -8 } else { 50 }

@@ -153,8 +153,9 @@ pub fn Migration.new(seed: Int) -> Migration {
   }
 }
 
-// `aim` is where the player is holding the patch of sunlight, if anywhere.
-pub fn Migration.tick(edit self, aim: Int?) {
+// `aim` is where the patch of sunlight is held, if anywhere. It only counts toward a cloud if the
+// player is the one who's holding it.
+pub fn Migration.tick(edit self, aim: Int?, by_player: Bool = true) {
   claim never panics
   claim terminates
   claim is_fair_tick(old self, self)
@@ -179,7 +180,8 @@ pub fn Migration.tick(edit self, aim: Int?) {
     @above.warm(@ground, Patch { x, strength: @sunshine() }, @clouds)
   }
 
-  if @clock < clear_evening { @stay.tick(aim, @is_rescue(aim), @ground, @clouds) }
+  held = if by_player { aim } else { none }
+  if @clock < clear_evening { @stay.tick(held, @is_rescue(held), @ground, @clouds) }
 
   fat_before = @birds.total_fat()
   @birds.tick(@above, @ground, @stage.roost(), @stage.crest_x(@ground), @clouds)
