@@ -85,6 +85,8 @@ spec fn warms_no_shade(was: Air, now: Air, clouds: [Cloud]) -> Bool {
 
 // The dry ground within 50 m of x gets warmer, and its column taller, until they'd do for a rescue.
 spec fn grows_in_the_sun(was: Air, now: Air, ground: Land, x: Int) -> Bool {
+  opaque
+
   require was.covers(ground) and now.covers(ground)
 
   every k, before in was.columns {
@@ -175,9 +177,20 @@ pub fn Migration.tick(edit self, aim: Int?, by_player: Bool = true) {
   }
 
   @above.tick(@clouds)
-  for patch in @gaps() { @above.warm(@ground, patch, @clouds) }
+  spec cooled = @above
+  for patch in @gaps() {
+    invariant every k, column in @above.columns {
+      column.warmth >= cooled.columns[k].warmth and column.reach == cooled.columns[k].reach
+    }
+
+    @above.warm(@ground, patch, @clouds)
+  }
+
   if aim is some(x) {
     @above.warm(@ground, Patch { x, strength: @sunshine() }, @clouds)
+    prove if @clouds.is_empty() and @sunshine() == 100 {
+      grows_in_the_sun(old @above, @above, @ground, x)
+    }
   }
 
   held = if by_player { aim } else { none }
