@@ -17,7 +17,7 @@ pub const midnight = 2100
 pub const day_ticks = 2300
 const twilight_ticks = 120
 
-// From this time until dawn there's no cloud, so a stranded crane always has a last chance.
+// From this time until dawn there's no cloud, so a crane that's stranded by then has a last chance.
 const clear_evening = sunset - 20 * ticks_per_second
 
 pub type Migration {
