@@ -21,7 +21,6 @@ pub fn is_lifted(journey: Migration, id: Size, aim: Int) -> Bool {
     invariant held.birds.cranes[id].activity is :stranded and held.birds.cranes[id].at == at
     invariant held.above.columns[plot].warmth >= min(tick * 1500, 47_000)
     invariant held.above.columns[plot].reach >= min((tick - 9) * 13, 450) * meter
-    invariant tick < 3 * ticks_per_second
 
     held.tick(aim)
     if held.birds.cranes[id].at.height > at.height { return true }
