@@ -3,98 +3,19 @@ import test_tabs {
   BoundingBox, BrowserTab, TestColor, becomes_true, css, open_blank_tab, open_tab, role, wait,
 }
 import ./camera
+import ./page_tests/visit {
+  Visit, first_hint, first_tip, frame, in_shade, is_white, move_on, visit, visit_ending,
+  visit_unseen, window_size,
+}
 import ./rules/cloud { Cloud }
 import ./rules/land { meter }
-import ./rules/migration { Census, Outlook }
 import ./rules/route { Stage }
 import ./scene/forest
 import ./scene/lens { in_meters }
 import ./scene/trails { Mark }
 import ./words
-import ./world { World }
 
 with test_tabs
-
-const window_size = vec2(960, 600)
-const frame = 250ms
-
-const first_hint =
-  "Press a slope ahead of the cranes to warm it. Use short touches, of about three seconds."
-
-// A page, and a world of the test's own that's put through the same steps. That one says where
-// things ought to be in the picture.
-type Visit { tab: BrowserTab, twin: World, speed: F32 = 1, size: Vec2 = window_size }
-
-// Drawing is slow without a real GPU, so nothing is drawn until a test asks.
-fn visit_unseen(has_touch_screen: Bool = false) -> Visit {
-  tab = open_blank_tab()
-  tab.add_gpu()
-  if has_touch_screen { tab.add_touch_screen() }
-  tab.resize(960, 600)
-  tab.set_frame_rate(4)
-  tab.visit("/")
-  tab.set_gpu_drawing(false)
-
-  Visit { tab, twin: World.opening() }
-}
-
-fn visit() -> Visit {
-  var page = visit_unseen()
-  page.draw()
-  page
-}
-
-fn Visit.run(edit self, frames: Int) {
-  wait(frame * frames)
-  for _ in 0..frames {
-    @twin.step(0.25 * @speed)
-    @twin.move_camera(0.25)
-  }
-}
-
-fn Visit.hurry(edit self) {
-  @tab.click("Hurry")
-  @speed = 4
-}
-
-fn Visit.resize(edit self, width: Int, height: Int) {
-  @tab.resize(width, height)
-  @size = vec2(F32(width), F32(height))
-  @twin.resize(@size.x / @size.y)
-}
-
-fn Visit.draw(edit self) {
-  @tab.set_gpu_drawing(true)
-  @run(1)
-  @tab.set_gpu_drawing(false)
-}
-
-fn Visit.pixel_of(self, place: Vec2) -> (F64, F64) {
-  pixel = @twin.scene().window.uv(place) * @size
-  (F64(pixel.x), F64(pixel.y))
-}
-
-// The color at a place in the world, which is given in meters.
-fn Visit.color(self, place: Vec2) -> TestColor {
-  (x, y) = @pixel_of(place)
-  @tab.color_at(css("canvas"), x, y)
-}
-
-fn Visit.surface(self, x: Int) -> Vec2 { in_meters(@twin.journey.ground.surface(x * meter)) }
-
-fn Visit.hold_sun(edit self, place: Vec2) {
-  (x, y) = @pixel_of(place)
-  @tab.point_at(css("canvas"), x, y)
-  @tab.pointer_down()
-  @twin.shine_at(@twin.scene().window.uv(place))
-}
-
-fn Visit.let_go(edit self) {
-  @tab.pointer_up()
-  @twin.shine_at(none)
-}
-
-fn is_white(color: TestColor) -> Bool { color.r > 205 and color.g > 205 and color.b > 205 }
 
 test "a browser with no GPU is told that it needs one" {
   expect open_tab("/").is_visible("This page needs WebGPU.")
@@ -117,15 +38,6 @@ test "every crane is drawn where it is" {
   for pose in poses {
     expect is_white(page.color(pose.at + vec2(0, 23) * pose.standing))
   }
-}
-
-// The colors in the middle of the latest few marks of some kind, that the cranes have left well
-// behind.
-fn Visit.trail_colors(self, is_wanted: fn(Mark) -> Bool) -> List<TestColor> {
-  scene = @twin.scene()
-  marks = scene.trails.batches.values()
-    .flat_map(batch => batch.filter(mark => mark.seconds < scene.seconds - 1.5 and is_wanted(mark)))
-  marks[marks.size - 12..].map(mark => @color(mark.from.mix(mark.to, 0.5) + vec2(2, 0)))
 }
 
 test "climbs leave pale coils, glides leave bluish threads, and flapping leaves embers" {
@@ -183,8 +95,7 @@ test "the page counts the cranes through a day, reports at nightfall, and starts
   fat = cranes.sum(bird => bird.fat) / 48
   expect page.tab.is_visible("Day 1 of 5 · Larch Ridge, 2,650 m")
   expect page.tab.is_visible(first_hint)
-  expect page.tab.texts(css(".tally dd"))
-    == ["{waiting}", "{flying}", "{48 - waiting - flying}", "{fat} g"]
+  expect page.tally() == ["{waiting}", "{flying}", "{48 - waiting - flying}", "{fat} g"]
 
   while not page.twin.journey.is_day_done() { page.run(8) }
   expect page.tab.is_visible("48 cranes reached Mirror Tarn.")
@@ -197,14 +108,10 @@ test "the page counts the cranes through a day, reports at nightfall, and starts
   expect page.tab.is_visible("Day 2 of 5 · The Three Sisters, 3,350 m")
 }
 
-fn Visit.shows_same_fat(self) -> Bool {
-  @tab.texts(css(".tally dd")).last() == "{@twin.journey.census().mean_fat} g"
-}
-
 test "the world can be paused and hurried" {
   set_time_limit(10m)
   var page = visit_unseen()
-  page.tab.click("Pause")
+  page.pause()
   wait(30s)
   expect page.tab.attribute("Pause", "aria-pressed") == "true" and page.shows_same_fat()
 
@@ -256,7 +163,7 @@ test "at 1440 by 600, some number of presses of Right lifts Father Kolyma before
     wait(frame * 3)
   }
 
-  page.tab.click("Pause")
+  page.pause()
   expect page.can_follow("Father Kolyma")
 }
 
@@ -288,20 +195,19 @@ test "the help opens and closes" {
 
 test "nobody leaves the lake while the help is open" {
   set_time_limit(10m)
-  tab = visit_unseen().tab
-  tab.click("How it works")
+  page = visit_unseen()
+  page.tab.click("How it works")
   wait(3s)
-  expect tab.texts(css(".tally dd")).first() == "9"
+  expect page.tally().first() == "9"
 
-  tab.click("Back to the cranes")
+  page.tab.click("Back to the cranes")
   wait(3s)
-  expect tab.texts(css(".tally dd")).first() == "7"
+  expect page.tally().first() == "7"
 }
 
 fn Visit.shows_same_tally(self) -> Bool {
   count = @twin.journey.census()
-  @tab.texts(css(".tally dd"))
-    == ["{count.waiting}", "{count.flying}", "{count.roosting}", "{count.mean_fat} g"]
+  @tally() == ["{count.waiting}", "{count.flying}", "{count.roosting}", "{count.mean_fat} g"]
 }
 
 fn read_help(tab: BrowserTab, time: Duration, by_keys: Bool = false) {
@@ -323,14 +229,6 @@ test "at every pace, the help takes no time from the journey, which goes on at t
       expect page.shows_same_tally()
     }
   }
-}
-
-// Hurries the opening journey to its end.
-fn visit_ending() -> Visit {
-  var page = visit_unseen()
-  page.hurry()
-  while not page.twin.journey.is_over() { page.run(2) }
-  page
 }
 
 test "the help takes no time from the 25 s wait for the next autumn, or from the fade after it" {
@@ -360,10 +258,10 @@ test "losing the GPU loses nothing of the migration" {
   set_time_limit(10m)
   var page = visit_unseen()
   page.run(40)
-  page.tab.click("Pause")
+  page.pause()
   page.tab.lose_gpu()
   wait(3s)
-  page.tab.click("Pause")
+  page.resume()
   page.draw()
   expect page.shows_same_fat()
   expect page
@@ -613,22 +511,13 @@ fn expect_ending_in_the_sky(tab: BrowserTab, width: Int, height: Int) {
   }
 }
 
-// Where across the window each stranded crane is, from 0 at its left edge to 1 at its right.
-fn Visit.stranded_across(self) -> List<F32> {
-  scene = @twin.scene()
-  @twin.journey.birds.cranes
-    .filter(bird => bird.activity is :stranded)
-    .map(bird => scene.window.uv(in_meters(bird.at)).x)
-}
-
 test "on a phone, a marker counts the stranded cranes that are out of view, and leads to them" {
   set_time_limit(20m)
   var page = visit_unseen()
   page.resize(390, 780)
   page.hurry()
   page.run(460)
-  page.tab.click("Pause")
-  page.speed = 0
+  page.pause()
 
   // The camera is still catching up with the flock.
   page.run(40)
@@ -652,8 +541,7 @@ test "on a phone, a marker counts the stranded cranes that are out of view, and 
   expect page.tab.is_visible("See the whole ridge") and not page.tab.is_visible(label)
   expect page.tab.count(css(".at-left")) == min(page.stranded_across().count(x => x < 0), 1)
 
-  page.tab.click("Pause")
-  page.speed = 1
+  page.resume()
   page.tab.click("See the whole ridge")
   page.twin.watch_stage()
   while page.twin.journey.sunshine() > 0 { page.run(1) }
@@ -667,17 +555,12 @@ test "on a phone, a marker counts the stranded cranes that are out of view, and 
   expect page.tab.is_visible(first_hint)
 }
 
-const move_on = "A cloud is gathering over your sun. Move on."
-const in_shade = "Your patch is in shade, and warms nothing there. Try another slope."
-
-fn Visit.advice(self) -> Text { @tab.texts(css(".advice")).join(" ") }
-
 test "the page says to move on while a wisp gathers, and then that the patch is in shade" {
   set_time_limit(10m)
   var page = visit_unseen()
   page.hold_sun(page.surface(6300))
   page.run(8)
-  expect page.advice() == words.advice(:first, Census { waiting: 1 }, true, true, Outlook {})
+  expect page.advice() == first_tip
   page.run(8)
   expect page.advice() == move_on
   page.run(12)
@@ -696,7 +579,7 @@ test "sun that's held from the moment that the page opens takes its full time to
   page.tab.point_at(css("canvas"), 420.0, 420.0)
   page.tab.pointer_down()
   wait(2.5s)
-  expect page.advice() == words.advice(:first, Census { waiting: 1 }, true, true, Outlook {})
+  expect page.advice() == first_tip
   wait(2s)
   expect page.advice() == move_on
   wait(2s)
@@ -735,10 +618,7 @@ test "a followed crane says when it's in cloud" {
   var page = visit_unseen()
   page.hurry()
   while page.twin.journey.stage is not :third or page.twin.journey.clock < 200 { page.run(2) }
-  for _ in 0..4 {
-    page.tab.press("f")
-    page.twin.follow_next()
-  }
+  for _ in 0..4 { page.follow_next() }
 
   var answers = Set<Bool>()
   while answers.size < 2 {
@@ -754,10 +634,7 @@ test "Young Lena says that she's going after her mother, until she meets lift an
   set_time_limit(10m)
   var page = visit_unseen()
   page.run(100)
-  while page.twin.followed()?.id != 26 {
-    page.tab.press("f")
-    page.twin.follow_next()
-  }
+  while page.twin.followed()?.id != 26 { page.follow_next() }
 
   expect page.tab.is_visible("Young Lena")
   expect page.advice() == "The lift is fading. Watching for another bird to climb."
@@ -809,8 +686,7 @@ test "on day 4, a cloud, its shadow and a crane inside one are plain to see, on 
   var page = visit_unseen()
   page.hurry()
   page.run(411)
-  page.tab.click("Pause")
-  page.speed = 0
+  page.pause()
   [near, far] = copy page.twin.journey.clouds else never
   inside = page.twin.journey.birds.cranes.filter(bird => cloud.is_in_cloud(bird.at, [near]))
   expect page.twin.journey.stage is :fourth and not inside.is_empty()
