@@ -1,8 +1,11 @@
 // The tally and the advice, as the days go by.
 import test_tabs { css, wait }
-import ./visit { first_hint, first_tip, in_shade, move_on, visit, visit_unseen }
+import ./visit { Visit, first_hint, first_tip, in_shade, move_on, visit, visit_unseen }
 
 with test_tabs
+
+// The labels of the figures that are in the warning color.
+fn Visit.warnings(self) -> List<Text> { @tab.texts(css(".tally .urgent dt")) }
 
 test "the page counts the cranes through a day, reports at nightfall, and starts the next" {
   set_time_limit(30m)
@@ -25,6 +28,36 @@ test "the page counts the cranes through a day, reports at nightfall, and starts
 
   page.run(40)
   expect page.tab.is_visible("Day 2 of 5 · The Three Sisters, 3,350 m")
+}
+
+test "the fat is in the warning color while it's low, and dawn leaves the stranded behind" {
+  set_time_limit(15m)
+  var page = visit_unseen()
+  page.hurry()
+  page.run(260)
+  expect page.figure("Fat") == "257 g" and not page.warnings().has("Fat")
+
+  page.run(20)
+  expect page.figure("Fat") == "196 g" and page.warnings() == ["Stranded", "Fat"]
+
+  page.run(80)
+  expect page.tab.is_visible("Day 4 of 5 · The White Wall, 5,000 m")
+  expect page.figure("Stranded") is none and page.figure("Left behind") == "8"
+  expect page.figure("Fat") == "276 g" and page.warnings().is_empty()
+}
+
+test "the page says that the sun has set while a crane is still flying, and then says nothing" {
+  set_time_limit(15m)
+  var page = visit_unseen()
+  page.hurry()
+  page.run(324)
+  expect page.tab.is_visible("Day 3 of 5 · Wind Horse Pass, 4,200 m")
+  expect page.figure("Flying") == "1" and page.figure("Across") == "40"
+  expect page.figure("Stranded") == "7"
+  expect page.advice() == "The sun has set, and the slopes are cooling."
+
+  page.run(16)
+  expect page.figure("Flying") == "0" and page.figure("Stranded") == "8" and page.advice() == ""
 }
 
 test "the page says to move on while a wisp gathers, and then that the patch is in shade" {

@@ -55,6 +55,25 @@ test "stranded cranes are pointed out, and the journey ends with a count and beg
     and not page.tab.is_visible("Next autumn")
 }
 
+test "the ending's button fades the picture, and then starts a new journey at the same pace" {
+  set_time_limit(15m)
+  var page = visit_unseen()
+  page.hurry()
+  page.run(660)
+  expect page.tab.is_visible("7 of 48 cranes reached the marsh")
+  expect page.tab.is_visible("The crossing cost them 41.6 kg of fat.")
+  expect page.figure("Left behind") is not none and page.tab.count(css("canvas.faded")) == 0
+
+  page.tab.click("Next autumn")
+  wait(500ms)
+  expect page.tab.count(css("canvas.faded")) == 1 and page.tab.is_visible(css(".ending"))
+
+  wait(750ms)
+  expect page.tab.is_visible("Day 1 of 5 · Larch Ridge, 2,650 m")
+  expect not page.tab.is_visible(css(".ending")) and page.figure("Left behind") is none
+  expect page.tab.attribute("Hurry", "aria-pressed") == "true"
+}
+
 test "the ending covers no crane, and no day's skyline, in a window of any usual size" {
   set_time_limit(15m)
   var page = visit_ending()

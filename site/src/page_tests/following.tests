@@ -1,6 +1,6 @@
 // The player follows a crane, and reads its portrait.
 import shading { vec2 }
-import test_tabs
+import test_tabs { css }
 import ../rules/cloud
 import ../words
 import ./visit { is_white, visit_unseen }
@@ -25,6 +25,17 @@ test "a followed crane is named, and is seen close up inside a ring" {
 
   page.tab.click("See the whole ridge")
   expect not page.tab.is_visible("Mother Alazeya")
+}
+
+test "F goes through the 39 cranes that are flying as the page opens, and then starts again" {
+  set_time_limit(10m)
+  var page = visit_unseen()
+  page.pause()
+  expect page.figure("Flying") == "39"
+  for (presses, name) in [(1, "Mother Alazeya"), (38, "Young Omolon"), (1, "Mother Alazeya")] {
+    for _ in 0..presses { page.follow_next() }
+    expect page.tab.texts(css(".portrait h2")) == [name]
+  }
 }
 
 test "a followed crane says when it's in cloud" {

@@ -2,7 +2,9 @@
 import shading { vec2 }
 import test_tabs { css, wait }
 import ../rules/land { meter }
-import ./visit { Visit, first_hint, frame, move_on, visit_unseen }
+import ./visit {
+  Visit, first_hint, first_tip, frame, in_shade, move_on, visit_ending, visit_unseen,
+}
 
 with test_tabs
 
@@ -70,6 +72,43 @@ test "the arrow keys hold the sun as a pointer does" {
   page.run(4)
   page.draw()
   expect page.color(air).r < page.color(air + vec2(600, 0)).r + 20
+}
+
+test "an arrow key goes on from where the mouse was, so the ground between keeps its count" {
+  set_time_limit(10m)
+  page = visit_unseen()
+  page.tab.point_at(css("canvas"), 768.0, 420.0)
+  page.tab.pointer_down()
+  wait(2s)
+  page.tab.pointer_up()
+  page.tab.press("right")
+  wait(1s)
+  expect page.advice() == first_tip
+  wait(500ms)
+  expect page.advice() == move_on
+  wait(2.5s)
+  expect page.advice() == in_shade
+}
+
+// Only sun on dry land gathers a wisp, which takes three frames in a hurry.
+test "a new autumn lets go of the sun, and an arrow key goes on from where it was last held" {
+  set_time_limit(15m)
+  page = visit_ending()
+
+  // On the first day, this is the shore, and a step to the left is well out on the lake.
+  page.tab.point_at(css("canvas"), 140.0, 420.0)
+  page.tab.pointer_down()
+  page.tab.press_in("Next autumn", "enter")
+  wait(1s + frame * 5)
+  expect page.advice() == first_tip
+
+  page.tab.press("left")
+  wait(frame * 4)
+  expect page.advice() == first_tip
+
+  page.tab.press("right")
+  wait(frame * 4)
+  expect page.advice() == move_on
 }
 
 test "at 1440 by 600, some number of presses of Right lifts Father Kolyma before sunset" {

@@ -128,6 +128,12 @@ pub fn Visit.advice(self) -> Text { @tab.texts(css(".advice")).join(" ") }
 // The figures of the tally, without their labels.
 pub fn Visit.tally(self) -> List<Text> { @tab.texts(css(".tally dd")) }
 
+// The tally's figure under this label, if it has one.
+pub fn Visit.figure(self, label: Str) -> Text? {
+  position = try @tab.texts(css(".tally dt")).find_where(shown => shown == label)
+  @tally()[position]
+}
+
 pub fn Visit.shows_same_fat(self) -> Bool {
   @tally().last() == "{@twin.journey.census().mean_fat} g"
 }

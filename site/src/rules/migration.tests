@@ -30,6 +30,13 @@ test "left alone, some of the flock gets through, and with help nearly all of it
   expect helped.census().roosting > 44
 }
 
+test "with no sun, each seed's journey has its own arrivals and cost" {
+  set_time_limit(120s)
+  (seed, arrivals, grams) = each((1, 7, 40_426), (2, 8, 40_468), (3, 12, 42_808), (4, 5, 41_522))
+  journey = played(seed, _ => none)
+  expect journey.is_over() and journey.census().roosting == arrivals and journey.burned == grams
+}
+
 fn mean_arrivals(aim: fn(Migration) -> Int?) -> F64 {
   var total = 0
   for seed in 1..=20 {
