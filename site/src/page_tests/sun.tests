@@ -2,6 +2,7 @@
 import shading { vec2 }
 import test_tabs { css, wait }
 import ../rules/land { meter }
+import ../rules/players { evening }
 import ./visit {
   Visit, first_hint, first_tip, frame, in_shade, move_on, visit_ending, visit_unseen,
 }
@@ -118,7 +119,7 @@ test "at 1440 by 600, some number of presses of Right lifts Father Kolyma before
   page.hurry()
   page.run(301)
   bird = page.twin.journey.birds.cranes[19]
-  expect page.twin.journey.clock == 1501
+  expect page.twin.journey.clock == evening + 1
   expect bird.activity is :stranded and bird.at.x / meter == 15_183
 
   // Each place gets three seconds of the journey.

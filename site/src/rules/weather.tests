@@ -1,3 +1,5 @@
+import ./players { evening }
+
 test "gaps only open over the climb, and are weaker than the player's sun" (
   stage: Stage,
   tick: u16,
@@ -21,7 +23,7 @@ test "the days have 0, 1, 2, 2 and 3 clouds, which are over the stage and clear 
   seed: u16,
 ) {
   ground = route.survey(seed)
-  for tick in 0..1500 by 10 {
+  for tick in 0..evening by 10 {
     clouds = drifting(stage, tick, seed, ground)
     expect clouds.size == [0, 1, 2, 2, 3][Int(stage)]
     for one in clouds {
@@ -40,7 +42,7 @@ test "a cloud drifts 20 m a second and changes gradually, and only moves on once
   (stage, ground) = (each(Stage.second, Stage.fifth), route.survey(1))
   expect drifting(stage, 0, 1, ground).all(one => one.density == 0)
   var fresh = 0
-  for tick in 0..1500 {
+  for tick in 0..evening {
     later = drifting(stage, tick + 1, 1, ground)
     for k, one in drifting(stage, tick, 1, ground) {
       expect (later[k].density - one.density).abs() <= 2
