@@ -1,7 +1,7 @@
 import ./crane { Nature }
 import ./helpers {
-  climber, cloud_at, father_lena, glider, mother_lena, mother_maya, plain, plain_with_wall, point,
-  wisp_at, young_lena,
+  after_mother, climber, cloud_at, father_lena, glide_to, glider, mother_lena, mother_maya, plain,
+  plain_with_wall, point, target_at, wisp_at, young_lena,
 }
 
 fn choice_of(
@@ -12,10 +12,6 @@ fn choice_of(
   clouds: [Cloud] = [],
 ) -> Activity? {
   choose(bird, Senses { lift, flock, ground, roost: point(9000, 0), crest: 0, clouds })
-}
-
-fn glide_to(x: Int, goal: crane.Goal, height: Int = 150) -> Activity {
-  :gliding(Target { at: point(x, height), goal })
 }
 
 // A glide of 1,100 m costs 200 m, and has to end 150 m up.
@@ -81,7 +77,7 @@ test "a crane that misjudges has to flap, or comes down if it has no fat" {
 }
 
 test "a crane heads for the roost when it can, and only roosts in that lake" {
-  home = glide_to(9000, :roost, height: 0)
+  home = glide_to(9000, :roost)
   expect choice_of(climber(0, 7900, 200), [climber(1, 8400, 500)]) == home
   expect choice_of(climber(0, 7900, 199)) is none
 
@@ -107,7 +103,7 @@ test "a low glider with no fat holds its glide, even if only another target is i
 
 test "a spent crane lands in the lake, and doesn't drift over it" {
   bird = Crane { id: 0, at: point(8800, 100), activity: :spent, fat: 0 }
-  expect choice_of(bird, ground: plain(:water)) == glide_to(9000, :roost, height: 0)
+  expect choice_of(bird, ground: plain(:water)) == glide_to(9000, :roost)
 }
 
 // If it kept setting off, the night would wait for it forever.
@@ -118,7 +114,7 @@ test "a glide that touches the ground with no fat ends there, whatever seems in 
 
 test "a crane spirals if it comes to its place over 20 m up, or finds itself there" {
   (lake, spiral) = (plain(:water), Activity.spiraling(point(9000, 0)))
-  arriving = Crane { id: 0, at: point(8988, 21), activity: glide_to(9000, :roost, height: 0) }
+  arriving = Crane { id: 0, at: point(8988, 21), activity: glide_to(9000, :roost) }
   expect choice_of(arriving, lift: each(0, 900), ground: lake) == spiral
   expect choice_of(Crane { ..arriving, at: point(9000, 20) }, ground: lake) is none
   expect choice_of(Crane { ..arriving, at: point(8987, 400) }, ground: lake) is none
@@ -166,12 +162,7 @@ fn young(height: Int, caution: Int = 0) -> Crane {
 
 // Her mother is gliding 200 m ahead of her, toward x.
 fn mother_of(bird: Crane, x: Int, goal: crane.Goal) -> Crane {
-  target = Target { at: point(x, if goal is :roost { 0 } else { 150 }), goal }
-  glider(mother_lena, bird.at.x / meter + 200, bird.at.height / meter, target)
-}
-
-fn after_mother(x: Int, goal: crane.Goal, height: Int = 150) -> Activity {
-  :gliding(Target { at: point(x, height), goal, is_after_mother: true })
+  glider(mother_lena, bird.at.x / meter + 200, bird.at.height / meter, target_at(x, goal))
 }
 
 test "a young crane goes after its mother without its spare height, and a father doesn't" {
@@ -212,10 +203,8 @@ test "a mother who's in cloud, flapping or behind draws nobody away, and nor doe
 test "a young crane makes for its own place in the lake, wherever its mother is going" {
   bird = Crane { ..young(800), at: point(7600, 800), nature: Nature { perch: 100 * meter } }
   on_the_way = climber(1, 8400, 800)
-  expect choice_of(bird, [on_the_way, mother_of(bird, 8900, :roost)])
-    == after_mother(9100, :roost, height: 0)
-  expect choice_of(bird, [on_the_way, mother_of(bird, 8400, :climber(1))])
-    == glide_to(9100, :roost, height: 0)
+  expect choice_of(bird, [on_the_way, mother_of(bird, 8900, :roost)]) == after_mother(9100, :roost)
+  expect choice_of(bird, [on_the_way, mother_of(bird, 8400, :climber(1))]) == glide_to(9100, :roost)
 }
 
 // A glide of 1,100 m costs 200 m, and has to end 150 m up.
@@ -287,6 +276,6 @@ test "a glide after a mother is an ordinary one, whatever she does next" {
 
 test "a mother doesn't wait for her young one, or go after it" {
   mother = Crane { ..climber(mother_lena, 1000, 600), idle_ticks: each(0, 60) }
-  gliding = glider(young_lena, 1200, 600, Target { at: point(2000, 150), goal: :slope })
+  gliding = glider(young_lena, 1200, 600, target_at(2000, :slope))
   expect choice_of(mother, [each(young(200), gliding)]) == choice_of(mother)
 }

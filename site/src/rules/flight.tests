@@ -1,11 +1,16 @@
-import ./crane { Target }
-import ./helpers { plain, plain_with_wall, point, warmed }
+import ./crane { Goal, Nature }
+import ./helpers { glider, plain, plain_with_wall, point, target_at, warmed }
 
 // Unless a test says where the crest is, that's behind the crane.
 fn flown(bird: Crane, ticks: Int, lift: Int = 0, ground: Land = plain(), crest: Int = -1) -> Crane {
   var moved = bird
   for _ in 0..ticks { moved = fly(moved, lift, ground, crest) }
   moved
+}
+
+// It sets off from x = 0, and in each tick it goes 11 m and sinks 2 m through the air.
+fn steady_glider(height: Int, x: Int, goal: Goal) -> Crane {
+  Crane { ..glider(0, 0, height, target_at(x, goal)), nature: Nature { pace: 1100 } }
 }
 
 test "flapping buys height with fat, until there's none" {
@@ -16,8 +21,7 @@ test "flapping buys height with fat, until there's none" {
 }
 
 test "a glide is free, and goes five and a half times as far as it sinks" {
-  activity = crane.Activity.gliding(Target { at: point(5000, 0), goal: :slope })
-  bird = Crane { id: 0, at: point(0, 500), activity, nature: crane.Nature { pace: 1100 } }
+  bird = steady_glider(500, 5000, :slope)
   expect flown(bird, 50).at == point(550, 400) and flown(bird, 50).fat == bird.fat
 }
 
@@ -45,19 +49,17 @@ test "a cliff stops a gliding crane without lifting it, and a flapping one climb
 }
 
 test "a crane with height to spare still lands on its perch" {
-  activity = crane.Activity.gliding(Target { at: point(2000, 0), goal: :roost })
-  expect flown(Crane { id: 0, at: point(0, each(400, 1500)), activity }, 175).at == point(2000, 0)
+  bird = glider(0, 0, each(400, 1500), target_at(2000, :roost))
+  expect flown(bird, 175).at == point(2000, 0)
 }
 
 test "sinking air doesn't start a dive while a ridge still hides the lake" {
-  activity = crane.Activity.gliding(Target { at: point(3000, 0), goal: :roost })
-  bird = Crane { id: 0, at: point(0, 1000), activity, nature: crane.Nature { pace: 1100 } }
+  bird = steady_glider(1000, 3000, :roost)
   expect flown(bird, 20, lift: -100, ground: plain_with_wall(2000, 500)).rise == -300
 }
 
 test "a crane that's making for the lake rises in lift up to the crest, and then spills height" {
-  activity = crane.Activity.gliding(Target { at: point(3000, 0), goal: :roost })
-  bird = Crane { id: 0, at: point(0, 1000), activity, nature: crane.Nature { pace: 1100 } }
+  bird = steady_glider(1000, 3000, :roost)
   over_crest = flown(bird, 100, lift: 500, crest: 1099 * meter)
   expect over_crest.at == point(1100, 1300)
   expect flown(over_crest, 1, lift: 500, crest: 1099 * meter).rise == 300 - sink_change

@@ -1,7 +1,7 @@
 // Small landscapes for the tests of the rules. Everything here is given in meters.
 import ./air { Air, Patch }
 import ./cloud { Cloud }
-import ./crane { Crane, Target }
+import ./crane { Activity, Crane, Goal, Target }
 import ./land { Cover, Land, Plot, Point, meter }
 
 pub fn point(x: Int, height: Int) -> Point { Point { x: x * meter, height: height * meter } }
@@ -33,6 +33,17 @@ pub fn warmed(ground: Land, places: [Int]) -> Air {
 
 pub fn climber(id: Size, x: Int, height: Int, rise: Int = 400) -> Crane {
   Crane { id, at: point(x, height), activity: :circling, rise }
+}
+
+// A glide ends on the lake, or else 150 m above the plain.
+pub fn target_at(x: Int, goal: Goal) -> Target {
+  Target { at: point(x, if goal is :roost { 0 } else { 150 }), goal }
+}
+
+pub fn glide_to(x: Int, goal: Goal) -> Activity { :gliding(target_at(x, goal)) }
+
+pub fn after_mother(x: Int, goal: Goal) -> Activity {
+  :gliding(Target { ..target_at(x, goal), is_after_mother: true })
 }
 
 pub fn glider(id: Size, x: Int, height: Int, target: Target) -> Crane {

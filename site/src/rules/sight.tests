@@ -1,5 +1,6 @@
 import ./helpers {
-  climber, cloud_at, glider, mother_lena, plain, plain_with_wall, point, wisp_at, young_lena,
+  climber, cloud_at, glider, mother_lena, plain, plain_with_wall, point, target_at, wisp_at,
+  young_lena,
 }
 
 const watcher = Crane { id: 0, at: point(3000, 500), activity: :flapping }
@@ -38,7 +39,7 @@ test "a cloud hides a climber if it's across the line between them, or around ei
 }
 
 const young = climber(young_lena, 3000, 500)
-const hers = Target { at: point(6000, 150), goal: :slope }
+const hers = target_at(6000, :slope)
 
 fn sees_mother_at(x: Int, height: Int, ground: Land = plain(), clouds: [Cloud] = []) -> Bool {
   mothers_target(young, [glider(mother_lena, x, height, hers)], ground, clouds) == hers

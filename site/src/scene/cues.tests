@@ -1,5 +1,4 @@
-import ../rules/crane { Target }
-import ../rules/helpers { climber, point }
+import ../rules/helpers { climber, glider, point, target_at }
 
 fn cues_for(bird: Crane, followed: Size? = none) -> List<Stroke> {
   cranes = [bird, climber(1, 9000, 500), climber(2, 2000, 500)]
@@ -13,12 +12,7 @@ fn cues_for(bird: Crane, followed: Size? = none) -> List<Stroke> {
 }
 
 test "a line of sight leads to the bird that was seen, and soon fades unless the crane is followed" {
-  bird = Crane {
-    id: 0,
-    at: point(1000, 500),
-    activity: :gliding(Target { at: point(2000, 150), goal: :climber(2) }),
-  }
-
+  bird = glider(0, 1000, 500, target_at(2000, :climber(2)))
   line = cues_for(bird)
   expect line[0].from.x == 2000 and 1000 < line[line.size - 1].from.x < 1030
   expect cues_for(Crane { ..bird, ticks: glance_ticks }).is_empty()

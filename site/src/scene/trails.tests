@@ -1,4 +1,4 @@
-import ../rules/helpers { climber }
+import ../rules/helpers { climber, glide_to }
 
 test "a coil is brighter where the climb is faster, and a standing crane leaves nothing" {
   (slow, fast) = (ink(climber(0, 0, 0, rise: 50)), ink(climber(0, 0, 0, rise: 300)))
@@ -24,6 +24,6 @@ test "a mark is kept until it has faded, and the GPU's copy keeps up" {
 
 test "a spiral leaves a glide's thread, since a coil would mean lift" {
   bird = climber(0, 0, 0)
-  gliding = Crane { ..bird, activity: :gliding(crane.Target { at: bird.at, goal: :roost }) }
+  gliding = Crane { ..bird, activity: glide_to(0, :roost) }
   expect ink(Crane { ..bird, activity: :spiraling(bird.at) }) == ink(gliding)
 }
