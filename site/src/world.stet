@@ -36,10 +36,11 @@ pub type World {
   seconds: F32 = 0,
 }
 
-pub fn World.new(seed: Int) -> World {
-  journey = Migration(seed)
+pub fn World.new(seed: Int) -> World { World.of(Migration(seed)) }
+
+fn World.of(take journey: Migration) -> World {
   poses = journey.birds.cranes.map(bird => (Pose.of(bird), Pose.of(bird)))
-  World { journey, poses, shot: camera.overview(:first, 1.6, 0) }
+  World { shot: camera.overview(journey.stage, 1.6, 0), journey, poses }
 }
 
 // A morning that's well under way, with two stairs already warmed, so that the first frame shows

@@ -2,6 +2,7 @@
 import shading { Vec2, vec2 }
 import test_tabs { BrowserTab, TestColor, css, open_blank_tab, wait }
 import ../rules/land { meter }
+import ../rules/players { stranded_in }
 import ../scene/lens { in_meters }
 import ../scene/trails { Mark }
 import ../world { World }
@@ -116,9 +117,7 @@ pub fn Visit.pixel_of(self, place: Vec2) -> (F64, F64) {
 // Where across the window each stranded crane is, from 0 at its left edge to 1 at its right.
 pub fn Visit.stranded_across(self) -> List<F32> {
   scene = @twin.scene()
-  @twin.journey.birds.cranes
-    .filter(bird => bird.activity is :stranded)
-    .map(bird => scene.window.uv(in_meters(bird.at)).x)
+  stranded_in(@twin.journey).map(bird => scene.window.uv(in_meters(bird.at)).x)
 }
 
 // ## What the page shows
