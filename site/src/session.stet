@@ -4,7 +4,6 @@ import shading { Vec2, vec2 }
 import extra/gestures
 import widgets/toasts
 import ./grip { Grip }
-import ./hand { Hand }
 import ./rules/cloud { is_in_cloud }
 import ./scene/painter { Painter }
 import ./words
@@ -27,9 +26,6 @@ pub var pace = Pace.steady
 pub var shows_help = false
 var world = World.opening()
 var time_at_the_end = 0s
-
-// Where the sun was last held.
-var hand = Hand {}
 var grip = Grip()
 var has_shone = false
 
@@ -104,22 +100,22 @@ pub action start_next_autumn() {
     await sleep(1s)
   }
 
-  (@world, @time_at_the_end) = (World(Random.below(1_000_000)), 0s)
+  (@world, @time_at_the_end) = (@world.next_autumn(Random.below(1_000_000)), 0s)
 }
 
 // ## The sun
 
-fn shine(at: Vec2) {
-  (@hand, @has_shone) = (Hand { across: at.x }, true)
-  @world.shine_at(at)
+fn shine_under(pointer: PointerEvent) {
+  @has_shone = true
+  @world.shine_at(across_window(pointer.x, pointer.y, pointer).x)
 }
 
 pub fn nudge_sun(strides: F32, is_repeat: Bool) {
   @has_shone = true
-  @world.nudge_sun(edit @hand, strides, is_repeat)
+  @world.nudge_sun(strides, is_repeat)
 }
 
-pub fn stop_shining() { @world.shine_at(none) }
+pub fn stop_shining() { @world.stop_shining() }
 
 // ## The pointer
 
@@ -128,16 +124,12 @@ pub fn press(event: PointerEvent) {
   if event.button != 0 { return }
 
   @grip.press(event)
-  if @grip.holds_sun(event.id) {
-    shine(across_window(event.x, event.y, event))
-  } else {
-    stop_shining()
-  }
+  if @grip.holds_sun(event.id) { shine_under(event) } else { stop_shining() }
 }
 
 pub fn move(event: PointerEvent) {
   if @grip.move(event) is some(motion) { drag_camera(motion, event) }
-  if @grip.holds_sun(event.id) { shine(across_window(event.x, event.y, event)) }
+  if @grip.holds_sun(event.id) { shine_under(event) }
 }
 
 pub fn release(event: PointerEvent) {

@@ -27,9 +27,10 @@ pub type World {
   pub readonly watching: Subject = :stage,
   shot: Shot,
   aspect: F32 = 1.6,
-  // Where in the window the player is holding the sun, and the patch that's drawn, which fades in
-  // and out.
-  hand: Hand? = none,
+  // Where the sun is held, or was last held if it isn't shining. An arrow key goes on from there.
+  hand: Hand = Hand {},
+  is_shining: Bool = false,
+  // The patch that's drawn, which fades in and out.
   patch: Patch = Patch { x: 0, strength: 0 },
   // How much of the time until the next tick has passed, from 0 to 1.
   progress: F32 = 0,
@@ -48,14 +49,18 @@ fn World.of(take journey: Migration) -> World {
 pub fn World.opening() -> World {
   var world = World(1)
   for turn in 0..14 {
-    world.shine_at(vec2(if turn % 2 == 0 { 0.2 } else { 0.42 }, 0.5))
+    world.shine_at(if turn % 2 == 0 { 0.2 } else { 0.42 })
     world.step(3, by_player: false)
   }
 
-  world.shine_at(none)
+  // That sun wasn't the player's, whose own starts in the middle of the window.
+  (world.hand, world.is_shining) = (Hand {}, false)
   world.step(1)
   world
 }
+
+// A new journey on new mountains. The sun is let go, and all that's kept is where it was held.
+pub fn World.next_autumn(self, seed: Int) -> World { World { ..World(seed), hand: @hand } }
 
 // ## Time
 
@@ -92,15 +97,17 @@ fn World.tick(edit self, by_player: Bool = true) {
 
 // ## The sun
 
-// `place` runs from (0, 0) to (1, 1) across the window, or is none when the sun is let go.
-pub fn World.shine_at(edit self, place: Vec2?) { @hand = place.map(it => Hand { across: it.x }) }
+// `across` runs from 0 at the window's left edge to 1 at its right.
+pub fn World.shine_at(edit self, across: F32) { (@hand, @is_shining) = (Hand { across }, true) }
 
-// Holds the sun a step on from where it was `last` held. A press stops at a crane that needs
-// lifting, but the repeats of a key that's held down sweep past.
-pub fn World.nudge_sun(edit self, edit last: Hand, strides: F32, is_repeat: Bool = false) {
+pub fn World.stop_shining(edit self) { @is_shining = false }
+
+// Holds the sun a step on from where it was last held. A press stops at a crane that needs lifting,
+// but the repeats of a key that's held down sweep past.
+pub fn World.nudge_sun(edit self, strides: F32, is_repeat: Bool = false) {
   stops = @journey.birds.cranes.filter(bird => not is_repeat and needs_lifting(bird))
-  last = last.nudged(strides, stops.map(bird => bird.at.x), @window())
-  @hand = last
+  @hand = @hand.nudged(strides, stops.map(bird => bird.at.x), @window())
+  @is_shining = true
 }
 
 // A spent crane can hang against a slope for some seconds before it's stranded.
@@ -108,7 +115,10 @@ fn needs_lifting(bird: Crane) -> Bool {
   bird.activity is :stranded or (bird.activity is :spent and bird.run == 0)
 }
 
-fn World.aim(self) -> Int? { @hand?.aim(@window()) }
+// The x that the player's sun falls on, if it's shining.
+fn World.aim(self) -> Int? {
+  if @is_shining { @hand.aim(@window()) } else { none }
+}
 
 pub fn World.outlook(self) -> Outlook { @journey.outlook(@aim()) }
 

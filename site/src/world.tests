@@ -17,7 +17,7 @@ test "as the page opens, any dry ground takes three seconds to gather a wisp, an
   opening = World.opening()
   for x in 2800..6800 by 100 {
     var world = copy opening
-    world.shine_at(world.window().uv(vec2(F32(x), 0)))
+    world.shine_at(world.window().uv(vec2(F32(x), 0)).x)
     for tick in 1..=90 {
       world.tick()
       wisps = world.journey.clouds.map(one => one.is_wisp())
@@ -31,12 +31,12 @@ test "as the page opens, any dry ground takes three seconds to gather a wisp, an
 // No gap in the cloud opens beyond the crest, so any warmth there is the player's.
 test "holding the sun warms the slope under the pointer, which cools once it's let go" {
   var world = World(1)
-  world.shine_at(world.window().uv(vec2(6300, 3000)))
+  world.shine_at(world.window().uv(vec2(6300, 3000)).x)
   world.step(3)
   held = warmth_at(world.journey, 6300 * meter)
   expect held > 70_000 and warmth_at(world.journey, 5900 * meter) == 0
 
-  world.shine_at(none)
+  world.stop_shining()
   world.step(3)
   expect 0 < warmth_at(world.journey, 6300 * meter) < held
   expect world.scene().beams.all(beam => beam.foot.x < 6000 or beam.strength == 0)
@@ -45,9 +45,9 @@ test "holding the sun warms the slope under the pointer, which cools once it's l
 test "the same seed and the same sun give the same clouds, at any pace" {
   var steady = World(7), hurried = World(7)
   for turn in 0..20 {
-    hand = vec2(0.3 + F32(turn % 3) * 0.2, 0.5)
-    steady.shine_at(hand)
-    hurried.shine_at(hand)
+    across = 0.3 + F32(turn % 3) * 0.2
+    steady.shine_at(across)
+    hurried.shine_at(across)
     for _ in 0..40 { steady.step(0.25) }
     for _ in 0..10 { hurried.step(1) }
     expect steady.journey.clouds == hurried.journey.clouds
@@ -61,10 +61,11 @@ test "the same seed and the same sun give the same clouds, at any pace" {
 
 // Presses an arrow key, starting from the far edge, until the sun is on x.
 fn World.press_until_on(edit self, x: Int, strides: F32) {
-  var last = Hand { across: 0.5 - strides / 2 }, presses = 0
-  @hand = none
+  @shine_at(0.5 - strides / 2)
+  @stop_shining()
+  var presses = 0
   while not @is_sun_on(x) {
-    @nudge_sun(edit last, strides)
+    @nudge_sun(strides)
     presses += 1
     expect presses <= 25 + @journey.birds.cranes.size
   }
@@ -155,10 +156,10 @@ test "markers count just the stranded cranes that are out of view, and each lead
 
 // ## Journeys as a player would play them
 
-// Plays at four frames a second, with the sun held at a pixel of a 960 by 600 window, or let go.
-// `seconds` are the journey's, which pass four times as fast in a hurry.
-fn World.play(edit self, seconds: Int, pixel: Vec2? = none, speed: Int = 1) {
-  @shine_at(pixel.map(it => it / vec2(960, 600)))
+// Plays at four frames a second, with the sun held at a `pixel` across a 960 by 600 window, or let
+// go. `seconds` are the journey's, which pass four times as fast in a hurry.
+fn World.play(edit self, seconds: Int, pixel: F32? = none, speed: Int = 1) {
+  if pixel is some(x) { @shine_at(x / 960) } else { @stop_shining() }
   for _ in 0..seconds * 4 / speed {
     @step(0.25 * F32(speed))
     @move_camera(0.25)
@@ -170,14 +171,14 @@ test "Father Anabar, stranded on snow near a stair that's been kept warm, has hi
   var world = World.opening()
   world.play(8, speed: 4)
   for turn in 0..49 {
-    world.play(3, pixel: vec2(166, 420), speed: 4)
+    world.play(3, pixel: 166, speed: 4)
     world.play(if turn < 48 { 9 } else { 3 }, speed: 4)
   }
 
   stranded = world.journey.birds.cranes[7]
   expect world.journey.stage is :fifth and world.journey.clock == evening
   expect stranded.activity is :stranded and stranded.at.x / meter == 22_435
-  world.play(15, pixel: vec2(221, 365))
+  world.play(15, pixel: 221)
   expect world.journey.birds.cranes[7].at.height > stranded.at.height + 100 * meter
 }
 
@@ -189,10 +190,10 @@ test "Young Indigirka, making for the lake, rises in a column ahead of it and cl
   expect before.activity is :gliding(target) and target.goal is :roost
   expect before.at.x / meter == 9369 and before.fat == 641
 
-  world.play(3, pixel: vec2(520, 330))
+  world.play(3, pixel: 520)
   expect world.journey.birds.cranes[14].at.height > before.at.height
 
-  world.shine_at(none)
+  world.stop_shining()
   stage = world.journey.stage
   crest = world.journey.ground.surface(stage.start().x + stage.crest_at * meter)
   while world.journey.birds.cranes[14].at.x < crest.x { world.tick() }

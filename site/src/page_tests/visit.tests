@@ -92,12 +92,12 @@ pub fn Visit.hold_sun(edit self, place: Vec2) {
   (x, y) = @pixel_of(place)
   @tab.point_at(css("canvas"), x, y)
   @tab.pointer_down()
-  @twin.shine_at(@twin.scene().window.uv(place))
+  @twin.shine_at(@twin.scene().window.uv(place).x)
 }
 
 pub fn Visit.let_go(edit self) {
   @tab.pointer_up()
-  @twin.shine_at(none)
+  @twin.stop_shining()
 }
 
 pub fn Visit.follow_next(edit self) {
