@@ -22,8 +22,10 @@ pub fn overview(stage: Stage, aspect: F32, focus: F32) -> Shot {
   middle = in_meters(stage.start()).x + stage_length / 2
   slack = max(stage_size.x - height * aspect, 0) / 2
   lowest = F32(min(stage.from, stage.to))
-  center =
-    vec2(clamp(focus, middle - slack, middle + slack), mix(lowest, F32(stage.crest), 0.4) + 580)
+  center = vec2(
+    clamp(focus, middle - slack, middle + slack),
+    mix(lowest, F32(stage.crest_height), 0.4) + 580,
+  )
   Shot { center, height }
 }
 
@@ -49,7 +51,7 @@ pub fn Shot.moved(self, anchor: Vec2, shift: Vec2, zoom: F32, stage: Stage, aspe
     in_meters(stage.start()).x - margin,
     F32(min(stage.from, stage.to)) + zoomed.height * 0.15,
   )
-  high = vec2(in_meters(stage.roost()).x + margin, F32(stage.crest) + 600)
+  high = vec2(in_meters(stage.roost()).x + margin, F32(stage.crest_height) + 600)
   Shot { ..zoomed, center: center.max(low).min(high) }
 }
 

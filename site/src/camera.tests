@@ -10,7 +10,7 @@ fn shows(shot: Shot, aspect: F32, place: Vec2) -> Bool {
 test "a wide window shows both lakes, and the air over the crest" (stage: Stage) {
   aspect = F32(each(1.3, 1.78, 2.4))
   shot = overview(stage, aspect, 0)
-  over_crest = vec2(in_meters(stage.start()).x + F32(stage.crest_at), F32(stage.crest + 800))
+  over_crest = vec2(in_meters(stage.start()).x + F32(stage.crest_at), F32(stage.crest_height + 800))
   expect [in_meters(stage.start()), in_meters(stage.roost()), over_crest].all(
     place => shows(shot, aspect, place)
   )
@@ -41,7 +41,7 @@ test "the camera can't be dragged away from the stage" (stage: Stage, x: i8, y: 
   shot = overview(stage, 1.6, 0)
     .moved(vec2(0.5, 0.5), vec2(F32(x), F32(y)), F32(zoom) / 20 + 0.01, stage, 1.6)
   expect in_meters(stage.start()).x <= shot.center.x <= in_meters(stage.roost()).x
-  expect F32(min(stage.from, stage.to)) < shot.center.y <= F32(stage.crest + 600)
+  expect F32(min(stage.from, stage.to)) < shot.center.y <= F32(stage.crest_height + 600)
   expect 900 <= shot.height <= 3625
 }
 

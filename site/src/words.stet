@@ -6,7 +6,7 @@ import ./rules/migration { Census, Outlook }
 import ./rules/route { Stage }
 
 pub fn day(stage: Stage) -> Text {
-  "Day {Int(stage) + 1} of {Stage.all.size} · {stage.ridge}, {stage.crest.with_commas()} m"
+  "Day {Int(stage) + 1} of {Stage.all.size} · {stage.ridge}, {stage.crest_height.with_commas()} m"
 }
 
 // The most useful thing to tell the player now, if there is one.

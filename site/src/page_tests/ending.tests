@@ -26,7 +26,7 @@ fn expect_ending_in_the_sky(tab: BrowserTab, width: Int, height: Int) {
   aspect = F32(width) / F32(height)
   for stage in Stage.all {
     window = camera.overview(stage, aspect, 0).lens(aspect)
-    crane_top = window.uv(vec2(0, F32(stage.crest + 120))).y * F32(height)
+    crane_top = window.uv(vec2(0, F32(stage.crest_height + 120))).y * F32(height)
     expect ending.y + ending.height < F64(crane_top)
   }
 }

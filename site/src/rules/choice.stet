@@ -2,7 +2,7 @@
 // birds, and never the air itself.
 import ./air { Lift }
 import ./cloud { Cloud }
-import ./crane { Activity, Crane, Target, farthest_perch, ticks_per_turn }
+import ./crane { Activity, Crane, Target, farthest_place, ticks_per_turn }
 import ./flight { circling_sink, worthwhile_climb }
 import ./land { Land, Point, Site, meter }
 import ./sight { birds_heeded }
@@ -116,13 +116,13 @@ spec fn is_its_mothers_way(bird: Crane, target: Target, senses: Senses) -> Bool 
 // the lake if that's in reach, and otherwise goes after its mother if her climb or slope is.
 pub spec fn goes_as_soon_as_it_can(bird: Crane, next: Activity, senses: Senses) -> Bool {
   hers = lead_to_take(bird, senses) else return true
-  home = own_place(bird, senses.roost, senses.ground)
-  if targets.is_in_reach(bird, home, senses.ground) {
+  place = own_place(bird, senses.roost, senses.ground)
+  if targets.is_in_reach(bird, place, senses.ground) {
     next is :spiraling(_)
       or (next is :gliding(target)
         and target.goal is :roost
         and target.is_after_mother == (hers.goal is :roost))
-  } else if not appears_reachable(bird, home, senses.ground)
+  } else if not appears_reachable(bird, place, senses.ground)
       and hers.goal is not :roost
       and hers.at.x <= senses.roost.x
       and targets.can_hop_to(bird, hers.at.x, senses.ground) {
@@ -167,7 +167,7 @@ pub spec fn is_on_lake(at: Point, lake: Site, ground: Land) -> Bool {
 
 // The crane is over the lake, and its spiral is around a place where cranes stand.
 pub spec fn is_in_a_spiral(at: Point, place: Point, lake: Site, ground: Land) -> Bool {
-  is_over_lake(at, lake, ground) and (place.x - lake.x).abs() <= farthest_perch
+  is_over_lake(at, lake, ground) and (place.x - lake.x).abs() <= farthest_place
 }
 
 // Take away the clouds, and every bird that this crane doesn't see climbing or leading it, and it
@@ -216,9 +216,9 @@ fn while_circling(bird: Crane, senses: Senses) -> Activity? {
 // only goes after her if she's making for it too.
 fn mothers_way(bird: Crane, senses: Senses) -> Target? {
   hers = try sight.mothers_target(bird, senses.flock, senses.ground, senses.clouds)
-  perch = targets.perch(bird, senses.roost, senses.ground)
-  if hers.goal is :roost { return perch }
-  if perch is not none { return none }
+  to_lake = targets.to_own_place(bird, senses.roost, senses.ground)
+  if hers.goal is :roost { return to_lake }
+  if to_lake is not none { return none }
 
   climbers =
     senses.flock.filter(other => sight.sees_climbing(bird, other, senses.ground, senses.clouds))
@@ -266,10 +266,10 @@ fn arrives_too_high(bird: Crane, target: Target, senses: Senses) -> Bool {
     and senses.ground.clearance(bird.at) > longest_drop
 }
 
-// A crane that has overshot every perch moves its spiral in from the shore.
+// A crane that has overshot every place moves its spiral in from the shore.
 fn spiral_place(target: Target, senses: Senses) -> Point {
   senses.ground.surface(
-    target.at.x.clamp(senses.roost.x - farthest_perch, senses.roost.x + farthest_perch)
+    target.at.x.clamp(senses.roost.x - farthest_place, senses.roost.x + farthest_place)
   )
 }
 
@@ -310,7 +310,7 @@ fn last_resort(bird: Crane, senses: Senses) -> Activity {
 }
 
 fn known_target(bird: Crane, spare: Size, senses: Senses) -> Target? {
-  targets.perch(bird, senses.roost, senses.ground)
+  targets.to_own_place(bird, senses.roost, senses.ground)
     else targets.best_climb(bird, senses.flock, spare, senses.ground, senses.clouds)
 }
 

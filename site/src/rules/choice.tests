@@ -201,7 +201,7 @@ test "a mother who's in cloud, flapping or behind draws nobody away, and nor doe
 }
 
 test "a young crane makes for its own place in the lake, wherever its mother is going" {
-  bird = Crane { ..young(800), at: point(7600, 800), nature: Nature { perch: 100 * meter } }
+  bird = Crane { ..young(800), at: point(7600, 800), nature: Nature { place_offset: 100 * meter } }
   on_the_way = climber(1, 8400, 800)
   expect choice_of(bird, [on_the_way, mother_of(bird, 8900, :roost)]) == after_mother(9100, :roost)
   expect choice_of(bird, [on_the_way, mother_of(bird, 8400, :climber(1))]) == glide_to(9100, :roost)

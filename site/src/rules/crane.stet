@@ -44,8 +44,9 @@ pub const true_glide = 550
 pub type Glide = Int where it > 0
 pub type Pace = Int where 0 < it <= 100 * meter
 
-pub const farthest_perch = 300 * meter
-pub type Perch = Int where -farthest_perch <= it <= farthest_perch
+// Each crane has its own place in a lake, which is at most this far from the middle.
+pub const farthest_place = 300 * meter
+pub type PlaceOffset = Int where -farthest_place <= it <= farthest_place
 
 // What makes one crane differ from the next.
 pub data Nature {
@@ -57,8 +58,8 @@ pub data Nature {
   caution: Size = 0,
   // How many turns it will wait at the top of a column for another bird to show the way.
   patience: Size = 0,
-  // How far from the middle of a lake it likes to stand.
-  perch: Perch = 0,
+  // How far its place is from the middle of a lake.
+  place_offset: PlaceOffset = 0,
 }
 
 // A crane that believed it could glide any distance would find every height sufficient.

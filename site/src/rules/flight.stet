@@ -13,7 +13,7 @@ const brisk_climb = 220
 // A landing crane steepens or flattens its descent by this much in a tick.
 const sink_change = 25
 
-// A spiral is tight enough to fit between the farthest perch and the shore. It's slow enough that
+// A spiral is tight enough to fit between the farthest place and the shore. It's slow enough that
 // its gentlest descent is still no flatter than a glide, and its steepest loses 198 m in a turn.
 const widest_spiral = 55 * meter
 const spiral_pace = 800
@@ -144,13 +144,13 @@ fn sink(bird: Crane, lift: Lift, ground: Land, crest: Int) -> Int {
 
 // Past the crest, once the lake is in plain view, a crane gradually spills the height that it
 // doesn't need.
-fn landing_sink(bird: Crane, perch: Point, lift: Int, ground: Land) -> Int {
+fn landing_sink(bird: Crane, place: Point, lift: Int, ground: Land) -> Int {
   last_sink = lift - bird.rise
   margin = min(ground.clearance(bird.at) / 2, 150 * meter)
-  if not ground.is_clear(bird.at.raised(-margin), perch) { return last_sink - sink_change }
+  if not ground.is_clear(bird.at.raised(-margin), place) { return last_sink - sink_change }
 
-  ticks_left = max((perch.x - bird.at.x).ceil_div(bird.nature.pace), 1)
-  min((bird.at.height - perch.height) / ticks_left, last_sink + sink_change)
+  ticks_left = max((place.x - bird.at.x).ceil_div(bird.nature.pace), 1)
+  min((bird.at.height - place.height) / ticks_left, last_sink + sink_change)
 }
 
 // A spiraling crane spills whatever the air gives it, and eases its descent as it nears the water.

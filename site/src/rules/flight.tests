@@ -48,7 +48,7 @@ test "a cliff stops a gliding crane without lifting it, and a flapping one climb
   expect flown(Crane { ..bird, activity: :flapping }, 150, ground: cliff).at.x > 1000 * meter
 }
 
-test "a crane with height to spare still lands on its perch" {
+test "a crane with height to spare still lands at its place" {
   bird = glider(0, 0, each(400, 1500), target_at(2000, :roost))
   expect flown(bird, 175).at == point(2000, 0)
 }

@@ -4,7 +4,7 @@ import random
 import ./air { Air, is_possible_lift }
 import ./choice { Senses, can_take_off, choose, is_over_lake, is_well_founded, may_carry_on }
 import ./cloud { Cloud }
-import ./crane { Crane, Nature, family_size, farthest_perch, full_fat }
+import ./crane { Crane, Nature, family_size, farthest_place, full_fat }
 import ./flight {
   fly, glides_for_height, is_paid_for, is_sound_move, spirals_down, wastes_no_height,
 }
@@ -34,7 +34,7 @@ pub type Flock { pub readonly cranes: List<Crane> }
 
 // A flock that's standing in a lake, and about to leave it.
 pub fn Flock.new(lake: Point, ground: Land, seed: Int) -> Flock {
-  proved require farthest_perch <= lake.x <= land.longest_land - farthest_perch
+  proved require farthest_place <= lake.x <= land.longest_land - farthest_place
   claim every bird in result.cranes { ground.clearance(bird.at) == 0 and is_ready_to_leave(bird) }
   claim every bird in result.cranes { bird.nature.is_sensible() }
 
@@ -43,7 +43,7 @@ pub fn Flock.new(lake: Point, ground: Land, seed: Int) -> Flock {
 
 fn hatch(id: Size, lake: Point, ground: Land, seed: Int) -> Crane {
   proved require id < flock_size
-  proved require farthest_perch <= lake.x <= land.longest_land - farthest_perch
+  proved require farthest_place <= lake.x <= land.longest_land - farthest_place
   claim never panics
   claim result.id == id and ground.clearance(result.at) == 0 and is_ready_to_leave(result)
   claim result.nature.is_sensible()
@@ -54,10 +54,10 @@ fn hatch(id: Size, lake: Point, ground: Land, seed: Int) -> Crane {
     believed_glide: rng.between(480, 720),
     caution: rng.between(0, 420) * meter,
     patience: rng.between(0, 4),
-    perch: ((flock_size / 2 - id) * 11 + rng.between(-4, 4)) * meter,
+    place_offset: ((flock_size / 2 - id) * 11 + rng.between(-4, 4)) * meter,
   }
 
-  at = ground.surface(lake.x + nature.perch)
+  at = ground.surface(lake.x + nature.place_offset)
   Crane {
     id,
     at,

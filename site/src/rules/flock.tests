@@ -198,7 +198,7 @@ test "a crane that's 460 m too high takes over two turns to its place, with sun 
   expect (bird.at.x - lake.x - side * 260 * meter).abs() < 5 * meter
 }
 
-test "from anywhere over the lake, in any air, a spiral ends on the water near a perch" (
+test "from anywhere over the lake, in any air, a spiral ends on the water near the crane's place" (
   offset: OverLake,
   height: TooHigh,
   lift: Draft,
@@ -206,7 +206,7 @@ test "from anywhere over the lake, in any air, a spiral ends on the water near a
   (ground, lake) = (route.survey(1), Stage.fourth.roost())
   (_, bird) = spiraled(offset, height, ground, lake, _ => lift)
   expect (bird.at.x - lake.x - offset).abs() <= 60 * meter + 55 * meter
-  if lift >= -meter and offset.abs() <= farthest_perch { expect bird.at.x == lake.x + offset }
+  if lift >= -meter and offset.abs() <= farthest_place { expect bird.at.x == lake.x + offset }
 }
 
 // ## Rescues

@@ -19,10 +19,10 @@ const last_age = lasting_ticks - 1 + least_density / thinning
 
 type Count = Int where 0 <= it <= ticks_to_raise
 type Age = Int where 0 <= it <= last_age
-type Place = Int where 0 <= it <= land.longest_land
+type Spot = Int where 0 <= it <= land.longest_land
 
 // A cloud that formed over x, `age` ticks ago.
-data Raised { x: Place, age: Age = 0 }
+data Raised { x: Spot, age: Age = 0 }
 
 // `counts` has the ticks that the sun has lingered on each plot.
 pub type Lingering { counts: List<Count>, raised: List<Raised> = [] }
@@ -69,7 +69,7 @@ pub fn Lingering.is_gathering(self, aim: Int, ground: Land, clouds: [Cloud]) -> 
   false
 }
 
-// One place's count runs down while another's runs up, so there's never more than one wisp.
+// One spot's count runs down while another's runs up, so there's never more than one wisp.
 fn Lingering.wisp_at(self) -> Int? {
   first = try @counts.find_where(count => count > ticks_to_gather)
   last = try @counts.find_last_where(count => count > ticks_to_gather)

@@ -27,7 +27,7 @@ pub type Migration {
   pub readonly birds: Flock,
   // These include the wisps.
   pub readonly clouds: List<Cloud> = [],
-  stay: Lingering,
+  lingering: Lingering,
   pub readonly stage: Stage = :first,
   pub readonly clock: Size = 0,
   // The grams of fat that the whole flock has spent so far.
@@ -38,10 +38,10 @@ pub type Migration {
   claim @clock < day_ticks
   claim if @clock >= sunset - 20 * ticks_per_second { @clouds.is_empty() }
   claim 0 <= @burned <= (Int(@stage) + 1) * flock.flock_size * full_fat - @birds.total_fat()
-  claim every bird in @birds.cranes { is_in_its_place(bird, @stage, @clock, @ground) }
+  claim every bird in @birds.cranes { is_where_it_belongs(bird, @stage, @clock, @ground) }
   claim every method { identical(self, old self) or is_fair_tick(old self, self) }
 
-spec fn is_in_its_place(bird: Crane, stage: Stage, clock: Size, ground: Land) -> Bool {
+spec fn is_where_it_belongs(bird: Crane, stage: Stage, clock: Size, ground: Land) -> Bool {
   clearance = ground.clearance(bird.at)
   match bird.activity {
     :waiting(ticks) => clearance == 0 and clock <= bird.ticks <= ticks <= last_departure
@@ -120,8 +120,8 @@ spec fn is_fair_dawn(was: Migration, now: Migration) -> Bool {
 }
 
 // A crane that's still waiting has kept up with the clock, and a spiral is narrower than the water
-// beyond the farthest perch.
-proof fn keep_their_places(
+// beyond the farthest place.
+proof fn stay_where_they_belong(
   was: Flock,
   now: Flock,
   above: Air,
@@ -132,8 +132,8 @@ proof fn keep_their_places(
 ) {
   require above.covers(ground) and route.has_its_lakes(ground) and clock < day_ticks
   require flies_by_the_rules(was, now, above, ground, stage.roost(), stage.crest_x(ground), clouds)
-  require every bird in was.cranes { is_in_its_place(bird, stage, clock, ground) }
-  claim every bird in now.cranes { is_in_its_place(bird, stage, clock + 1, ground) }
+  require every bird in was.cranes { is_where_it_belongs(bird, stage, clock, ground) }
+  claim every bird in now.cranes { is_where_it_belongs(bird, stage, clock + 1, ground) }
 
   prove every k, bird in now.cranes { spirals_over_the_lake(bird, stage, ground) } by {
     route.lake_is_unbroken(ground, stage, now.cranes[k].at.x)
@@ -149,7 +149,7 @@ pub fn Migration.new(seed: Int) -> Migration {
   Migration {
     seed,
     above: Air(ground),
-    stay: Lingering(ground),
+    lingering: Lingering(ground),
     birds: Flock(Stage.first.start(), ground, seed),
     ground,
   }
@@ -194,12 +194,12 @@ pub fn Migration.tick(edit self, aim: Int?, by_player: Bool = true) {
   }
 
   held = if by_player { aim } else { none }
-  if @clock < clear_evening { @stay.tick(held, @is_rescue(held), @ground, @clouds) }
+  if @clock < clear_evening { @lingering.tick(held, @is_rescue(held), @ground, @clouds) }
 
   fat_before = @birds.total_fat()
   @birds.tick(@above, @ground, @stage.roost(), @stage.crest_x(@ground), @clouds)
   @burned += fat_before - @birds.total_fat()
-  proof keep_their_places(old @birds, @birds, @above, @ground, @stage, @clock, @clouds)
+  proof stay_where_they_belong(old @birds, @birds, @above, @ground, @stage, @clock, @clouds)
 
   // A crane that's down hasn't moved.
   prove every k, after in @birds.cranes {
@@ -213,11 +213,11 @@ pub fn Migration.tick(edit self, aim: Int?, by_player: Bool = true) {
 
   @clock += @clock_speed()
   if @clock >= day_ticks and @stage.next() is some(next) {
-    (@stage, @clock, @stay) = (next, 0, Lingering(@ground))
+    (@stage, @clock, @lingering) = (next, 0, Lingering(@ground))
     @birds.wake()
   }
 
-  clouds = weather.drifting(@stage, @clock, @seed, @ground) + @stay.clouds(@ground)
+  clouds = weather.drifting(@stage, @clock, @seed, @ground) + @lingering.clouds(@ground)
   @clouds = thinned_by_evening(clouds, @clock)
 }
 
@@ -286,7 +286,7 @@ pub fn Migration.outlook(self, aim: Int?) -> Outlook {
     is_wisp_gathering: aim is some(x)
       and @clock < clear_evening
       and not @is_rescue(x)
-      and @stay.is_gathering(x, @ground, @clouds),
+      and @lingering.is_gathering(x, @ground, @clouds),
     is_patch_shaded: aim is some(x) and is_shaded(x, @clouds),
     are_all_stranded_shaded: not stranded.is_empty()
       and stranded.all(bird => is_shaded(bird.at.x, @clouds)),

@@ -111,7 +111,7 @@ test "a stranded crane in the patch stops the count, and one outside it doesn't"
   journey.clock = 0
   journey.hold(bird.at.x + 275 * meter, 8)
   expect journey.birds.cranes[bird.id].activity is :stranded
-  expect journey.stay == Lingering(journey.ground)
+  expect journey.lingering == Lingering(journey.ground)
 }
 
 test "a cloud that's raised 25 seconds before sunset is gone in five, and no more come that day" {

@@ -4,14 +4,15 @@ import random
 import shading { mix, noise, smoothstep, vec2 }
 import ./land { Cover, Land, Plot, Point, meter, plot_width }
 
-// A stage is one day's flight. Its heights are in meters, and `crest_at` is how many meters along
-// it the highest point is.
-pub table Stage | ridge: Str          | lake: Str        | from: Int | crest: Int | to: Int | crest_at: Int {
-  first         | "Larch Ridge"       | "Mirror Tarn"    | 1600      | 2650       | 2100    | 3450
-  second        | "The Three Sisters" | "Salt Lake"      | 2100      | 3350       | 2750    | 3350
-  third         | "Wind Horse Pass"   | "Turquoise Lake" | 2750      | 4200       | 3450    | 3400
-  fourth        | "The White Wall"    | "Glacier Pool"   | 3450      | 5000       | 4200    | 3350
-  fifth         | "The Last Gate"     | "Winter Marsh"   | 4200      | 5200       | 3800    | 2600
+// A stage is one day's flight, `from` the height of one lake `to` that of the next. The route plans
+// a crest between them, `crest_at` from the start, and the seed's crags may stand a little higher
+// near it. All of these are in meters.
+pub table Stage | ridge: Str          | lake: Str        | from: Int | crest_height: Int | to: Int | crest_at: Int {
+  first         | "Larch Ridge"       | "Mirror Tarn"    | 1600      | 2650              | 2100    | 3450
+  second        | "The Three Sisters" | "Salt Lake"      | 2100      | 3350              | 2750    | 3350
+  third         | "Wind Horse Pass"   | "Turquoise Lake" | 2750      | 4200              | 3450    | 3400
+  fourth        | "The White Wall"    | "Glacier Pool"   | 3450      | 5000              | 4200    | 3350
+  fifth         | "The Last Gate"     | "Winter Marsh"   | 4200      | 5200              | 3800    | 2600
 }
 
 // These are in meters too. The margin is the land beyond the first and last lakes.
@@ -30,7 +31,7 @@ pub fn Stage.roost(self) -> Point {
   Point { x: @start().x + stage_length * meter, height: @to * meter }
 }
 
-// Where the day's crest is. That's at `crest_at`, unless a crag just past it stands higher.
+// Where the day's crest is on this land: as planned, unless a crag just past that stands higher.
 pub fn Stage.crest_x(self, ground: Land) -> Int {
   claim @start().x + @crest_at * meter <= result < @roost().x - 1000 * meter
   claim never panics
@@ -121,11 +122,11 @@ fn outline(seed: Int) -> List<Corner> {
     for (along, up) in [(33, 38), (45, 22), (64, 68), (76, 52)] {
       corners.push(Corner {
         x: start + stage.crest_at * (along + rng.between(-3, 3)) / 100,
-        height: stage.from + (stage.crest - stage.from) * (up + rng.between(-6, 6)) / 100,
+        height: stage.from + (stage.crest_height - stage.from) * (up + rng.between(-6, 6)) / 100,
       })
     }
 
-    corners.push(Corner { x: start + stage.crest_at, height: stage.crest })
+    corners.push(Corner { x: start + stage.crest_at, height: stage.crest_height })
     corners.extend(shores(stage.roost()))
   }
 

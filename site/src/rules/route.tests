@@ -6,16 +6,18 @@ test "every stage runs from a lake, over its crest, to the next stage's lake" (s
       expect range.cover(lake.x) == :water and range.clearance(lake) == 0
     }
 
-    crest = range.ground(stage.start().x + stage.crest_at * meter) / meter
-    expect (crest - stage.crest).abs() < 80
+    height = range.ground(stage.start().x + stage.crest_at * meter) / meter
+    expect (height - stage.crest_height).abs() < 80
     if stage.next() is some(next) { expect next.start() == stage.roost() }
   }
 }
 
 test "past the crest, the highest ground of the stage is behind" (stage: Stage, seed: u32) {
   range = survey(seed)
-  crest = stage.crest_x(range)
-  for x in crest..stage.roost().x by 10 * meter { expect range.ground(x) <= range.ground(crest) }
+  crest_x = stage.crest_x(range)
+  for x in crest_x..stage.roost().x by 10 * meter {
+    expect range.ground(x) <= range.ground(crest_x)
+  }
 }
 
 test "the first slopes are wooded, and the White Wall has rock below its snow" {

@@ -61,7 +61,7 @@ pub spec fn is_witnessed(
 
 // A crane can't turn back, so if it has passed its place in the lake, it comes down where it is.
 pub spec fn own_place(bird: Crane, roost: Site, ground: Land) -> Point {
-  ground.surface(max(roost.x + bird.nature.perch, bird.at.x))
+  ground.surface(max(roost.x + bird.nature.place_offset, bird.at.x))
 }
 
 // It can't reach its place in the lake, any climb that it sees ahead, or any slope that's worth a
@@ -145,8 +145,8 @@ proof fn compare_slopes(run: Int, loss: Int, along: Int, depth: Int, glide: Int)
   }
 }
 
-// The crane's own place in the lake whose middle is `roost`.
-pub fn perch(bird: Crane, roost: Site, ground: Land) -> Target? {
+// The glide to the crane's own place in tonight's lake, if it expects to get there.
+pub fn to_own_place(bird: Crane, roost: Site, ground: Land) -> Target? {
   claim if result is some(target) {
     appears_reachable(bird, target.at, ground)
       and target.goal is :roost
@@ -156,7 +156,7 @@ pub fn perch(bird: Crane, roost: Site, ground: Land) -> Target? {
     not is_in_reach(bird, own_place(bird, roost, ground), ground)
   }
 
-  at = ground.surface(max(roost.x + bird.nature.perch, bird.at.x))
+  at = ground.surface(max(roost.x + bird.nature.place_offset, bird.at.x))
   if expects_to_reach(bird, at, 0, ground) { Target { at, goal: :roost } } else { none }
 }
 
