@@ -3,7 +3,7 @@
 import ./cloud { Cloud }
 import ./crane { Crane, Target }
 import ./land { Land, Length, Point, Site, meter, plot_width }
-import ./sight { climbers_in_sight, is_seen_climbing, sees_climbing }
+import ./sight { climbers_in_sight, is_climbing, is_seen_climbing, sees_climbing }
 
 // A crane wants to arrive over a slope with this much room to turn.
 pub const arrival_height = 150 * meter
@@ -160,6 +160,13 @@ pub fn to_own_place(bird: Crane, roost: Site, ground: Land) -> Target? {
   if expects_to_reach(bird, at, 0, ground) { Target { at, goal: :roost } } else { none }
 }
 
+// Where a hop to x would end, if the crane expects to get there with this much to spare.
+fn hop_to(bird: Crane, x: Length, ground: Land, spare: Size = 0) -> Point? {
+  if x < bird.at.x + shortest_hop { return none }
+  at = ground.surface(x).raised(arrival_height)
+  if expects_to_reach(bird, at, spare, ground) { at } else { none }
+}
+
 // The foot of the most promising climb in sight. A crane likes a fast climb, and one that's far on.
 pub fn best_climb(
   bird: Crane,
@@ -186,12 +193,11 @@ pub fn best_climb(
       best_promise == 0 and (spare > 0 or has_no_climb_in_reach(bird, flock[..k], ground, clouds))
     }
 
-    ahead = other.at.x - bird.at.x
-    promise = ahead + other.rise * 300
-    if ahead < shortest_hop or promise <= best_promise { continue }
+    promise = other.at.x - bird.at.x + other.rise * 300
+    if promise <= best_promise or not is_climbing(other) { continue }
 
-    at = ground.surface(other.at.x).raised(arrival_height)
-    if sees_climbing(bird, other, ground, clouds) and expects_to_reach(bird, at, spare, ground) {
+    at = hop_to(bird, other.at.x, ground, spare) else continue
+    if sees_climbing(bird, other, ground, clouds) {
       (best, best_promise) = (Target { at, goal: :climber(other.id) }, promise)
     }
   }
@@ -252,12 +258,6 @@ pub fn same_hop(
   if at.x <= roost.x { Target { at, goal: :slope } } else { none }
 }
 
-// Where a hop to x would end, if the crane expects to get there, even with nothing to spare.
-fn hop_to(bird: Crane, x: Length, ground: Land) -> Point? {
-  at = ground.surface(x).raised(arrival_height)
-  if x >= bird.at.x + shortest_hop and expects_to_reach(bird, at, 0, ground) { at } else { none }
-}
-
 // The farthest slope, short of the roost, that the crane can go and try.
 pub fn farthest_slope(bird: Crane, roost: Site, ground: Land) -> Target? {
   claim if result is some(target) {
@@ -272,8 +272,7 @@ pub fn farthest_slope(bird: Crane, roost: Site, ground: Land) -> Target? {
 
   var x = min(bird.at.x + longest_search, roost.x)
   while x >= bird.at.x + shortest_hop {
-    at = ground.surface(x).raised(arrival_height)
-    if expects_to_reach(bird, at, 0, ground) { return Target { at, goal: :slope } }
+    if hop_to(bird, x, ground) is some(at) { return Target { at, goal: :slope } }
     x -= search_step
   }
 
