@@ -1,7 +1,7 @@
 import ./crane { Nature }
 import ./helpers {
-  after_mother, climber, cloud_at, father_lena, glide_to, glider, mother_lena, mother_maya, plain,
-  plain_with_wall, point, target_at, wisp_at, young_lena,
+  after_mother, climber, cloud_at, course_to, father_lena, glide_to, glider, mother_lena,
+  mother_maya, plain, plain_with_wall, point, target_at, wisp_at, young_lena,
 }
 
 fn choice_of(
@@ -11,7 +11,7 @@ fn choice_of(
   ground: Land = plain(),
   clouds: [Cloud] = [],
 ) -> Activity? {
-  choose(bird, Senses { lift, flock, ground, roost: point(9000, 0), crest: 0, clouds })
+  choose(bird, Senses { lift, flock, course: course_to(9000, ground), clouds })
 }
 
 // A glide of 1,100 m costs 200 m, and has to end 150 m up.

@@ -2,6 +2,7 @@
 // price of climbing is kept here. Speeds are in centimeters for each tick.
 import math { tau }
 import ./air { Lift, is_possible_lift }
+import ./course { Course }
 import ./crane { Crane, Heading, flap_climb, ticks_per_turn, true_glide }
 import ./land { Land, Point, meter, plot_width }
 
@@ -20,19 +21,20 @@ const spiral_pace = 800
 const gentlest_descent = 150
 const steepest_descent = 450
 
-// `lift` is how far the air rises where the crane is, and `crest` is the x of the day's crest.
-pub fn fly(bird: Crane, lift: Lift, ground: Land, crest: Int) -> Crane {
+// `lift` is how far the air rises where the crane is.
+pub fn fly(bird: Crane, lift: Lift, course: Course) -> Crane {
   proved require is_possible_lift(lift, bird.at)
   claim never panics
   claim is_paid_for(bird, result, lift) and glides_for_height(bird, result, lift)
   claim result.fat == bird.fat - (if bird.activity is :flapping and bird.fat > 0 { 1 } else { 0 })
-  claim is_sound_move(bird, result, ground) and result.activity == bird.activity
-  claim spirals_down(bird, result, lift, ground)
-  claim bird.at.x > crest or wastes_no_height(bird, result, lift, ground)
+  claim is_sound_move(bird, result, course.ground) and result.activity == bird.activity
+  claim spirals_down(bird, result, lift, course.ground)
+  claim wastes_no_height(bird, result, lift, course)
   claim result.ticks == bird.ticks.saturating_add(1)
 
+  ground = course.ground
   flaps = bird.activity is :flapping and bird.fat > 0
-  rise = lift + (if flaps { flap_climb } else { -sink(bird, lift, ground, crest) })
+  rise = lift + (if flaps { flap_climb } else { -sink(bird, lift, course) })
   wanted = skimming(bird, ground)
     else Point { x: bird.at.x + run(bird, lift, ground), height: bird.at.height + rise }
   at = if bird.is_airborne() { stopped_by(ground, bird.at, wanted) } else { bird.at }
@@ -74,16 +76,20 @@ pub spec fn glides_for_height(before: Crane, after: Crane, lift: Int) -> Bool {
   }
 }
 
-// Wherever it's going, a glider gets all that the air gives it, less the cost of its glide, unless
-// the ground holds it up. No other crane loses more than that, or than it would by circling. That
-// leaves out a spiral, which is only over the lake, and a spent crane that's touching down.
-pub spec fn wastes_no_height(before: Crane, after: Crane, lift: Int, ground: Land) -> Bool {
+// Up to the crest, a glider gets all that the air gives it, wherever it's going, less the cost of
+// its glide, unless the ground holds it up. No other crane loses more than that, or than it would
+// by circling. That leaves out a spiral, which is only over the lake, and a spent crane that's
+// touching down.
+pub spec fn wastes_no_height(before: Crane, after: Crane, lift: Int, course: Course) -> Bool {
+  crest_x = course.crest_x else return true
+  if before.at.x > crest_x { return true }
+
   sunk = before.at.height + lift - after.at.height
   cost = before.nature.pace * 100 / true_glide
   match after.activity {
-    :gliding(_) => sunk == cost or (sunk < cost and ground.clearance(after.at) <= 0)
+    :gliding(_) => sunk == cost or (sunk < cost and course.ground.clearance(after.at) <= 0)
     :flapping | :circling => sunk <= max(cost, circling_sink)
-    :spent => sunk <= cost or ground.clearance(before.at) <= 0
+    :spent => sunk <= cost or course.ground.clearance(before.at) <= 0
     else => true
   }
 }
@@ -129,14 +135,14 @@ fn stopped_by(ground: Land, from: Point, to: Point) -> Point {
 }
 
 // How fast a crane that isn't flapping falls through the air around it.
-fn sink(bird: Crane, lift: Lift, ground: Land, crest: Int) -> Int {
+fn sink(bird: Crane, lift: Lift, course: Course) -> Int {
   claim result >= 0
 
   gliding = bird.nature.pace * 100 / true_glide
   match bird.activity {
     :circling => circling_sink
-    :gliding(target) if target.goal is :roost and bird.at.x > crest =>
-      max(gliding, landing_sink(bird, target.at, lift, ground))
+    :gliding(target) if target.goal is :roost and not course.is_crest_ahead(bird.at.x) =>
+      max(gliding, landing_sink(bird, target.at, lift, course.ground))
     :spiraling(place) => spiraling_sink(bird, place, lift)
     else => gliding
   }

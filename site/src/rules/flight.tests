@@ -1,10 +1,16 @@
 import ./crane { Goal, Nature }
-import ./helpers { glider, plain, plain_with_wall, point, target_at, warmed }
+import ./helpers { course_to, glider, plain, plain_with_wall, point, target_at, warmed }
 
-// Unless a test says where the crest is, that's behind the crane.
-fn flown(bird: Crane, ticks: Int, lift: Int = 0, ground: Land = plain(), crest: Int = -1) -> Crane {
+fn flown(
+  bird: Crane,
+  ticks: Int,
+  lift: Int = 0,
+  ground: Land = plain(),
+  crest_x: Int? = none,
+) -> Crane {
+  course = Course { ..course_to(9000, ground), crest_x }
   var moved = bird
-  for _ in 0..ticks { moved = fly(moved, lift, ground, crest) }
+  for _ in 0..ticks { moved = fly(moved, lift, course) }
   moved
 }
 
@@ -34,7 +40,9 @@ test "a turn in even lift ends above where it began, and is free" {
 test "a crane feels its way to the middle of a column from either side" {
   (ground, above) = (plain(), warmed(plain(), [2000]))
   var bird = Crane { id: 0, at: point(each(1800, 2200), 50), activity: :circling }
-  for _ in 0..4 * ticks_per_turn { bird = fly(bird, above.lift(ground, bird.at), ground, -1) }
+  for _ in 0..4 * ticks_per_turn {
+    bird = fly(bird, above.lift(ground, bird.at), course_to(9000, ground))
+  }
 
   middle = 2000 * meter + bird.at.height / 7
   expect bird.at.height > 600 * meter and (bird.at.x - middle).abs() < 100 * meter
@@ -60,9 +68,9 @@ test "sinking air doesn't start a dive while a ridge still hides the lake" {
 
 test "a crane that's making for the lake rises in lift up to the crest, and then spills height" {
   bird = steady_glider(1000, 3000, :roost)
-  over_crest = flown(bird, 100, lift: 500, crest: 1099 * meter)
+  over_crest = flown(bird, 100, lift: 500, crest_x: 1099 * meter)
   expect over_crest.at == point(1100, 1300)
-  expect flown(over_crest, 1, lift: 500, crest: 1099 * meter).rise == 300 - sink_change
+  expect flown(over_crest, 1, lift: 500, crest_x: 1099 * meter).rise == 300 - sink_change
 }
 
 test "neither end of the land lets a crane through" {

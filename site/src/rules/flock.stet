@@ -4,11 +4,12 @@ import random
 import ./air { Air, is_possible_lift }
 import ./choice { Senses, can_take_off, choose, is_over_lake, is_well_founded, may_carry_on }
 import ./cloud { Cloud }
+import ./course { Course }
 import ./crane { Crane, Nature, family_size, farthest_place, full_fat }
 import ./flight {
   fly, glides_for_height, is_paid_for, is_sound_move, spirals_down, wastes_no_height,
 }
-import ./land { Land, Point, Site, meter }
+import ./land { Land, Point, meter }
 import ./sight { birds_heeded }
 import ./targets
 
@@ -83,24 +84,16 @@ pub fn Flock.total_fat(self) -> Int {
   @cranes.sum(bird => bird.fat)
 }
 
-pub fn Flock.tick(edit self, above: Air, ground: Land, roost: Site, crest: Int, clouds: [Cloud]) {
-  proved require above.covers(ground)
+pub fn Flock.tick(edit self, above: Air, course: Course, clouds: [Cloud]) {
+  proved require above.covers(course.ground)
   claim never panics
   claim terminates
-  claim flies_by_the_rules(old self, self, above, ground, roost, crest, clouds)
+  claim flies_by_the_rules(old self, self, above, course, clouds)
   claim @total_fat() <= old @total_fat()
 
   // Every crane sees the others as they were before this tick, so their order doesn't matter.
   @cranes = @cranes.map(bird => {
-    senses = Senses {
-      lift: above.lift(ground, bird.at),
-      flock: @cranes,
-      ground,
-      roost,
-      crest,
-      clouds,
-    }
-
+    senses = Senses { lift: above.lift(course.ground, bird.at), flock: @cranes, course, clouds }
     proof advances_on_its_senses(bird, senses)
     advance(bird, senses)
   })
@@ -111,22 +104,18 @@ pub spec fn flies_by_the_rules(
   was: Flock,
   now: Flock,
   above: Air,
-  ground: Land,
-  roost: Site,
-  crest: Int,
+  course: Course,
   clouds: [Cloud],
 ) -> Bool {
   opaque
 
-  require above.covers(ground)
+  require above.covers(course.ground)
 
   every k, before in was.cranes {
     senses = Senses {
-      lift: above.lift(ground, before.at),
+      lift: above.lift(course.ground, before.at),
       flock: was.cranes,
-      ground,
-      roost,
-      crest,
+      course,
       clouds,
     }
 
@@ -140,13 +129,13 @@ spec fn keeps_the_rules(before: Crane, after: Crane, senses: Senses) -> Bool {
 
   is_paid_for(before, after, senses.lift)
     and glides_for_height(before, after, senses.lift)
-    and is_sound_move(before, after, senses.ground)
-    and (before.at.x > senses.crest or wastes_no_height(before, after, senses.lift, senses.ground))
+    and is_sound_move(before, after, senses.course.ground)
+    and wastes_no_height(before, after, senses.lift, senses.course)
     and takes_to_lift(before, after, senses.lift)
-    and keeps_its_glide(before, after, senses.ground)
+    and keeps_its_glide(before, after, senses.course.ground)
     and choice.goes_as_soon_as_it_can(before, after.activity, senses)
-    and never_stalls(before, after, senses)
-    and spirals_down(before, after, senses.lift, senses.ground)
+    and never_stalls(before, after, senses.course)
+    and spirals_down(before, after, senses.lift, senses.course.ground)
     and keeps_to_its_spiral(before, after)
     and (not can_take_off(before, senses.lift) or after.at.height > before.at.height)
     and (before.activity is not :stranded or after.activity is :stranded or after.rise > 0)
@@ -186,10 +175,10 @@ spec fn keeps_its_glide(before: Crane, after: Crane, ground: Land) -> Bool {
 
 // A glider that's more than 20 m above tonight's lake flies on at its full pace, unless it meets
 // the ground or the end of the land.
-spec fn never_stalls(before: Crane, after: Crane, senses: Senses) -> Bool {
-  (ground, ahead) = (senses.ground, before.at.x + before.nature.pace)
+spec fn never_stalls(before: Crane, after: Crane, course: Course) -> Bool {
+  (ground, ahead) = (course.ground, before.at.x + before.nature.pace)
   if after.activity is :gliding(_)
-      and is_over_lake(before.at, senses.roost, ground)
+      and is_over_lake(before.at, course)
       and ground.clearance(before.at) > 20 * meter {
     after.at.x == ahead
       or ground.clearance(after.at) == 0
@@ -217,7 +206,7 @@ spec fn acts_on_its_senses(before: Crane, after: Crane, senses: Senses) -> Bool 
 
   after == advance(before, Senses {
     ..senses,
-    flock: birds_heeded(before, senses.flock, senses.ground, senses.clouds),
+    flock: birds_heeded(before, senses.flock, senses.course.ground, senses.clouds),
     clouds: [],
   })
 }
@@ -228,8 +217,8 @@ fn advance(bird: Crane, senses: Senses) -> Crane {
   claim terminates
   claim keeps_the_rules(bird, result, senses)
 
-  activity = choose(bird, senses) else return fly(bird, senses.lift, senses.ground, senses.crest)
-  fly(Crane { ..bird, activity, ticks: 0, idle_ticks: 0 }, senses.lift, senses.ground, senses.crest)
+  activity = choose(bird, senses) else return fly(bird, senses.lift, senses.course)
+  fly(Crane { ..bird, activity, ticks: 0, idle_ticks: 0 }, senses.lift, senses.course)
 }
 
 proof fn advances_on_its_senses(bird: Crane, senses: Senses) {
@@ -246,19 +235,18 @@ pub fn unfelt_air_is_unknown(
   id: Size,
   one: Air,
   other: Air,
-  ground: Land,
-  roost: Site,
-  crest: Int,
+  course: Course,
   clouds: [Cloud],
 ) -> Bool {
-  proved require id < flock_size and one.covers(ground) and other.covers(ground)
+  proved require id < flock_size and one.covers(course.ground) and other.covers(course.ground)
   claim result
 
   var in_one = copy birds, in_other = copy birds
-  in_one.tick(one, ground, roost, crest, clouds)
-  in_other.tick(other, ground, roost, crest, clouds)
+  in_one.tick(one, course, clouds)
+  in_other.tick(other, course, clouds)
   at = birds.cranes[id].at
-  one.lift(ground, at) != other.lift(ground, at) or in_one.cranes[id] == in_other.cranes[id]
+  one.lift(course.ground, at) != other.lift(course.ground, at)
+    or in_one.cranes[id] == in_other.cranes[id]
 }
 
 // At dawn, the cranes that reached the lake have fed and will fly on. The rest stay where they are.

@@ -1,15 +1,13 @@
 import ../words
 import ./crane { Target }
 import ./helpers {
-  after_mother, climber, cloud_at, glide_to, glider, mother_lena, plain, point, target_at, warmed,
-  young_lena,
+  after_mother, climber, cloud_at, course_to, glide_to, glider, mother_lena, plain, point,
+  target_at, warmed, young_lena,
 }
 import ./route { Stage }
 
-const roost = point(9500, 0)
-
-// The plain has no ridge, so all of it is past the crest.
-const crest = -1
+// The way over the plain, or over ground that's made from it.
+fn across(ground: Land) -> Course { course_to(9500, ground) }
 
 fn plain_with_lake() -> Land {
   var ground = plain()
@@ -20,14 +18,12 @@ fn plain_with_lake() -> Land {
 // One crane, a tick later.
 fn advanced(
   bird: Crane,
+  course: Course = across(plain()),
   lift: Int = 0,
   flock: [Crane] = [],
-  ground: Land = plain(),
-  lake: Site = roost,
-  top: Int = crest,
   clouds: [Cloud] = [],
 ) -> Crane {
-  advance(bird, Senses { lift, flock, ground, roost: lake, crest: top, clouds })
+  advance(bird, Senses { lift, flock, course, clouds })
 }
 
 // ## The whole flock
@@ -37,7 +33,7 @@ fn crossed(places: [Int], ticks: Int = 2400) -> Flock {
   ground = plain_with_lake()
   above = warmed(ground, places)
   var birds = Flock(point(500, 0), ground, 1)
-  for _ in 0..ticks { birds.tick(above, ground, roost, crest, []) }
+  for _ in 0..ticks { birds.tick(above, across(ground), []) }
   birds
 }
 
@@ -61,7 +57,7 @@ test "nobody heads for a column until one crane has blundered into it, and then 
   above = warmed(ground, [900, 2600])
   var birds = Flock(point(500, 0), ground, 1), is_found = false, followers = Set<Int>()
   for _ in 0..1200 {
-    birds.tick(above, ground, roost, crest, [])
+    birds.tick(above, across(ground), [])
     for bird in birds.cranes {
       if bird.activity is :gliding(target)
           and target.goal is :climber(_)
@@ -80,7 +76,7 @@ test "nobody heads for a column until one crane has blundered into it, and then 
 }
 
 test "dawn feeds the cranes at the lake, and leaves the others behind" {
-  bird = Crane { id: 4, at: roost, activity: :roosting, fat: 100, ticks: 500 }
+  bird = Crane { id: 4, at: point(9500, 0), activity: :roosting, fat: 100, ticks: 500 }
   expect woken(bird) == Crane { ..bird, activity: :waiting(59), fat: 190, ticks: 0 }
   expect woken(Crane { ..bird, activity: :stranded }) == Crane { ..bird, activity: :left_behind }
 }
@@ -103,11 +99,11 @@ test "a crane with no fat, three seconds into a glide that's 40 m up, circles in
   at = ground.surface(1000 * meter).raised(40 * meter)
   var bird = Crane { id: 0, at, activity, fat: 0, nature: Nature { pace: 1100 } }
   for _ in 0..45 {
-    bird = advanced(bird, ground: ground)
+    bird = advanced(bird, across(ground))
     expect bird.activity is :gliding(_) and 39 * meter < ground.clearance(bird.at) < 41 * meter
   }
 
-  expect advanced(bird, lift: 4 * meter, ground: ground).activity == :circling
+  expect advanced(bird, across(ground), lift: 4 * meter).activity == :circling
 }
 
 test "a glider that meets lift inside a cloud circles and climbs as it would in clear air" {
@@ -163,20 +159,14 @@ type Draft = Int where -10 * meter <= it <= 920
 
 // Sends a crane to a place `offset` from the middle of the lake, which it reaches `height` too
 // high. Returns how many turns it takes to come down, and the crane that has roosted.
-fn spiraled(
-  offset: Int,
-  height: Int,
-  ground: Land,
-  lake: Site,
-  lift: fn(Point) -> air.Lift,
-) -> (Int, Crane) {
-  place = ground.surface(lake.x + offset)
+fn spiraled(offset: Int, height: Int, course: Course, lift: fn(Point) -> air.Lift) -> (Int, Crane) {
+  place = course.ground.surface(course.roost.x + offset)
   target = Target { at: place, goal: :roost }
   var bird = Crane { id: 0, at: place.raised(height), activity: :gliding(target), fat: 7 }
   var last_moved = bird.at, turn_began = bird.at, turns = 0
   loop {
-    next = advanced(bird, lift: lift(bird.at), ground: ground, lake: lake)
-    expect next.fat == 7 and ground.cover(next.at.x) is :water
+    next = advanced(bird, course, lift: lift(bird.at))
+    expect next.fat == 7 and course.ground.cover(next.at.x) is :water
     if next.activity is :roosting { return (turns, next) }
 
     expect next.activity is :spiraling(_) and next.rise < 0 and not sight.is_climbing(next)
@@ -189,11 +179,12 @@ fn spiraled(
 }
 
 test "a crane that's 460 m too high takes over two turns to its place, with sun on the shore" {
-  (ground, lake) = (route.survey(1), Stage.all[each(0..5)].roost())
+  (ground, stage) = (route.survey(1), Stage.all[each(0..5)])
+  lake = stage.roost()
   side = each(-1, 1)
   above = warmed(ground, [lake.x / meter + side * each(360, 460, 560)])
   (turns, bird) =
-    spiraled(side * 260 * meter, 460 * meter, ground, lake, at => above.lift(ground, at))
+    spiraled(side * 260 * meter, 460 * meter, stage.course(ground), at => above.lift(ground, at))
   expect turns >= 2 and ground.clearance(bird.at) == 0
   expect (bird.at.x - lake.x - side * 260 * meter).abs() < 5 * meter
 }
@@ -204,25 +195,19 @@ test "from anywhere over the lake, in any air, a spiral ends on the water near t
   lift: Draft,
 ) {
   (ground, lake) = (route.survey(1), Stage.fourth.roost())
-  (_, bird) = spiraled(offset, height, ground, lake, _ => lift)
+  (_, bird) = spiraled(offset, height, Stage.fourth.course(ground), _ => lift)
   expect (bird.at.x - lake.x - offset).abs() <= 60 * meter + 55 * meter
   if lift >= -meter and offset.abs() <= farthest_place { expect bird.at.x == lake.x + offset }
 }
 
 // ## Rescues
 
-// One crane on a real stage, a tick later.
-fn advanced_on(stage: Stage, bird: Crane, above: Air, ground: Land) -> Crane {
-  lift = above.lift(ground, bird.at)
-  advanced(bird, lift: lift, ground: ground, lake: stage.roost(), top: stage.crest_x(ground))
-}
-
 // Beyond the crest, a crane may leave for the lake before it has climbed 100 m.
-fn expect_rescue(stranded: Crane, ground: Land, stage: Stage) {
-  above = warmed(ground, [stranded.at.x / meter])
+fn expect_rescue(stranded: Crane, course: Course) {
+  above = warmed(course.ground, [stranded.at.x / meter])
   var bird = stranded, ticks = 0
   while bird.at.height <= stranded.at.height + 100 * meter and bird.activity is not :roosting {
-    bird = advanced_on(stage, bird, above, ground)
+    bird = advanced(bird, course, lift: above.lift(course.ground, bird.at))
     ticks += 1
     expect bird.activity is not :stranded and ticks < 400
   }
@@ -233,7 +218,7 @@ test "warming the ground under a stranded crane lifts it off for nothing, even f
   above = warmed(ground, [2000])
   var bird = Crane { id: 0, at: point(2000, 0), activity: :stranded, fat: 0 }
   for _ in 0..300 {
-    bird = advanced(bird, lift: above.lift(ground, bird.at), ground: ground)
+    bird = advanced(bird, across(ground), lift: above.lift(ground, bird.at))
   }
 
   expect bird.at.height > 300 * meter and bird.fat == 0
@@ -249,7 +234,7 @@ test "sunlight lifts a stranded crane 100 m from anywhere on dry land, or gets i
     if ground.cover(x * meter) is :water { continue }
     start = ground.surface(x * meter)
     hatched = hatch(x % flock_size, start, ground, seed)
-    expect_rescue(Crane { ..hatched, at: start, activity: :stranded, fat: 0 }, ground, stage)
+    expect_rescue(Crane { ..hatched, at: start, activity: :stranded, fat: 0 }, stage.course(ground))
   }
 }
 
@@ -259,13 +244,16 @@ test "a spent crane over the morning's lake soon stops, where sunlight can lift 
 ) {
   set_time_limit(120s)
   ground = route.survey(seed)
-  cold = Air(ground)
+  (course, cold) = (stage.course(ground), Air(ground))
   for from_shore in Int(seed) % 90..2 * route.lake_radius by 90 {
     start = ground.surface(stage.start().x + (from_shore - route.lake_radius) * meter)
     hatched = hatch(from_shore % flock_size, start, ground, seed)
     var bird = Crane { ..hatched, at: start.raised(seed % 5000), activity: :spent, fat: 0 }
-    for _ in 0..150 { bird = advanced_on(stage, bird, cold, ground) }
+    for _ in 0..150 {
+      bird = advanced(bird, course, lift: cold.lift(ground, bird.at))
+    }
+
     expect bird.activity is :stranded
-    expect_rescue(bird, ground, stage)
+    expect_rescue(bird, course)
   }
 }

@@ -1,6 +1,7 @@
 // Small landscapes for the tests of the rules. Everything here is given in meters.
 import ./air { Air, Patch }
 import ./cloud { Cloud }
+import ./course { Course }
 import ./crane { Activity, Crane, Goal, Target }
 import ./land { Cover, Land, Plot, Point, meter }
 
@@ -16,6 +17,11 @@ pub fn plain_with_wall(x: Int, height: Int) -> Land {
   plot = walled.plot_at(x * meter)
   walled.plots[plot].height = height * meter
   walled
+}
+
+// The way to a lake at x, with no crest before it.
+pub fn course_to(x: Int, ground: Land) -> Course {
+  Course { ground, roost: point(x, 0), crest_x: none }
 }
 
 // The air once full sunlight has raised a whole column from each of these places.

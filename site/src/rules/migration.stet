@@ -2,6 +2,7 @@
 import ./air { Air, Patch, patch_radius }
 import ./choice { is_in_a_spiral, is_on_lake }
 import ./cloud { Cloud, is_shaded }
+import ./course { Course }
 import ./crane { Crane, full_fat }
 import ./flock { Flock, flies_by_the_rules, last_departure, nightly_meal }
 import ./land { Land, meter, plot_width }
@@ -41,13 +42,18 @@ pub type Migration {
   claim every bird in @birds.cranes { is_where_it_belongs(bird, @stage, @clock, @ground) }
   claim every method { identical(self, old self) or is_fair_tick(old self, self) }
 
+// The claims are about the stage's own lake and crest, whatever course the code gives the flock.
+spec fn course_of(stage: Stage, ground: Land) -> Course {
+  Course { ground, roost: stage.roost(), crest_x: stage.crest_x(ground) }
+}
+
 spec fn is_where_it_belongs(bird: Crane, stage: Stage, clock: Size, ground: Land) -> Bool {
   clearance = ground.clearance(bird.at)
   match bird.activity {
     :waiting(ticks) => clearance == 0 and clock <= bird.ticks <= ticks <= last_departure
     :flapping | :circling | :gliding(_) | :spent => clearance >= 0
     :spiraling(_) => clearance >= 0 and spirals_over_the_lake(bird, stage, ground)
-    :roosting => clearance == 0 and is_on_lake(bird.at, stage.roost(), ground)
+    :roosting => clearance == 0 and is_on_lake(bird.at, course_of(stage, ground))
     // Water doesn't warm, so nothing could lift a crane that was stranded on it.
     :stranded => clearance == 0 and ground.cover(bird.at.x) is not :water
     // No crane is ever left hanging in the air, or left with fat that it could have flown on.
@@ -58,7 +64,7 @@ spec fn is_where_it_belongs(bird: Crane, stage: Stage, clock: Size, ground: Land
 spec fn spirals_over_the_lake(bird: Crane, stage: Stage, ground: Land) -> Bool {
   opaque
 
-  if bird.activity is :spiraling(place) { is_in_a_spiral(bird.at, place, stage.roost(), ground) }
+  if bird.activity is :spiraling(place) { is_in_a_spiral(bird.at, place, course_of(stage, ground)) }
 }
 
 // The land stays as it is, its shade stays cool, and either the cranes fly by their rules or the
@@ -67,9 +73,13 @@ spec fn is_fair_tick(was: Migration, now: Migration) -> Bool {
   identical(now.ground, was.ground)
     and warms_no_shade(was.above, now.above, was.clouds)
     and if now.stage == was.stage {
-      (roost, crest) = (now.stage.roost(), now.stage.crest_x(now.ground))
-      flies_by_the_rules(was.birds, now.birds, now.above, now.ground, roost, crest, was.clouds)
-        and now.burned == was.burned + was.birds.total_fat() - now.birds.total_fat()
+      flies_by_the_rules(
+        was.birds,
+        now.birds,
+        now.above,
+        course_of(now.stage, now.ground),
+        was.clouds,
+      ) and now.burned == was.burned + was.birds.total_fat() - now.birds.total_fat()
     } else {
       is_fair_dawn(was, now)
     }
@@ -106,8 +116,8 @@ spec fn is_fair_dawn(was: Migration, now: Migration) -> Bool {
     and now.burned == was.burned
     and every k, before in was.birds.cranes {
       after = now.birds.cranes[k]
-      has_arrived =
-        before.activity is not :left_behind and is_on_lake(before.at, was.stage.roost(), was.ground)
+      has_arrived = before.activity is not :left_behind
+        and is_on_lake(before.at, course_of(was.stage, was.ground))
       was.ground.clearance(before.at) == 0
         and after.at == before.at
         and after.nature == before.nature
@@ -131,7 +141,7 @@ proof fn stay_where_they_belong(
   clouds: [Cloud],
 ) {
   require above.covers(ground) and route.has_its_lakes(ground) and clock < day_ticks
-  require flies_by_the_rules(was, now, above, ground, stage.roost(), stage.crest_x(ground), clouds)
+  require flies_by_the_rules(was, now, above, course_of(stage, ground), clouds)
   require every bird in was.cranes { is_where_it_belongs(bird, stage, clock, ground) }
   claim every bird in now.cranes { is_where_it_belongs(bird, stage, clock + 1, ground) }
 
@@ -197,7 +207,7 @@ pub fn Migration.tick(edit self, aim: Int?, by_player: Bool = true) {
   if @clock < clear_evening { @lingering.tick(held, @is_rescue(held), @ground, @clouds) }
 
   fat_before = @birds.total_fat()
-  @birds.tick(@above, @ground, @stage.roost(), @stage.crest_x(@ground), @clouds)
+  @birds.tick(@above, @stage.course(@ground), @clouds)
   @burned += fat_before - @birds.total_fat()
   proof stay_where_they_belong(old @birds, @birds, @above, @ground, @stage, @clock, @clouds)
 

@@ -2,6 +2,7 @@
 // fixed, and a seed gives them their shapes.
 import random
 import shading { mix, noise, smoothstep, vec2 }
+import ./course { Course }
 import ./land { Cover, Land, Plot, Point, meter, plot_width }
 
 // A stage is one day's flight, `from` the height of one lake `to` that of the next. The route plans
@@ -42,6 +43,10 @@ pub fn Stage.crest_x(self, ground: Land) -> Int {
   }
 
   top
+}
+
+pub fn Stage.course(self, ground: Land) -> Course {
+  Course { ground, roost: @roost(), crest_x: @crest_x(ground) }
 }
 
 pub fn Stage.next(self) -> Stage? { Stage.all.get(Int(self) + 1) }

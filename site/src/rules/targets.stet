@@ -1,8 +1,9 @@
 // The places that a crane might glide to. It judges each one by its own idea of how well it glides,
 // and knows nothing of the sinking air on the way or of whether the lift will last.
 import ./cloud { Cloud }
+import ./course { Course }
 import ./crane { Crane, Target }
-import ./land { Land, Length, Point, Site, meter, plot_width }
+import ./land { Land, Length, Point, meter, plot_width }
 import ./sight { climbers_in_sight, is_climbing, is_seen_climbing, sees_climbing }
 
 // A crane wants to arrive over a slope with this much room to turn.
@@ -60,8 +61,8 @@ pub spec fn is_witnessed(
 }
 
 // A crane can't turn back, so if it has passed its place in the lake, it comes down where it is.
-pub spec fn own_place(bird: Crane, roost: Site, ground: Land) -> Point {
-  ground.surface(max(roost.x + bird.nature.place_offset, bird.at.x))
+pub spec fn own_place(bird: Crane, course: Course) -> Point {
+  course.ground.surface(max(course.roost.x + bird.nature.place_offset, bird.at.x))
 }
 
 // It can't reach its place in the lake, any climb that it sees ahead, or any slope that's worth a
@@ -69,13 +70,12 @@ pub spec fn own_place(bird: Crane, roost: Site, ground: Land) -> Point {
 pub spec fn has_nothing_in_reach(
   bird: Crane,
   flock: [Crane],
-  roost: Site,
-  ground: Land,
+  course: Course,
   clouds: [Cloud],
 ) -> Bool {
-  not is_in_reach(bird, own_place(bird, roost, ground), ground)
-    and has_no_climb_in_reach(bird, flock, ground, clouds)
-    and has_no_slope_in_reach(bird, roost, ground)
+  not is_in_reach(bird, own_place(bird, course), course.ground)
+    and has_no_climb_in_reach(bird, flock, course.ground, clouds)
+    and has_no_slope_in_reach(bird, course)
 }
 
 spec fn has_no_climb_in_reach(bird: Crane, flock: [Crane], ground: Land, clouds: [Cloud]) -> Bool {
@@ -84,10 +84,10 @@ spec fn has_no_climb_in_reach(bird: Crane, flock: [Crane], ground: Land, clouds:
   }
 }
 
-spec fn has_no_slope_in_reach(bird: Crane, roost: Site, ground: Land) -> Bool {
-  farthest = min(bird.at.x + longest_search, roost.x)
+spec fn has_no_slope_in_reach(bird: Crane, course: Course) -> Bool {
+  farthest = min(bird.at.x + longest_search, course.roost.x)
   every x in 0..=farthest {
-    if (farthest - x) % search_step == 0 { not can_hop_to(bird, x, ground) }
+    if (farthest - x) % search_step == 0 { not can_hop_to(bird, x, course.ground) }
   }
 }
 
@@ -146,18 +146,18 @@ proof fn compare_slopes(run: Int, loss: Int, along: Int, depth: Int, glide: Int)
 }
 
 // The glide to the crane's own place in tonight's lake, if it expects to get there.
-pub fn to_own_place(bird: Crane, roost: Site, ground: Land) -> Target? {
+pub fn to_own_place(bird: Crane, course: Course) -> Target? {
   claim if result is some(target) {
-    appears_reachable(bird, target.at, ground)
+    appears_reachable(bird, target.at, course.ground)
       and target.goal is :roost
-      and target.at == own_place(bird, roost, ground)
-      and ground.clearance(target.at) == 0
+      and target.at == own_place(bird, course)
+      and course.ground.clearance(target.at) == 0
   } else {
-    not is_in_reach(bird, own_place(bird, roost, ground), ground)
+    not is_in_reach(bird, own_place(bird, course), course.ground)
   }
 
-  at = ground.surface(max(roost.x + bird.nature.place_offset, bird.at.x))
-  if expects_to_reach(bird, at, 0, ground) { Target { at, goal: :roost } } else { none }
+  at = course.ground.surface(max(course.roost.x + bird.nature.place_offset, bird.at.x))
+  if expects_to_reach(bird, at, 0, course.ground) { Target { at, goal: :roost } } else { none }
 }
 
 // Where a hop to x would end, if the crane expects to get there with this much to spare.
@@ -221,58 +221,52 @@ spec fn favorite(bird: Crane, climbers: [Crane], spare: Size, ground: Land) -> (
 
 // The climb or the slope that another crane is making for. That shows where to go, and not that
 // there's lift, so unless one of the `climbers` that this crane sees is there, it's a slope to try.
-pub fn same_hop(
-  bird: Crane,
-  hers: Target,
-  climbers: [Crane],
-  roost: Site,
-  ground: Land,
-) -> Target? {
+pub fn same_hop(bird: Crane, hers: Target, climbers: [Crane], course: Course) -> Target? {
   claim if result is some(target) {
-    appears_reachable(bird, target.at, ground)
-      and is_a_hop(bird, target.at, ground)
+    appears_reachable(bird, target.at, course.ground)
+      and is_a_hop(bird, target.at, course.ground)
       and match target.goal {
         :climber(id) => hers.goal is :climber(_)
           and (target.at.x - hers.at.x).abs() < shortest_hop
           and any other in climbers { other.id == id and other.at.x == target.at.x }
-        :slope => target.at.x == hers.at.x <= roost.x
+        :slope => target.at.x == hers.at.x <= course.roost.x
         :roost => false
       }
   } else {
-    hers.at.x > roost.x or not can_hop_to(bird, hers.at.x, ground)
+    hers.at.x > course.roost.x or not can_hop_to(bird, hers.at.x, course.ground)
   }
 
-  at = try hop_to(bird, hers.at.x, ground)
+  at = try hop_to(bird, hers.at.x, course.ground)
 
   // The bird that she saw has moved on around its circle, and may have left the climb to others.
   in_her_climb = climbers.filter(other => {
     hers.goal is :climber(_)
       and (other.at.x - at.x).abs() < shortest_hop
-      and hop_to(bird, other.at.x, ground) is not none
+      and hop_to(bird, other.at.x, course.ground) is not none
   })
 
   if in_her_climb.min_by(other => (other.at.x - at.x).abs()) is some(other) {
-    return Target { at: try hop_to(bird, other.at.x, ground), goal: :climber(other.id) }
+    return Target { at: try hop_to(bird, other.at.x, course.ground), goal: :climber(other.id) }
   }
 
-  if at.x <= roost.x { Target { at, goal: :slope } } else { none }
+  if at.x <= course.roost.x { Target { at, goal: :slope } } else { none }
 }
 
 // The farthest slope, short of the roost, that the crane can go and try.
-pub fn farthest_slope(bird: Crane, roost: Site, ground: Land) -> Target? {
+pub fn farthest_slope(bird: Crane, course: Course) -> Target? {
   claim if result is some(target) {
-    appears_reachable(bird, target.at, ground)
+    appears_reachable(bird, target.at, course.ground)
       and target.goal is :slope
-      and is_a_hop(bird, target.at, ground)
-      and target.at.x <= roost.x
+      and is_a_hop(bird, target.at, course.ground)
+      and target.at.x <= course.roost.x
       and not target.is_after_mother
   } else {
-    has_no_slope_in_reach(bird, roost, ground)
+    has_no_slope_in_reach(bird, course)
   }
 
-  var x = min(bird.at.x + longest_search, roost.x)
+  var x = min(bird.at.x + longest_search, course.roost.x)
   while x >= bird.at.x + shortest_hop {
-    if hop_to(bird, x, ground) is some(at) { return Target { at, goal: :slope } }
+    if hop_to(bird, x, course.ground) is some(at) { return Target { at, goal: :slope } }
     x -= search_step
   }
 
