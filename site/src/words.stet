@@ -1,8 +1,9 @@
 // What the page says about the migration.
 import ./markers { Edge, Marker }
+import ./rules/census { Census }
 import ./rules/crane { Crane, Goal, family_size }
 import ./rules/flock { flock_size }
-import ./rules/migration { Census, Outlook }
+import ./rules/outlook { Outlook }
 import ./rules/route { Stage }
 
 pub fn day(stage: Stage) -> Text {

@@ -7,7 +7,8 @@ import ./markers { Marker }
 import ./rules/air { Patch }
 import ./rules/crane { Crane }
 import ./rules/land
-import ./rules/migration { Migration, Outlook, ticks_per_second }
+import ./rules/migration { Migration, ticks_per_second }
+import ./rules/outlook { Outlook }
 import ./scene/clouds { Puff }
 import ./scene/lens { Lens }
 import ./scene/light { Light }
@@ -120,7 +121,7 @@ fn World.aim(self) -> Int? {
   if @is_shining { @hand.aim(@window()) } else { none }
 }
 
-pub fn World.outlook(self) -> Outlook { @journey.outlook(@aim()) }
+pub fn World.outlook(self) -> Outlook { Outlook.of(@journey, @aim()) }
 
 // ## The camera
 

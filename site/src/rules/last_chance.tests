@@ -2,7 +2,7 @@
 import ./cloud
 import ./crane { Crane }
 import ./land { Point }
-import ./migration { Outlook }
+import ./outlook { Outlook }
 import ./players {
   evening, helpful_aim, played_until, played_until_stranded, stranded_in, warmth_at,
 }
@@ -93,7 +93,7 @@ test "the sun doesn't lift a stranded crane while it's in shadow, and does once 
   [bird] = stranded_in(journey) else never
   expect journey.ground.cover(bird.at.x) is :snow and warmth_at(journey, bird.at.x) == 0
   expect journey.clouds.any(one => not one.is_wisp() and (one.at.x - bird.at.x).abs() < 30 * meter)
-  expect journey.outlook(none) == Outlook { are_all_stranded_shaded: true }
+  expect Outlook.of(journey, none) == Outlook { are_all_stranded_shaded: true }
 
   while cloud.is_shaded(bird.at.x, journey.clouds) {
     journey.tick(bird.at.x)

@@ -1,5 +1,6 @@
 // One autumn's journey. The flock flies a stage each day, and roosts at a lake each night.
 import ./air { Air, Patch, patch_radius }
+import ./census { Census }
 import ./choice { is_in_a_spiral, is_on_lake }
 import ./cloud { Cloud, is_shaded }
 import ./course { Course }
@@ -283,61 +284,9 @@ pub fn Migration.gaps(self) -> List<Patch> {
     .map(gap => Patch { ..gap, strength: gap.strength * @sunshine() / 100 })
 }
 
-// How the clouds stand in the player's way. `is_patch_shaded` is about the middle of the patch.
-pub data Outlook {
-  is_wisp_gathering: Bool = false,
-  is_patch_shaded: Bool = false,
-  are_all_stranded_shaded: Bool = false,
-}
+pub fn Migration.census(self) -> Census { Census.of(@birds) }
 
-pub fn Migration.outlook(self, aim: Int?) -> Outlook {
-  stranded = @birds.cranes.filter(bird => bird.activity is :stranded)
-  Outlook {
-    is_wisp_gathering: aim is some(x)
-      and @clock < clear_evening
-      and not @is_rescue(x)
-      and @lingering.is_gathering(x, @ground, @clouds),
-    is_patch_shaded: aim is some(x) and is_shaded(x, @clouds),
-    are_all_stranded_shaded: not stranded.is_empty()
-      and stranded.all(bird => is_shaded(bird.at.x, @clouds)),
-  }
-}
-
-// `mean_fat` leaves out the cranes that were left behind.
-pub data Census {
-  waiting: Size = 0,
-  flying: Size = 0,
-  roosting: Size = 0,
-  stranded: Size = 0,
-  left_behind: Size = 0,
-  mean_fat: Int = 0,
-}
-
-pub fn Migration.census(self) -> Census {
-  claim result.waiting + result.flying + result.roosting + result.stranded + result.left_behind
-    == flock.flock_size
-  claim result.waiting == @birds.cranes.count(bird => bird.activity is :waiting(_))
-  claim result.flying == @birds.cranes.count(bird => bird.is_airborne())
-  claim result.roosting == @birds.cranes.count(bird => bird.activity is :roosting)
-  claim result.stranded == @birds.cranes.count(bird => bird.activity is :stranded)
-  claim result.left_behind == @birds.cranes.count(bird => bird.activity is :left_behind)
-  claim never panics
-
-  var count = Census {}, fat = 0
-  for k, bird in @birds.cranes {
-    invariant count.waiting + count.flying + count.roosting + count.stranded + count.left_behind
-      == k
-
-    match bird.activity {
-      :waiting(_) => count.waiting += 1
-      :flapping | :circling | :gliding(_) | :spiraling(_) | :spent => count.flying += 1
-      :roosting => count.roosting += 1
-      :stranded => count.stranded += 1
-      :left_behind => count.left_behind += 1
-    }
-
-    if bird.activity is not :left_behind { fat += bird.fat }
-  }
-
-  Census { ..count, mean_fat: fat / max(flock.flock_size - count.left_behind, 1) }
+// Whether the player's sun, if it's held at x, is feeding a wisp.
+pub fn Migration.is_gathering_cloud(self, x: Int) -> Bool {
+  @clock < clear_evening and not @is_rescue(x) and @lingering.is_gathering(x, @ground, @clouds)
 }

@@ -1,5 +1,6 @@
 import ./cloud
 import ./land { Point }
+import ./outlook { Outlook }
 import ./players { evening, played, played_until, played_until_stranded, stranded_in, warmth_at }
 
 // ## The days
@@ -66,19 +67,19 @@ fn Migration.hold(edit self, aim: Int?, seconds: Int) {
 test "sun that's held still gathers a wisp, and then a cloud under which the ground cools" {
   var journey = Migration(1)
   journey.hold(far_slope, 2)
-  expect journey.clouds.is_empty() and journey.outlook(far_slope) == Outlook {}
+  expect journey.clouds.is_empty() and Outlook.of(journey, far_slope) == Outlook {}
 
   journey.hold(far_slope, 2)
   expect journey.clouds.map(one => one.is_wisp()) == [true]
-  expect journey.outlook(far_slope) == Outlook { is_wisp_gathering: true }
-  expect [none, some(far_slope + 300 * meter)].all(aim => journey.outlook(aim) == Outlook {})
+  expect Outlook.of(journey, far_slope) == Outlook { is_wisp_gathering: true }
+  expect [none, some(far_slope + 300 * meter)].all(aim => Outlook.of(journey, aim) == Outlook {})
   journey.hold(far_slope, 1)
   hot = warmth_at(journey, far_slope)
   expect hot == Int(journey.ground.cover(far_slope).absorbs) * 1000
 
   journey.hold(far_slope, 2)
   expect cloud.is_shaded(far_slope, journey.clouds) and warmth_at(journey, far_slope) < hot - 8000
-  expect journey.outlook(far_slope) == Outlook { is_patch_shaded: true }
+  expect Outlook.of(journey, far_slope) == Outlook { is_patch_shaded: true }
   journey.hold(none, 20)
   expect journey.clouds.is_empty()
 }
@@ -123,7 +124,7 @@ test "a cloud that's raised 25 seconds before sunset is gone in five, and no mor
 
   journey.hold(x, 5)
   while journey.stage is :second {
-    expect journey.clouds.is_empty() and journey.outlook(x) == Outlook {}
+    expect journey.clouds.is_empty() and Outlook.of(journey, x) == Outlook {}
     journey.tick(x)
   }
 
@@ -157,10 +158,10 @@ test "one stranded crane that's out of the shade is enough to be worth a try" {
   var journey = played_until_stranded(1, 10)
   places = stranded_in(journey).map(bird => bird.at)
   journey.clouds = places.map(at => Cloud { at })
-  expect journey.outlook(none).are_all_stranded_shaded
+  expect Outlook.of(journey, none).are_all_stranded_shaded
 
   last = places.max_by(at => at.x) else never
   journey.clouds =
     places.map(at => Cloud { at: Point { ..at, x: min(at.x, last.x - 350 * meter) } })
-  expect not journey.outlook(none).are_all_stranded_shaded
+  expect not Outlook.of(journey, none).are_all_stranded_shaded
 }
