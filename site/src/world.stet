@@ -46,15 +46,16 @@ fn World.of(take journey: Migration) -> World {
 }
 
 // A morning that's well under way, with two stairs already warmed, so that the first frame shows
-// what there is to do.
+// what there is to do. Each touch is too short to gather a wisp.
 pub fn World.opening() -> World {
   var world = World(1)
   for turn in 0..14 {
     world.shine_at(if turn % 2 == 0 { 0.2 } else { 0.42 })
-    world.step(3, by_player: false)
+    world.step(3)
   }
 
-  // That sun wasn't the player's, whose own starts in the middle of the window.
+  // That sun wasn't the player's, whose own starts afresh in the middle of the window.
+  world.journey = world.journey.without_lingering()
   (world.hand, world.is_shining) = (Hand {}, false)
   world.step(1)
   world
@@ -65,21 +66,20 @@ pub fn World.next_autumn(self, seed: Int) -> World { World { ..World(seed), hand
 
 // ## Time
 
-// `by_player` says whether it's the player who has the sun.
-pub fn World.step(edit self, seconds: F32, by_player: Bool = true) {
+pub fn World.step(edit self, seconds: F32) {
   @seconds += seconds
   @progress += seconds * ticks_per_second
   while @progress >= 1 {
     @progress -= 1
-    @tick(by_player)
+    @tick()
   }
 
   @trails.forget_faded(@seconds)
 }
 
-fn World.tick(edit self, by_player: Bool = true) {
+fn World.tick(edit self) {
   aim = @aim()
-  @journey.tick(aim, by_player)
+  @journey.tick(aim)
   if @journey.is_day_done() { @watching = :stage }
 
   brightening = if aim is none { -8 } else { 50 }

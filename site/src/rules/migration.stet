@@ -166,9 +166,15 @@ pub fn Migration.new(seed: Int) -> Migration {
   }
 }
 
-// `aim` is where the patch of sunlight is held, if anywhere. It only counts toward a cloud if the
-// player is the one who's holding it.
-pub fn Migration.tick(edit self, aim: Int?, by_player: Bool = true) {
+// The same journey, in which the sun hasn't lingered anywhere yet.
+pub fn Migration.without_lingering(take self) -> Migration {
+  claim identical(result, Migration { ..self, lingering: result.lingering })
+
+  Migration { ..self, lingering: Lingering(@ground) }
+}
+
+// `aim` is where the player is holding the sun, if anywhere.
+pub fn Migration.tick(edit self, aim: Int?) {
   claim never panics
   claim terminates
   claim is_fair_tick(old self, self)
@@ -204,8 +210,7 @@ pub fn Migration.tick(edit self, aim: Int?, by_player: Bool = true) {
     }
   }
 
-  held = if by_player { aim } else { none }
-  if @clock < clear_evening { @lingering.tick(held, @is_rescue(held), @ground, @clouds) }
+  if @clock < clear_evening { @lingering.tick(aim, @is_rescue(aim), @ground, @clouds) }
 
   fat_before = @birds.total_fat()
   @birds.tick(@above, @stage.course(@ground), @clouds)
