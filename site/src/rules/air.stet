@@ -1,7 +1,9 @@
 // Sunlight warms the ground, and warm ground sends up a column of air. A column takes some seconds
-// to grow, leans with the wind, and dies as its ground cools.
+// to grow, leans with the wind, and dies as its ground cools. last_chance.stet says how the
+// rescue of a stranded crane depends on the figures here.
 import ./cloud { Cloud, is_shaded }
 import ./land { Land, Point, meter, plot_width }
+import ./last_chance
 
 pub const full_warmth = 100_000
 pub const patch_radius = 280 * meter
@@ -62,17 +64,13 @@ pub fn Air.warm(edit self, ground: Land, patch: Patch, clouds: [Cloud]) {
     column == (old @columns)[k] or (is_lit and ground.plots[k].cover is not :water)
   }
 
-  // Within 50 m of the middle of full sun, even snow soon gets warm enough for a rescue.
+  // Sunlight never cools the ground, and a column takes time to grow.
   claim every k, column in @columns {
     was = (old @columns)[k]
-    is_in_full_sun = patch.strength == 100
-      and (k * plot_width - patch.x).abs() <= 50 * meter
-      and not is_shaded(k * plot_width, clouds)
-      and ground.plots[k].cover is not :water
-    column.reach == was.reach
-      and column.warmth >= was.warmth
-      and (not is_in_full_sun or column.warmth >= min(was.warmth + 1690, 47_000))
+    column.reach == was.reach and column.warmth >= was.warmth
   }
+
+  claim last_chance.warms_enough(old self, self, ground, patch, clouds)
 
   if patch.x < -patch_radius or patch.x > ground.length() + patch_radius { return }
   for plot in ground.plot_at(patch.x - patch_radius)..=ground.plot_at(patch.x + patch_radius) {
@@ -89,10 +87,6 @@ pub fn Air.warm(edit self, ground: Land, patch: Patch, clouds: [Cloud]) {
 }
 
 pub fn Air.tick(edit self, clouds: [Cloud]) {
-  claim every k, column in @columns {
-    column.warmth < (old @columns)[k].warmth or column.warmth == 0
-  }
-
   // Under any number of clouds, the ground loses just three times what it would in the open.
   claim every k, column in @columns {
     warmth = (old @columns)[k].warmth
@@ -101,10 +95,7 @@ pub fn Air.tick(edit self, clouds: [Cloud]) {
       == max(warmth - (if is_shaded(k * plot_width, clouds) { 3 * loss } else { loss }), 0)
   }
 
-  claim every k, column in @columns {
-    column.warmth <= least_warmth
-      or column.reach >= min((old @columns)[k].reach + column_growth, 450 * meter)
-  }
+  claim last_chance.grows_enough(old self, self)
 
   for plot, edit column in @columns {
     haste = if is_shaded(plot * plot_width, clouds) { shade_cooling } else { 1 }
@@ -131,11 +122,7 @@ pub fn Air.lift(self, ground: Land, at: Point) -> Lift {
     column.warmth > least_warmth and at.height < ground.plots[k].height + column.reach
   }
 
-  // A column that has grown over sunlit ground lifts a crane off it, whatever the others are doing.
-  claim if ground.clearance(at) == 0 and ground.has_footing(at.x) {
-    column = @columns[ground.plot_at(at.x)]
-    column.warmth < 47_000 or column.reach < 450 * meter or result >= 240
-  }
+  claim last_chance.lifts_enough(self, ground, at, result)
 
   before = @updraft(ground, Point { ..at, x: at.x - patch_radius })
   beyond = @updraft(ground, Point { ..at, x: at.x + patch_radius })

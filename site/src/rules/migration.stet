@@ -7,6 +7,7 @@ import ./course { Course }
 import ./crane { Crane, full_fat }
 import ./flock { Flock, flies_by_the_rules, last_departure, nightly_meal }
 import ./land { Land, meter, plot_width }
+import ./last_chance
 import ./lingering { Lingering }
 import ./route { Stage }
 import ./weather
@@ -94,21 +95,6 @@ spec fn warms_no_shade(was: Air, now: Air, clouds: [Cloud]) -> Bool {
   }
 }
 
-// The dry ground within 50 m of x gets warmer, and its column taller, until they'd do for a rescue.
-spec fn grows_in_the_sun(was: Air, now: Air, ground: Land, x: Int) -> Bool {
-  opaque
-
-  require was.covers(ground) and now.covers(ground)
-
-  every k, before in was.columns {
-    after = now.columns[k]
-    if (k * plot_width - x).abs() <= 50 * meter and ground.plots[k].cover is not :water {
-      after.warmth >= min(before.warmth + 1500, 47_000)
-        and (before.warmth < 13_000 or after.reach >= min(before.reach + 13 * meter, 450 * meter))
-    }
-  }
-}
-
 // Dawn only comes after midnight, with every crane down. It feeds just those that are on the lake.
 spec fn is_fair_dawn(was: Migration, now: Migration) -> Bool {
   Int(now.stage) == Int(was.stage) + 1
@@ -190,7 +176,7 @@ pub fn Migration.tick(edit self, aim: Int?) {
   }
 
   claim if aim is some(x) and old @clouds.is_empty() and old @sunshine() == 100 {
-    grows_in_the_sun(old @above, @above, @ground, x)
+    last_chance.gains_enough(old @above, @above, @ground, x)
   }
 
   @above.tick(@clouds)
@@ -206,7 +192,7 @@ pub fn Migration.tick(edit self, aim: Int?) {
   if aim is some(x) {
     @above.warm(@ground, Patch { x, strength: @sunshine() }, @clouds)
     prove if @clouds.is_empty() and @sunshine() == 100 {
-      grows_in_the_sun(old @above, @above, @ground, x)
+      last_chance.gains_enough(old @above, @above, @ground, x)
     }
   }
 
