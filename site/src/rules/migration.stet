@@ -42,7 +42,189 @@ pub type Migration {
   claim if @clock >= sunset - 20 * ticks_per_second { @clouds.is_empty() }
   claim 0 <= @burned <= (Int(@stage) + 1) * flock.flock_size * full_fat - @birds.total_fat()
   claim every bird in @birds.cranes { is_where_it_belongs(bird, @stage, @clock, @ground) }
-  claim every method { identical(self, old self) or is_fair_tick(old self, self) }
+  claim every pub method { identical(self, old self) or is_fair_tick(old self, self) }
+
+pub fn Migration.new(seed: Int) -> Migration {
+  claim never panics
+  claim terminates
+  claim every bird in result.birds.cranes { bird.nature.is_sensible() }
+
+  ground = route.survey(seed)
+  Migration {
+    seed,
+    above: Air(ground),
+    lingering: Lingering(ground),
+    birds: Flock(Stage.first.start(), ground, seed),
+    ground,
+  }
+}
+
+// The same journey, in which the sun hasn't lingered anywhere yet.
+pub fn Migration.without_lingering(take self) -> Migration {
+  claim identical(result, Migration { ..self, lingering: result.lingering })
+
+  Migration { ..self, lingering: Lingering(@ground) }
+}
+
+// ## A tick
+
+// `aim` is where the player is holding the sun, if anywhere.
+pub fn Migration.tick(edit self, aim: Int?) {
+  claim never panics
+  claim terminates
+  claim is_fair_tick(old self, self)
+
+  // Time only stands still at night, for a crane that's in the air or once the journey is over.
+  claim @stage != old @stage
+    or @clock > old @clock
+    or (@clock == old @clock and @clock >= midnight and (@census().flying > 0 or @is_over()))
+
+  // Nothing hurries the day while a crane is stranded.
+  claim if old @clock < sunset and @birds.cranes.any(bird => bird.activity is :stranded) {
+    @stage == old @stage and @clock == old @clock + 1
+  }
+
+  claim if aim is some(x) and old @clouds.is_empty() and old @sunshine() == 100 {
+    last_chance.gains_enough(old @above, @above, @ground, x)
+  }
+
+  @warm_the_ground(aim)
+  @count_lingering(aim)
+  @fly_the_flock()
+  @move_the_clock()
+}
+
+fn Migration.warm_the_ground(edit self, aim: Int?) {
+  claim warms_no_shade(old @above, @above, @clouds)
+  claim if aim is some(x) and @clouds.is_empty() and @sunshine() == 100 {
+    last_chance.gains_enough(old @above, @above, @ground, x)
+  }
+
+  @above.tick(@clouds)
+  spec cooled = @above
+  for patch in @gaps() {
+    invariant every k, column in @above.columns {
+      column.warmth >= cooled.columns[k].warmth and column.reach == cooled.columns[k].reach
+    }
+
+    @above.warm(@ground, patch, @clouds)
+  }
+
+  if aim is some(x) {
+    @above.warm(@ground, Patch { x, strength: @sunshine() }, @clouds)
+  }
+}
+
+fn Migration.count_lingering(edit self, aim: Int?) {
+  if @clock < clear_evening { @lingering.tick(aim, @is_rescue(aim), @ground, @clouds) }
+}
+
+// Whether there's a stranded crane in the player's patch.
+fn Migration.is_rescue(self, aim: Int?) -> Bool {
+  x = aim else return false
+  @birds.cranes.any(
+    bird => bird.activity is :stranded and bird.at.x - patch_radius <= x <= bird.at.x + patch_radius
+  )
+}
+
+fn Migration.fly_the_flock(edit self) {
+  claim flies_by_the_rules(old @birds, @birds, @above, course_of(@stage, @ground), @clouds)
+  claim @burned == old @burned + old @birds.total_fat() - @birds.total_fat()
+  claim if @birds.cranes.all(bird => not bird.is_airborne()) { are_at_rest(old @birds, @birds) }
+
+  fat_before = @birds.total_fat()
+  @birds.tick(@above, @stage.course(@ground), @clouds)
+  @burned += fat_before - @birds.total_fat()
+  proof stay_where_they_belong(old @birds, @birds, @above, @ground, @stage, @clock, @clouds)
+  proof rest_while_down(old @birds, @birds, @above, course_of(@stage, @ground), @clouds)
+}
+
+fn Migration.move_the_clock(edit self) {
+  proved require every bird in @birds.cranes {
+    is_where_it_belongs(bird, @stage, @clock + 1, @ground)
+  }
+
+  claim if @stage == old @stage {
+    identical(self, Migration { ..old self, clock: @clock, clouds: @clouds })
+      and @clock == old @clock + old @clock_speed()
+  } else {
+    is_fair_dawn(old self, self)
+      and identical(@above, old @above)
+      and identical(@ground, old @ground)
+  }
+
+  clock = @clock + @clock_speed()
+  if clock >= day_ticks and @stage.next() is some(next) {
+    @bring_the_dawn(next)
+  } else {
+    (@clock, @clouds) = (clock, @clouds_at(clock))
+  }
+}
+
+// The evening passes quickly once there's nobody left to help, and the night waits for the last
+// crane to come down.
+fn Migration.clock_speed(self) -> Size {
+  claim result <= 4
+  claim every bird in @birds.cranes {
+    if bird.is_airborne() or bird.activity is :waiting(_) {
+      result == if @clock < midnight { 1 } else { 0 }
+    }
+  }
+
+  count = @census()
+  if @clock >= midnight {
+    return if count.flying > 0 or @is_over() { 0 } else { 2 }
+  }
+
+  needs_help = count.waiting + count.flying > 0 or (count.stranded > 0 and @clock < sunset)
+  if needs_help { 1 } else { 4 }
+}
+
+fn Migration.bring_the_dawn(edit self, next: Stage) {
+  proved require Int(next) == Int(@stage) + 1 and @clock >= midnight and @census().flying == 0
+
+  (@stage, @clock, @lingering) = (next, 0, Lingering(@ground))
+  @birds.wake()
+  @clouds = @clouds_at(0)
+}
+
+// The drifting clouds and the raised ones, which all thin away as evening comes.
+fn Migration.clouds_at(self, clock: Size) -> List<Cloud> {
+  if clock >= clear_evening { return [] }
+  clouds = weather.drifting(@stage, clock, @seed, @ground) + @lingering.clouds(@ground)
+  clouds.map(cloud => Cloud { ..cloud, density: min(cloud.density, (clear_evening - clock) * 3) })
+}
+
+// ## How things stand
+
+pub fn Migration.census(self) -> Census { Census.of(@birds) }
+
+pub fn Migration.is_day_done(self) -> Bool { @clock >= midnight and @census().flying == 0 }
+
+pub fn Migration.is_over(self) -> Bool {
+  // Every crane is down, and none has anywhere left to go.
+  claim result
+    == (@clock >= midnight and every bird in @birds.cranes {
+      bird.activity is :stranded | :left_behind or (bird.activity is :roosting and @stage is :fifth)
+    })
+
+  @is_day_done() and (@stage.next() is none or @census().roosting == 0)
+}
+
+// The strength of the sun, as a percentage.
+pub fn Migration.sunshine(self) -> Int { ((sunset - @clock) * 100 / twilight_ticks).clamp(0, 100) }
+
+pub fn Migration.gaps(self) -> List<Patch> {
+  weather.gaps(@stage, @clock, @seed)
+    .map(gap => Patch { ..gap, strength: gap.strength * @sunshine() / 100 })
+}
+
+// Whether the player's sun, if it's held at x, is feeding a wisp.
+pub fn Migration.is_gathering_cloud(self, x: Int) -> Bool {
+  @clock < clear_evening and not @is_rescue(x) and @lingering.is_gathering(x, @ground, @clouds)
+}
+
+// ## What the claims mean
 
 // The claims are about the stage's own lake and crest, whatever course the code gives the flock.
 spec fn course_of(stage: Stage, ground: Land) -> Course {
@@ -137,147 +319,21 @@ proof fn stay_where_they_belong(
   }
 }
 
-pub fn Migration.new(seed: Int) -> Migration {
-  claim never panics
-  claim terminates
-  claim every bird in result.birds.cranes { bird.nature.is_sensible() }
-
-  ground = route.survey(seed)
-  Migration {
-    seed,
-    above: Air(ground),
-    lingering: Lingering(ground),
-    birds: Flock(Stage.first.start(), ground, seed),
-    ground,
+// No crane has moved or burned any fat, and the same ones have been left behind.
+spec fn are_at_rest(was: Flock, now: Flock) -> Bool {
+  now.total_fat() == was.total_fat() and every k, after in now.cranes {
+    before = was.cranes[k]
+    after.at == before.at
+      and after.fat == before.fat
+      and after.nature == before.nature
+      and (after.activity is :left_behind) == (before.activity is :left_behind)
   }
 }
 
-// The same journey, in which the sun hasn't lingered anywhere yet.
-pub fn Migration.without_lingering(take self) -> Migration {
-  claim identical(result, Migration { ..self, lingering: result.lingering })
+// Dawn comes at the end of a tick in which every crane is down, so that tick changes none of them.
+proof fn rest_while_down(was: Flock, now: Flock, above: Air, course: Course, clouds: [Cloud]) {
+  require above.covers(course.ground) and flies_by_the_rules(was, now, above, course, clouds)
+  claim if now.cranes.all(bird => not bird.is_airborne()) { are_at_rest(was, now) }
 
-  Migration { ..self, lingering: Lingering(@ground) }
-}
-
-// `aim` is where the player is holding the sun, if anywhere.
-pub fn Migration.tick(edit self, aim: Int?) {
-  claim never panics
-  claim terminates
-  claim is_fair_tick(old self, self)
-
-  // Time only stands still at night, for a crane that's in the air or once the journey is over.
-  claim @stage != old @stage
-    or @clock > old @clock
-    or (@clock == old @clock and @clock >= midnight and (@census().flying > 0 or @is_over()))
-
-  // Nothing hurries the day while a crane is stranded.
-  claim if old @clock < sunset and @birds.cranes.any(bird => bird.activity is :stranded) {
-    @stage == old @stage and @clock == old @clock + 1
-  }
-
-  claim if aim is some(x) and old @clouds.is_empty() and old @sunshine() == 100 {
-    last_chance.gains_enough(old @above, @above, @ground, x)
-  }
-
-  @above.tick(@clouds)
-  spec cooled = @above
-  for patch in @gaps() {
-    invariant every k, column in @above.columns {
-      column.warmth >= cooled.columns[k].warmth and column.reach == cooled.columns[k].reach
-    }
-
-    @above.warm(@ground, patch, @clouds)
-  }
-
-  if aim is some(x) {
-    @above.warm(@ground, Patch { x, strength: @sunshine() }, @clouds)
-    prove if @clouds.is_empty() and @sunshine() == 100 {
-      last_chance.gains_enough(old @above, @above, @ground, x)
-    }
-  }
-
-  if @clock < clear_evening { @lingering.tick(aim, @is_rescue(aim), @ground, @clouds) }
-
-  fat_before = @birds.total_fat()
-  @birds.tick(@above, @stage.course(@ground), @clouds)
-  @burned += fat_before - @birds.total_fat()
-  proof stay_where_they_belong(old @birds, @birds, @above, @ground, @stage, @clock, @clouds)
-
-  // A crane that's down hasn't moved.
-  prove every k, after in @birds.cranes {
-    before = (old @birds).cranes[k]
-    after.is_airborne()
-      or (after.at == before.at
-        and after.fat == before.fat
-        and after.nature == before.nature
-        and (after.activity is :left_behind) == (before.activity is :left_behind))
-  }
-
-  @clock += @clock_speed()
-  if @clock >= day_ticks and @stage.next() is some(next) {
-    (@stage, @clock, @lingering) = (next, 0, Lingering(@ground))
-    @birds.wake()
-  }
-
-  clouds = weather.drifting(@stage, @clock, @seed, @ground) + @lingering.clouds(@ground)
-  @clouds = thinned_by_evening(clouds, @clock)
-}
-
-// Whether there's a stranded crane in the player's patch.
-fn Migration.is_rescue(self, aim: Int?) -> Bool {
-  x = aim else return false
-  @birds.cranes.any(
-    bird => bird.activity is :stranded and bird.at.x - patch_radius <= x <= bird.at.x + patch_radius
-  )
-}
-
-fn thinned_by_evening(clouds: [Cloud], clock: Size) -> List<Cloud> {
-  if clock >= clear_evening { return [] }
-  clouds.map(cloud => Cloud { ..cloud, density: min(cloud.density, (clear_evening - clock) * 3) })
-}
-
-// The evening passes quickly once there's nobody left to help, and the night waits for the last
-// crane to come down.
-fn Migration.clock_speed(self) -> Size {
-  claim result <= 4
-  claim every bird in @birds.cranes {
-    if bird.is_airborne() or bird.activity is :waiting(_) {
-      result == if @clock < midnight { 1 } else { 0 }
-    }
-  }
-
-  count = @census()
-  if @clock >= midnight {
-    return if count.flying > 0 or @is_over() { 0 } else { 2 }
-  }
-
-  needs_help = count.waiting + count.flying > 0 or (count.stranded > 0 and @clock < sunset)
-  if needs_help { 1 } else { 4 }
-}
-
-pub fn Migration.is_day_done(self) -> Bool { @clock >= midnight and @census().flying == 0 }
-
-pub fn Migration.is_over(self) -> Bool {
-  // Every crane is down, and none has anywhere left to go.
-  claim result
-    == (@clock >= midnight and every bird in @birds.cranes {
-      bird.activity is :stranded | :left_behind or (bird.activity is :roosting and @stage is :fifth)
-    })
-
-  @is_day_done() and (@stage.next() is none or @census().roosting == 0)
-}
-
-// The strength of the sun, as a percentage.
-pub fn Migration.sunshine(self) -> Int { ((sunset - @clock) * 100 / twilight_ticks).clamp(0, 100) }
-
-pub fn Migration.gaps(self) -> List<Patch> {
-  weather.gaps(@stage, @clock, @seed)
-    .map(gap => Patch { ..gap, strength: gap.strength * @sunshine() / 100 })
-}
-
-pub fn Migration.census(self) -> Census { Census.of(@birds) }
-
-// Whether the player's sun, if it's held at x, is feeding a wisp.
-pub fn Migration.is_gathering_cloud(self, x: Int) -> Bool {
-  @clock < clear_evening and not @is_rescue(x) and @lingering.is_gathering(x, @ground, @clouds)
+  prove every k, after in now.cranes { after.is_airborne() or after.fat == was.cranes[k].fat }
 }
