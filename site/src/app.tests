@@ -1,3 +1,4 @@
+// Finding a GPU, and losing it. The rest of the page is tested in page_tests/, by subject.
 import test_tabs { open_tab, wait }
 import ./page_tests/visit { visit_unseen }
 import ./scene/trails

@@ -1,10 +1,11 @@
 // The promise to a crane that's stranded as evening comes, and the argument that proves it. This is
 // only here to be proved.
 //
-// The argument has four links, each of which is claimed by the function that it's about. It takes
-// the worst case, which is cold snow, off the middle of the patch, on a steep slope. Its figures
-// are worked out by hand from those in air.stet and land.stet. So if you change one there and a
-// link fails, work out that link's figures again, and then those of the links that use them.
+// The argument has four links, each of which is claimed by the function that it's about, and
+// `is_lifted` joins them. It takes the worst case, which is cold snow, off the middle of the patch,
+// on a steep slope. Its figures are worked out by hand from those in air.stet and land.stet. So if
+// you change one there and a link fails, work out that link's figures again, and then those of the
+// links that use them. If it still fails, the change may have broken the promise.
 import ./air { Air, Patch, least_warmth }
 import ./cloud { Cloud, is_shaded }
 import ./flock { flock_size }
@@ -103,9 +104,11 @@ pub spec fn lifts_enough(above: Air, ground: Land, at: Point, lift: Int) -> Bool
 // ## The promise
 
 // From 20 seconds before sunset until 11, three seconds of sun within 30 m of a stranded crane get
-// it off the ground. The journey is any at all, so any other ground may be warm. The sky is clear
-// from the first of those times, and the sun starts to fade three seconds after the second.
-// Those 45 ticks are just enough: the warmth takes 32, and the column takes 9 and then 35.
+// it off the ground. The journey is any at all, so any other ground may be warm.
+//
+// The sky clears 20 seconds before sunset, and the sun is full until 8, so link 3 holds throughout.
+// Three seconds are 45 ticks, which is just enough to come to link 4. The ground takes 32 to warm,
+// and meanwhile its column waits for 9 and then grows for 35.
 pub fn is_lifted(journey: Migration, id: Size, aim: Int) -> Bool {
   proved require id < flock_size and journey.birds.cranes[id].activity is :stranded
   proved require sunset - 20 * ticks_per_second <= journey.clock <= sunset - 11 * ticks_per_second

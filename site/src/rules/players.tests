@@ -5,7 +5,7 @@ import ./land { meter }
 import ./migration { Migration, day_ticks, sunset, ticks_per_second }
 import ./route { Stage }
 
-// This is spelled out, so that the tests would notice if the code's own moved.
+// Twenty seconds before sunset. It's spelled out, so the tests would notice if the code's moved.
 pub const evening = 1500
 
 expect evening == sunset - 20 * ticks_per_second
